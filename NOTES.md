@@ -1,0 +1,18 @@
+# Notes
+
+## Open questions
+- SPEC.md doesn't say whether a copy of a secret starts a new expected life. Here it doesn't, since
+  otherwise a program could hide a leak from the audit by copying the secret now and then.
+- SPEC.md doesn't say whether a label spreads along references. Here it follows bytes only: an
+  ordinary form may refer to a secret, and a sensitive form may refer to an ordinary object.
+
+## Rules that must always hold
+1. After a move, no byte of a sensitive object remains at its old address.
+2. A dead secret is zeroed within its allowed delay as the caller advances the clock, even if dead
+   objects still refer to it.
+3. Whatever is copied or joined from a secret is a secret. Anything built from two takes the
+   stricter delay, and no label is ever loosened.
+4. An object that I can still reach is never lost or changed by a collection.
+5. The audit lists exactly the secrets that are reachable past their expected life, each with a path
+   that really holds it.
+6. Meeting a deadline doesn't move ordinary objects, or look at those that lead to no secret.
