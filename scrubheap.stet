@@ -1,3 +1,101 @@
 // A moving collector that leaves no copy of a secret behind.
 
 pub module
+
+import ./objects { Id, Objects }
+import ./roots { Roots }
+import ./space
+
+pub type Capacity = space.Capacity
+pub type Handle = roots.Handle
+pub type Stats = objects.Stats
+
+// A call that fails changes no object, though it may have collected.
+pub type Problem = released | out_of_range | ordinary_space_full
+
+Problem is Shown {
+  fn text(self) -> Text {
+    match self {
+      :released => "the handle has been released"
+      :out_of_range => "the position is outside the object"
+      :ordinary_space_full => "the live objects don't fit in ordinary_capacity"
+    }
+  }
+}
+
+// It's unique, since a copy of a collector would be a copy of all its secrets.
+pub unique type Collector { objects: Objects, roots: Roots }
+
+// A capacity is how many bytes of live objects fit. Twice as much memory is taken, at once.
+pub fn Collector.new(ordinary_capacity: Capacity) -> Collector {
+  Collector { objects: Objects(ordinary_capacity), roots: Roots() }
+}
+
+// Makes an object of zeros.
+pub fn Collector.allocate(edit self, size: Size) -> Handle fails Problem {
+  @make_room(objects.footprint(size))
+  @hold(@objects.add(size))
+}
+
+// Makes an object that holds these bytes.
+pub fn Collector.store(edit self, bytes: [u8]) -> Handle fails Problem {
+  handle = @allocate(bytes.size)
+  @write(handle, 0, bytes)
+  handle
+}
+
+// Returns a second handle to the same object, which has to be released too.
+pub fn Collector.share(edit self, handle: Handle) -> Handle fails Problem { @hold(@find(handle)) }
+
+pub fn Collector.release(edit self, handle: Handle) fails Problem {
+  id = @roots.remove(handle) else fail :released
+  @objects.release(id)
+}
+
+pub fn Collector.size(self, handle: Handle) -> Size fails Problem {
+  @objects.byte_count(@find(handle))
+}
+
+pub fn Collector.bytes(self, handle: Handle) -> [u8] fails Problem { @objects.bytes(@find(handle)) }
+
+pub fn Collector.write(edit self, handle: Handle, at: Int, bytes: [u8]) fails Problem {
+  @objects.write(@find_range(handle, at, bytes.size), at, bytes)
+}
+
+// Moves every live object, and zeroes all the rest of memory.
+pub fn Collector.collect(edit self) { @objects.collect() }
+
+pub fn Collector.stats(self) -> Stats { @objects.stats }
+
+// The simulated address of the object's first byte, until it next moves.
+pub fn Collector.address(self, handle: Handle) -> Int fails Problem {
+  @objects.address(@find(handle))
+}
+
+// Reads any simulated address, as a memory dump would. It returns none past the end of memory.
+pub fn Collector.byte_at(self, address: Int) -> u8? { @objects.byte_at(address) }
+
+// Counts the places in simulated memory that hold these bytes, whether they're in use or not.
+pub fn Collector.count_copies(self, bytes: [u8]) -> Int { @objects.ordinary.count_copies(bytes) }
+
+fn Collector.find(self, handle: Handle) -> Id fails Problem {
+  @roots.get(handle) else fail :released
+}
+
+// Finds an object that has `size` bytes from `at` on.
+fn Collector.find_range(self, handle: Handle, at: Int, size: Int) -> Id fails Problem {
+  id = @find(handle)
+  if at < 0 or size < 0 or at > @objects.byte_count(id) - size { fail :out_of_range }
+  id
+}
+
+fn Collector.hold(edit self, id: Id) -> Handle {
+  @objects.hold(id)
+  @roots.add(id)
+}
+
+fn Collector.make_room(edit self, size: Int) fails Problem {
+  if size <= @objects.ordinary.room() { return }
+  @collect()
+  if size > @objects.ordinary.room() { fail :ordinary_space_full }
+}

@@ -1,0 +1,41 @@
+// The handles that the caller holds. Each one keeps an object alive until it's released.
+import ./objects { Id }
+
+// The serial number is never reused, so a released handle can't reach whatever took its place.
+// Nothing ties a handle to one collector, so use it only with the one that it came from.
+pub type Handle { index: u32, serial: Int }
+
+pub Handle is Equal
+
+type Root { serial: Int, object: Id }
+
+// No handle has this serial number.
+const vacant = 0
+
+pub type Roots { entries: List<Root> = [], vacancies: List<u32> = [], last_serial: Int = vacant }
+
+pub fn Roots.new() -> Roots { Roots {} }
+
+pub fn Roots.add(edit self, object: Id) -> Handle {
+  @last_serial += 1
+  root = Root { serial: @last_serial, object }
+  if @vacancies.pop() is some(index) {
+    @entries[index] = root
+    return Handle { index, serial: root.serial }
+  }
+
+  @entries.push(root)
+  Handle { index: u32(@entries.size - 1), serial: root.serial }
+}
+
+pub fn Roots.get(self, handle: Handle) -> Id? {
+  root = try @entries.get(handle.index)
+  if root.serial == handle.serial { root.object } else { none }
+}
+
+pub fn Roots.remove(edit self, handle: Handle) -> Id? {
+  object = try @get(handle)
+  @entries[handle.index].serial = vacant
+  @vacancies.push(handle.index)
+  object
+}
