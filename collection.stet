@@ -1,18 +1,24 @@
-// The full collection, which moves every live object.
+// The full collection, which traces forward from the handles and moves every live object.
 part of objects
 
+const unmarked: u32 = 0
+const reached: u32 = 1
+
 // Totals since the collector was made.
-pub data Stats { collections: Int = 0, bytes_moved: Int = 0 }
+pub data Stats { collections: Int = 0, objects_traced: Int = 0, bytes_moved: Int = 0 }
 
 pub fn Objects.collect(edit self) {
+  @mark_reachable()
+
   // Going backward puts the lowest id on top of the vacancies, so new objects fill the table in
   // the order of their addresses.
   for id in reverse 0..@table.size {
     object = @table[id]
     if object.home is :vacant { continue }
-    if object.handle_count == 0 {
+    if object.mark == unmarked {
       @remove(u32(id))
     } else {
+      @table[id].mark = unmarked
       @table[id].offset = @ordinary.keep(object.offset, object.footprint())
     }
   }
@@ -22,8 +28,27 @@ pub fn Objects.collect(edit self) {
   @ordinary.flip()
 }
 
-// Forgets a dead object. Its bytes stay until its space flips.
+fn Objects.mark_reachable(edit self) {
+  var pending = List<Id>()
+  for id, edit object in @table {
+    if object.handle_count == 0 { continue }
+    object.mark = reached
+    pending.push(u32(id))
+  }
+
+  while pending.pop() is some(id) {
+    @stats.objects_traced += 1
+    for slot in 0..@slot_count(id) {
+      target = @target(id, slot) else continue
+      if replace(edit @table[target].mark, reached) == unmarked { pending.push(target) }
+    }
+  }
+}
+
+// Forgets a dead object. Its bytes stay until its space flips. Whatever refers to it has to be
+// removed before the next object is added, since that may take its id.
 fn Objects.remove(edit self, id: Id) {
+  for slot in 0..@slot_count(id) { @unlink(@link_in(id, slot)) }
   @table[id].home = :vacant
   @vacancies.push(id)
 }

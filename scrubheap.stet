@@ -31,10 +31,10 @@ pub fn Collector.new(ordinary_capacity: Capacity) -> Collector {
   Collector { objects: Objects(ordinary_capacity), roots: Roots() }
 }
 
-// Makes an object of zeros.
-pub fn Collector.allocate(edit self, size: Size) -> Handle fails Problem {
-  @make_room(objects.footprint(size))
-  @hold(@objects.add(size))
+// Makes an object with `size` bytes of zeros, and empty slots for references to other objects.
+pub fn Collector.allocate(edit self, size: Size, slots: Size = 0) -> Handle fails Problem {
+  @make_room(objects.footprint(size, slots))
+  @hold(@objects.add(size, slots))
 }
 
 // Makes an object that holds these bytes.
@@ -62,6 +62,23 @@ pub fn Collector.write(edit self, handle: Handle, at: Int, bytes: [u8]) fails Pr
   @objects.write(@find_range(handle, at, bytes.size), at, bytes)
 }
 
+pub fn Collector.slot_count(self, handle: Handle) -> Size fails Problem {
+  @objects.slot_count(@find(handle))
+}
+
+// Returns a new handle to what a slot refers to, which has to be released, or none if it's empty.
+pub fn Collector.get(edit self, owner: Handle, slot: Int) -> Handle? fails Problem {
+  target = try @objects.target(@find_slot(owner, slot), slot)
+  @hold(target)
+}
+
+// Makes a slot refer to an object, or empties it. The target's handle still has to be released.
+pub fn Collector.set(edit self, owner: Handle, slot: Int, target: Handle?) fails Problem {
+  id = @find_slot(owner, slot)
+  target_id: Id? = if target is some(handle) { @find(handle) } else { none }
+  @objects.set_target(id, slot, target_id)
+}
+
 // Moves every live object, and zeroes all the rest of memory.
 pub fn Collector.collect(edit self) { @objects.collect() }
 
@@ -86,6 +103,13 @@ fn Collector.find(self, handle: Handle) -> Id fails Problem {
 fn Collector.find_range(self, handle: Handle, at: Int, size: Int) -> Id fails Problem {
   id = @find(handle)
   if at < 0 or size < 0 or at > @objects.byte_count(id) - size { fail :out_of_range }
+  id
+}
+
+// Finds an object that has this slot.
+fn Collector.find_slot(self, handle: Handle, slot: Int) -> Id fails Problem {
+  id = @find(handle)
+  if not 0 <= slot < @objects.slot_count(id) { fail :out_of_range }
   id
 }
 
