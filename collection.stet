@@ -17,8 +17,11 @@ pub fn Objects.collect(edit self) {
     if object.home is :vacant { continue }
     if object.mark == unmarked {
       @remove(u32(id))
-    } else {
-      @table[id].mark = unmarked
+      continue
+    }
+
+    @table[id].mark = unmarked
+    if object.home is :ordinary {
       @table[id].offset = @ordinary.keep(object.offset, object.footprint())
     }
   }
@@ -26,6 +29,20 @@ pub fn Objects.collect(edit self) {
   @stats.collections += 1
   @stats.bytes_moved += @ordinary.moved
   @ordinary.flip()
+  @move_secrets()
+}
+
+// Moves the secrets that haven't been removed, and zeroes the half that they were in.
+fn Objects.move_secrets(edit self) {
+  @secrets.retain(secret => @table[secret.id].home is not :vacant)
+  for position, secret in @secrets {
+    edit object = @table[secret.id]
+    object.home = :sensitive(u32(position))
+    object.offset = @sensitive.keep(object.offset, object.footprint())
+  }
+
+  @stats.bytes_moved += @sensitive.moved
+  @sensitive.flip()
 }
 
 fn Objects.mark_reachable(edit self) {

@@ -1,5 +1,6 @@
 // The objects, and the simulated memory that they live in. An object is known by its place in a
 // table, so moving it changes one offset and none of the references to it.
+import ./labels { Label, stricter }
 import ./links { LinkId, Links, no_link }
 import ./space { Capacity, Space }
 
@@ -11,7 +12,10 @@ pub type Id = u32
 const alignment = 8
 const slot_size = 4
 
-type Home = vacant | ordinary
+// A sensitive object has its position in the list of secrets.
+type Home = vacant | ordinary | sensitive(u32)
+
+type Secret { id: Id, label: Label }
 
 // Its block of memory has its slots, and then its bytes.
 type Object {
@@ -29,11 +33,23 @@ pub type Objects {
   table: List<Object> = [],
   vacancies: List<Id> = [],
   links: Links = Links(),
-  pub readonly ordinary: Space,
+  secrets: List<Secret> = [],
+  ordinary: Space,
+  sensitive: Space,
   pub readonly stats: Stats = Stats {},
 }
 
-pub fn Objects.new(ordinary: Capacity) -> Objects { Objects { ordinary: Space(ordinary) } }
+pub fn Objects.new(ordinary: Capacity, sensitive: Capacity) -> Objects {
+  Objects { ordinary: Space(ordinary), sensitive: Space(sensitive) }
+}
+
+fn Objects.space_of(self, id: Id) -> edit Space {
+  if @table[id].home is :sensitive(_) { @sensitive } else { @ordinary }
+}
+
+pub fn Objects.room(self, is_sensitive: Bool) -> Int {
+  if is_sensitive { @sensitive.room() } else { @ordinary.room() }
+}
 
 // How much of a space an object takes.
 pub fn footprint(byte_count: Size, slot_count: Size) -> Int {
@@ -42,26 +58,51 @@ pub fn footprint(byte_count: Size, slot_count: Size) -> Int {
 
 fn Object.footprint(self) -> Int { footprint(@byte_count, @slot_count) }
 
+pub fn Objects.footprint(self, id: Id) -> Int { @table[id].footprint() }
+
 fn Object.slot_offset(self, slot: Size) -> Int { @offset + slot * slot_size }
 
 fn Object.bytes_offset(self) -> Int { @slot_offset(@slot_count) }
 
 // Adds an object with empty slots and bytes that are zero. Its space has to have room.
-pub fn Objects.add(edit self, byte_count: Size, slot_count: Size) -> Id {
+pub fn Objects.add(edit self, byte_count: Size, slot_count: Size, label: Label?) -> Id {
+  id = @vacancies.pop() else u32(@table.size)
+  size = footprint(byte_count, slot_count)
   object = Object {
-    home: :ordinary,
-    offset: @ordinary.allocate(footprint(byte_count, slot_count)),
+    home: if label is some(own) { @add_secret(id, own) } else { :ordinary },
+    offset: if label is none { @ordinary.allocate(size) } else { @sensitive.allocate(size) },
     byte_count: u32(byte_count),
     slot_count: u32(slot_count),
   }
 
-  if @vacancies.pop() is some(id) {
-    @table[id] = object
-    return id
+  if id == @table.size { @table.push(object) } else { @table[id] = object }
+  id
+}
+
+fn Objects.add_secret(edit self, id: Id, label: Label) -> Home {
+  @secrets.push(Secret { id, label })
+  :sensitive(u32(@secrets.size - 1))
+}
+
+pub fn Objects.label(self, id: Id) -> Label? {
+  if @table[id].home is :sensitive(position) { @secrets[position].label } else { none }
+}
+
+// Makes an object at least as sensitive as the label says. If it was ordinary, it moves to the
+// sensitive space, which has to have room.
+pub fn Objects.tighten(edit self, id: Id, label: Label) {
+  object = @table[id]
+  if object.home is :sensitive(position) {
+    @secrets[position].label = stricter(@secrets[position].label, label) else never
+    return
   }
 
-  @table.push(object)
-  u32(@table.size - 1)
+  start = Int(object.offset)
+  size = object.footprint()
+  offset = @sensitive.allocate(size)
+  @sensitive.write(offset, @ordinary.active[start..start + size])
+  @ordinary.erase(start, size)
+  @table[id] = Object { ..object, home: @add_secret(id, label), offset }
 }
 
 pub fn Objects.hold(edit self, id: Id) { @table[id].handle_count += 1 }
@@ -75,13 +116,14 @@ pub fn Objects.slot_count(self, id: Id) -> Size { @table[id].slot_count }
 pub fn Objects.bytes(self, id: Id) -> [u8] {
   object = @table[id]
   start = object.bytes_offset()
-  @ordinary.active[start..start + object.byte_count]
+  @space_of(id).active[start..start + object.byte_count]
 }
 
 pub fn Objects.write(edit self, id: Id, at: Size, bytes: [u8]) {
   require at + bytes.size <= @byte_count(id)
 
-  @ordinary.write(@table[id].bytes_offset() + at, bytes)
+  offset = @table[id].bytes_offset() + at
+  @space_of(id).write(offset, bytes)
 }
 
 // The object that a slot refers to.
@@ -102,11 +144,12 @@ pub fn Objects.set_target(edit self, id: Id, slot: Size, target: Id?) {
     no_link
   }
 
-  @ordinary.write(@table[id].slot_offset(slot), link.le_bytes())
+  offset = @table[id].slot_offset(slot)
+  @space_of(id).write(offset, link.le_bytes())
 }
 
 fn Objects.link_in(self, id: Id, slot: Size) -> LinkId {
-  @ordinary.active.load_le32(@table[id].slot_offset(slot))
+  @space_of(id).active.load_le32(@table[id].slot_offset(slot))
 }
 
 fn Objects.unlink(edit self, link: LinkId) {
@@ -115,7 +158,20 @@ fn Objects.unlink(edit self, link: LinkId) {
   @links.remove(link, edit @table[target].first_referrer)
 }
 
-// The address of the object's first byte.
-pub fn Objects.address(self, id: Id) -> Int { @ordinary.address(@table[id].bytes_offset()) }
+// Simulated memory has both halves of the ordinary space, and then both of the sensitive one.
+fn Objects.sensitive_start(self) -> Int { 2 * @ordinary.capacity() }
 
-pub fn Objects.byte_at(self, address: Int) -> u8? { @ordinary.byte_at(address) }
+// The address of the object's first byte.
+pub fn Objects.address(self, id: Id) -> Int {
+  start = if @table[id].home is :sensitive(_) { @sensitive_start() } else { 0 }
+  start + @space_of(id).address(@table[id].bytes_offset())
+}
+
+pub fn Objects.byte_at(self, address: Int) -> u8? {
+  if address < @sensitive_start() { return @ordinary.byte_at(address) }
+  @sensitive.byte_at(address - @sensitive_start())
+}
+
+pub fn Objects.count_copies(self, bytes: [u8]) -> Int {
+  @ordinary.count_copies(bytes) + @sensitive.count_copies(bytes)
+}

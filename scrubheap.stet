@@ -2,46 +2,63 @@
 
 pub module
 
+import ./labels
 import ./objects { Id, Objects }
 import ./roots { Roots }
 import ./space
 
 pub type Capacity = space.Capacity
 pub type Handle = roots.Handle
+pub type Label = labels.Label
+pub type Policy = labels.Policy
+pub type Span = labels.Span
 pub type Stats = objects.Stats
 
 // A call that fails changes no object, though it may have collected.
-pub type Problem = released | out_of_range | ordinary_space_full
+pub type Problem = released | out_of_range | sensitive | ordinary_space_full | sensitive_space_full
 
 Problem is Shown {
   fn text(self) -> Text {
     match self {
       :released => "the handle has been released"
       :out_of_range => "the position is outside the object"
-      :ordinary_space_full => "the live objects don't fit in ordinary_capacity"
+      :sensitive => "the object is sensitive, so only `expose` gives its bytes"
+      :ordinary_space_full => "the live ordinary objects don't fit in ordinary_capacity"
+      :sensitive_space_full => "the live secrets don't fit in sensitive_capacity"
     }
   }
 }
 
 // It's unique, since a copy of a collector would be a copy of all its secrets.
-pub unique type Collector { objects: Objects, roots: Roots }
+pub unique type Collector { objects: Objects, roots: Roots, now: Span }
 
 // A capacity is how many bytes of live objects fit. Twice as much memory is taken, at once.
-pub fn Collector.new(ordinary_capacity: Capacity) -> Collector {
-  Collector { objects: Objects(ordinary_capacity), roots: Roots() }
+pub fn Collector.new(ordinary_capacity: Capacity, sensitive_capacity: Capacity) -> Collector {
+  Collector { objects: Objects(ordinary_capacity, sensitive_capacity), roots: Roots(), now: 0s }
 }
 
 // Makes an object with `size` bytes of zeros, and empty slots for references to other objects.
-pub fn Collector.allocate(edit self, size: Size, slots: Size = 0) -> Handle fails Problem {
-  @make_room(objects.footprint(size, slots))
-  @hold(@objects.add(size, slots))
+// With a policy, it's sensitive.
+pub fn Collector.allocate(edit self, size: Size, slots: Size = 0, policy: Policy? = none) -> Handle
+    fails Problem {
+  @hold(@add(size, slots, policy.map(asked => asked.label_at(@now))))
 }
 
-// Makes an object that holds these bytes.
-pub fn Collector.store(edit self, bytes: [u8]) -> Handle fails Problem {
-  handle = @allocate(bytes.size)
+// Makes an object that holds these bytes. With a policy, it's sensitive.
+pub fn Collector.store(edit self, bytes: [u8], policy: Policy? = none) -> Handle fails Problem {
+  handle = @allocate(bytes.size, policy: policy)
   @write(handle, 0, bytes)
   handle
+}
+
+// Makes an object sensitive. If it already is, it keeps the stricter delay and the earlier end.
+pub fn Collector.label(edit self, handle: Handle, policy: Policy) fails Problem {
+  @tighten(@find(handle), policy.label_at(@now))
+}
+
+// Returns none for an ordinary object.
+pub fn Collector.label_of(self, handle: Handle) -> Label? fails Problem {
+  @objects.label(@find(handle))
 }
 
 // Returns a second handle to the same object, which has to be released too.
@@ -56,7 +73,17 @@ pub fn Collector.size(self, handle: Handle) -> Size fails Problem {
   @objects.byte_count(@find(handle))
 }
 
-pub fn Collector.bytes(self, handle: Handle) -> [u8] fails Problem { @objects.bytes(@find(handle)) }
+// Lends an ordinary object's bytes. It refuses a secret, so that none is copied out by accident.
+pub fn Collector.bytes(self, handle: Handle) -> [u8] fails Problem {
+  id = @find(handle)
+  if @objects.label(id) is not none { fail :sensitive }
+  @objects.bytes(id)
+}
+
+// Lends any object's bytes. A copy that's made from them has no label, and is yours to wipe.
+pub fn Collector.expose(self, handle: Handle) -> [u8] fails Problem {
+  @objects.bytes(@find(handle))
+}
 
 pub fn Collector.write(edit self, handle: Handle, at: Int, bytes: [u8]) fails Problem {
   @objects.write(@find_range(handle, at, bytes.size), at, bytes)
@@ -93,7 +120,7 @@ pub fn Collector.address(self, handle: Handle) -> Int fails Problem {
 pub fn Collector.byte_at(self, address: Int) -> u8? { @objects.byte_at(address) }
 
 // Counts the places in simulated memory that hold these bytes, whether they're in use or not.
-pub fn Collector.count_copies(self, bytes: [u8]) -> Int { @objects.ordinary.count_copies(bytes) }
+pub fn Collector.count_copies(self, bytes: [u8]) -> Int { @objects.count_copies(bytes) }
 
 fn Collector.find(self, handle: Handle) -> Id fails Problem {
   @roots.get(handle) else fail :released
@@ -118,8 +145,20 @@ fn Collector.hold(edit self, id: Id) -> Handle {
   @roots.add(id)
 }
 
-fn Collector.make_room(edit self, size: Int) fails Problem {
-  if size <= @objects.ordinary.room() { return }
+// Nothing holds the new object yet, so the caller mustn't collect before something does.
+fn Collector.add(edit self, size: Size, slots: Size, label: Label?) -> Id fails Problem {
+  @make_room(objects.footprint(size, slots), is_sensitive: label is not none)
+  @objects.add(size, slots, label)
+}
+
+fn Collector.tighten(edit self, id: Id, label: Label) fails Problem {
+  if @objects.label(id) is none { @make_room(@objects.footprint(id), is_sensitive: true) }
+  @objects.tighten(id, label)
+}
+
+fn Collector.make_room(edit self, size: Int, is_sensitive: Bool) fails Problem {
+  if size <= @objects.room(is_sensitive) { return }
   @collect()
-  if size > @objects.ordinary.room() { fail :ordinary_space_full }
+  if size <= @objects.room(is_sensitive) { return }
+  fail if is_sensitive { Problem.sensitive_space_full } else { Problem.ordinary_space_full }
 }

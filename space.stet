@@ -44,6 +44,16 @@ pub fn Space.write(edit self, offset: Size, bytes: [u8]) {
   @active[offset..offset + bytes.size].copy_from(bytes)
 }
 
+// Zeroes a block whose object has moved to another space.
+pub fn Space.erase(edit self, offset: Size, size: Size) {
+  require offset + size <= @used
+  claim every at, byte in @active {
+    byte == if offset <= at < offset + size { 0 } else { (old @active)[at] }
+  }
+
+  @active[offset..offset + size].fill(0)
+}
+
 // Copies a survivor to the spare half, and returns the offset that it will have after the flip.
 pub fn Space.keep(edit self, offset: Size, size: Size) -> u32 {
   require offset + size <= @used, @moved + size <= @spare.size

@@ -1,7 +1,7 @@
 import scrubheap { Collector }
 
 test "a collection moves what's held, and zeroes the rest" {
-  var heap = Collector(64)
+  var heap = Collector(64, 0)
   heap.release(heap.store("dropped"))
   kept = heap.store("kept")
   before = heap.address(kept)
@@ -12,7 +12,7 @@ test "a collection moves what's held, and zeroes the rest" {
 }
 
 test "a new object is zeros, even in memory that's been used" {
-  var heap = Collector(8)
+  var heap = Collector(8, 0)
   for _ in 0..5 {
     handle = heap.allocate(8)
     expect heap.bytes(handle).all(byte => byte == 0)
@@ -24,7 +24,7 @@ test "a new object is zeros, even in memory that's been used" {
 }
 
 test "a space is full only when its live objects fill it" {
-  var heap = Collector(16)
+  var heap = Collector(16, 0)
   first = heap.store("first")
   _ = heap.store("")
   expect heap.allocate(each(0, 1, 1 << 32, 1 << 56)) fails :ordinary_space_full
@@ -33,7 +33,7 @@ test "a space is full only when its live objects fill it" {
 }
 
 test "an object lives until its last handle is released" {
-  var heap = Collector(64)
+  var heap = Collector(64, 0)
   first = heap.store("shared")
   second = heap.share(first)
   heap.release(first)
@@ -42,7 +42,7 @@ test "an object lives until its last handle is released" {
 }
 
 test "a released handle doesn't reach the object that takes its place" {
-  var heap = Collector(64)
+  var heap = Collector(64, 0)
   stale = heap.store("old")
   heap.release(stale)
   heap.collect()
@@ -54,7 +54,7 @@ test "a released handle doesn't reach the object that takes its place" {
 }
 
 test "a write stays inside its object" {
-  var heap = Collector(64)
+  var heap = Collector(64, 0)
   handle = heap.store("abcd")
   expect heap.write(handle, each(-1, 3, Int.max_value(), Int.min_value()), "xy") fails :out_of_range
   heap.write(handle, 2, "xy")

@@ -1,7 +1,7 @@
 import scrubheap { Collector }
 
 test "an object lives as long as a slot leads to it" {
-  var heap = Collector(64)
+  var heap = Collector(64, 0)
   form = heap.allocate(4, slots: 2)
   heap.write(form, 0, "form")
   town = heap.store("Leeds")
@@ -20,7 +20,7 @@ test "an object lives as long as a slot leads to it" {
 }
 
 test "a cycle that nobody holds is collected" {
-  var heap = Collector(64)
+  var heap = Collector(64, 0)
   pair = [heap.allocate(4, slots: 1), heap.allocate(4, slots: 1)]
   for at, handle in pair {
     heap.write(handle, 0, "ring")
@@ -36,7 +36,7 @@ test "a cycle that nobody holds is collected" {
 }
 
 test "a refused change leaves the slot as it was" {
-  var heap = Collector(64)
+  var heap = Collector(64, 0)
   owner = heap.allocate(0, slots: 1)
   stale = heap.store("target")
   heap.set(owner, 0, stale)

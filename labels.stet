@@ -1,0 +1,39 @@
+// What it means for an object to be sensitive.
+
+// A length of time, or a time counted from when the collector was made.
+pub type Span = Duration where it >= 0s
+
+// What the caller asks for a secret.
+pub data Policy {
+  // How long its bytes may stay in memory once it's dead.
+  delay: Span,
+  // How long it should stay reachable. After that, the audit lists it.
+  expected_life: Span,
+}
+
+// What a sensitive object carries. It has an end in place of a life, so a copy gets no extra time.
+pub data Label { delay: Span, expected_until: Span }
+
+pub fn Policy.label_at(self, now: Span) -> Label {
+  Label { delay: @delay, expected_until: now + @expected_life }
+}
+
+// Whether a label asks at least as much as another. An ordinary object has none, and asks nothing.
+pub spec fn covers(label: Label?, other: Label?) -> Bool {
+  asked = other else return true
+  label is some(own) and own.delay <= asked.delay and own.expected_until <= asked.expected_until
+}
+
+// The label of something that's built from two objects.
+pub fn stricter(first: Label?, second: Label?) -> Label? {
+  claim covers(result, first) and covers(result, second)
+
+  // It's no stricter than it has to be.
+  claim every other: Label? {
+    if covers(other, first) and covers(other, second) { covers(other, result) }
+  }
+
+  a = first else return second
+  b = second else return first
+  Label { delay: min(a.delay, b.delay), expected_until: min(a.expected_until, b.expected_until) }
+}

@@ -1,0 +1,17 @@
+import scrubheap { Collector, Handle, Policy }
+
+pub const id_number = "QQ123456C"
+
+pub fn policy(delay: Duration, expected_life: Duration = 1h) -> Policy {
+  Policy { delay, expected_life }
+}
+
+pub fn is_zeroed(heap: Collector, address: Int, size: Int) -> Bool {
+  List.filled_by(size, at => heap.byte_at(address + at)).all(byte => byte == 0)
+}
+
+// Stores a reference and gives up the target's handle, so that only the slot holds it.
+pub fn attach(edit heap: Collector, owner: Handle, slot: Int, target: Handle) {
+  heap.set(owner, slot, target)
+  heap.release(target)
+}
