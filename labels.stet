@@ -19,7 +19,7 @@ pub fn Policy.label_at(self, now: Span) -> Label {
 }
 
 // Whether a label asks at least as much as another. An ordinary object has none, and asks nothing.
-pub spec fn covers(label: Label?, other: Label?) -> Bool {
+pub fn covers(label: Label?, other: Label?) -> Bool {
   asked = other else return true
   label is some(own) and own.delay <= asked.delay and own.expected_until <= asked.expected_until
 }

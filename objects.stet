@@ -1,6 +1,6 @@
 // The objects, and the simulated memory that they live in. An object is known by its place in a
 // table, so moving it changes one offset and none of the references to it.
-import ./labels { Label, stricter }
+import ./labels { Label, covers, stricter }
 import ./links { LinkId, Links, no_link }
 import ./space { Capacity, Space }
 
@@ -52,7 +52,7 @@ pub fn Objects.room(self, is_sensitive: Bool) -> Int {
 }
 
 // How much of a space an object takes.
-pub fn footprint(byte_count: Size, slot_count: Size) -> Int {
+pub fn footprint(byte_count: Int, slot_count: Int) -> Int {
   max(slot_count * slot_size + byte_count, 1).round_up(alignment)
 }
 
@@ -124,6 +124,22 @@ pub fn Objects.write(edit self, id: Id, at: Size, bytes: [u8]) {
 
   offset = @table[id].bytes_offset() + at
   @space_of(id).write(offset, bytes)
+}
+
+// Copies straight from one block to the other, so that no buffer is left with the bytes.
+pub fn Objects.copy_bytes(edit self, source: Id, from: Size, target: Id, to: Size, size: Size) {
+  require from + size <= @byte_count(source), to + size <= @byte_count(target)
+
+  // Every copy comes through here, so none can lose its label.
+  require covers(@label(target), @label(source))
+
+  start = @table[source].bytes_offset() + from
+  offset = @table[target].bytes_offset() + to
+  if @label(source) is none and @label(target) is not none {
+    @sensitive.write(offset, @ordinary.active[start..start + size])
+  } else {
+    @space_of(target).copy_within(start, offset, size)
+  }
 }
 
 // The object that a slot refers to.

@@ -2,7 +2,7 @@
 
 pub module
 
-import ./labels
+import ./labels { covers, stricter }
 import ./objects { Id, Objects }
 import ./roots { Roots }
 import ./space
@@ -89,6 +89,62 @@ pub fn Collector.write(edit self, handle: Handle, at: Int, bytes: [u8]) fails Pr
   @objects.write(@find_range(handle, at, bytes.size), at, bytes)
 }
 
+// Makes an object with the same bytes, references and label. What it refers to isn't copied.
+pub fn Collector.duplicate(edit self, source: Handle) -> Handle fails Problem { @concat([source]) }
+
+// Makes an object with the bytes of all the parts, their references, and the strictest of their
+// labels.
+pub fn Collector.concat(edit self, parts: [Handle]) -> Handle fails Problem {
+  sources = parts.map(handle => @find(handle))
+  size = sources.sum(source => Int(@objects.byte_count(source)))
+  slots = sources.sum(source => Int(@objects.slot_count(source)))
+  whole = @add(size, slots, strictest_label(@objects, sources))
+
+  var at = 0, next_slot = 0
+  for source in sources {
+    @objects.copy_bytes(source, 0, whole, at, @objects.byte_count(source))
+    at += @objects.byte_count(source)
+    for slot in 0..@objects.slot_count(source) {
+      @objects.set_target(whole, next_slot, @objects.target(source, slot))
+      next_slot += 1
+    }
+  }
+
+  @hold(whole)
+}
+
+fn strictest_label(all: Objects, sources: [Id]) -> Label? {
+  claim every source in sources { covers(result, all.label(source)) }
+  claim (result is none) == sources.all(source => all.label(source) is none)
+
+  var strictest: Label? = none
+  for source in sources { strictest = stricter(strictest, all.label(source)) }
+  strictest
+}
+
+// Makes an object with `size` of the source's bytes, from `at` on, and with its label.
+pub fn Collector.slice(edit self, source: Handle, at: Int, size: Int) -> Handle fails Problem {
+  source_id = @find_range(source, at, size)
+  piece = @add(size, 0, @objects.label(source_id))
+  @objects.copy_bytes(source_id, at, piece, 0, size)
+  @hold(piece)
+}
+
+// Copies bytes into an object that already exists, which takes the stricter of the two labels.
+pub fn Collector.copy_bytes(
+  edit self,
+  source: Handle,
+  from: Int,
+  target: Handle,
+  to: Int,
+  size: Int,
+) fails Problem {
+  source_id = @find_range(source, from, size)
+  target_id = @find_range(target, to, size)
+  if @objects.label(source_id) is some(label) { @tighten(target_id, label) }
+  @objects.copy_bytes(source_id, from, target_id, to, size)
+}
+
 pub fn Collector.slot_count(self, handle: Handle) -> Size fails Problem {
   @objects.slot_count(@find(handle))
 }
@@ -146,7 +202,7 @@ fn Collector.hold(edit self, id: Id) -> Handle {
 }
 
 // Nothing holds the new object yet, so the caller mustn't collect before something does.
-fn Collector.add(edit self, size: Size, slots: Size, label: Label?) -> Id fails Problem {
+fn Collector.add(edit self, size: Int, slots: Int, label: Label?) -> Id fails Problem {
   @make_room(objects.footprint(size, slots), is_sensitive: label is not none)
   @objects.add(size, slots, label)
 }

@@ -44,6 +44,13 @@ pub fn Space.write(edit self, offset: Size, bytes: [u8]) {
   @active[offset..offset + bytes.size].copy_from(bytes)
 }
 
+// The two ranges may overlap.
+pub fn Space.copy_within(edit self, from: Size, to: Size, size: Size) {
+  require from + size <= @used, to + size <= @used
+
+  @active.copy_items(from, to, size)
+}
+
 // Zeroes a block whose object has moved to another space.
 pub fn Space.erase(edit self, offset: Size, size: Size) {
   require offset + size <= @used
