@@ -5,7 +5,12 @@ const unmarked: u32 = 0
 const reached: u32 = 1
 
 // Totals since the collector was made.
-pub data Stats { collections: Int = 0, objects_traced: Int = 0, bytes_moved: Int = 0 }
+pub data Stats {
+  collections: Int = 0,
+  scrubs: Int = 0,
+  objects_traced: Int = 0,
+  bytes_moved: Int = 0,
+}
 
 pub fn Objects.collect(edit self) {
   @mark_reachable()

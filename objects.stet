@@ -4,7 +4,7 @@ import ./labels { Label, covers, stricter }
 import ./links { LinkId, Links, no_link }
 import ./space { Capacity, Space }
 
-part collection
+part collection, scrub
 
 // Each object takes at least `alignment` bytes of a space, so there are too few to overflow this.
 pub type Id = u32

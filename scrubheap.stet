@@ -165,6 +165,9 @@ pub fn Collector.set(edit self, owner: Handle, slot: Int, target: Handle?) fails
 // Moves every live object, and zeroes all the rest of memory.
 pub fn Collector.collect(edit self) { @objects.collect() }
 
+// Moves the live secrets and zeroes the dead ones. Ordinary objects stay where they are.
+pub fn Collector.scrub(edit self) { @objects.scrub() }
+
 pub fn Collector.stats(self) -> Stats { @objects.stats }
 
 // The simulated address of the object's first byte, until it next moves.
@@ -214,7 +217,7 @@ fn Collector.tighten(edit self, id: Id, label: Label) fails Problem {
 
 fn Collector.make_room(edit self, size: Int, is_sensitive: Bool) fails Problem {
   if size <= @objects.room(is_sensitive) { return }
-  @collect()
+  if is_sensitive { @scrub() } else { @collect() }
   if size <= @objects.room(is_sensitive) { return }
   fail if is_sensitive { Problem.sensitive_space_full } else { Problem.ordinary_space_full }
 }

@@ -6,7 +6,7 @@ test "no byte of a secret stays at its old address" {
   secret = heap.store(id_number, policy(5s))
   for _ in 0..3 {
     before = heap.address(secret)
-    heap.collect()
+    if each(true, false) { heap.collect() } else { heap.scrub() }
     expect is_zeroed(heap, before, id_number.size)
     expect heap.expose(secret) == id_number.bytes and heap.count_copies(id_number) == 1
   }
