@@ -39,8 +39,8 @@ pub fn Objects.collect(edit self) {
 
 // Moves the secrets that haven't been removed, and zeroes the half that they were in.
 fn Objects.move_secrets(edit self) {
-  @secrets.retain(secret => @table[secret.id].home is not :vacant)
-  for position, secret in @secrets {
+  @secrets.retain(id => @table[id].home is not :vacant)
+  for position, secret in @secrets.entries {
     edit object = @table[secret.id]
     object.home = :sensitive(u32(position))
     object.offset = @sensitive.keep(object.offset, object.footprint())

@@ -1,7 +1,8 @@
 // The objects, and the simulated memory that they live in. An object is known by its place in a
 // table, so moving it changes one offset and none of the references to it.
-import ./labels { Label, covers, stricter }
+import ./labels { Label, Span, covers }
 import ./links { LinkId, Links, no_link }
+import ./secrets { Secrets }
 import ./space { Capacity, Space }
 
 part collection, scrub
@@ -14,8 +15,6 @@ const slot_size = 4
 
 // A sensitive object has its position in the list of secrets.
 type Home = vacant | ordinary | sensitive(u32)
-
-type Secret { id: Id, label: Label }
 
 // Its block of memory has its slots, and then its bytes.
 type Object {
@@ -33,7 +32,7 @@ pub type Objects {
   table: List<Object> = [],
   vacancies: List<Id> = [],
   links: Links = Links(),
-  secrets: List<Secret> = [],
+  secrets: Secrets = Secrets(),
   ordinary: Space,
   sensitive: Space,
   pub readonly stats: Stats = Stats {},
@@ -69,7 +68,7 @@ pub fn Objects.add(edit self, byte_count: Size, slot_count: Size, label: Label?)
   id = @vacancies.pop() else u32(@table.size)
   size = footprint(byte_count, slot_count)
   object = Object {
-    home: if label is some(own) { @add_secret(id, own) } else { :ordinary },
+    home: if label is some(own) { :sensitive(@secrets.add(id, own)) } else { :ordinary },
     offset: if label is none { @ordinary.allocate(size) } else { @sensitive.allocate(size) },
     byte_count: u32(byte_count),
     slot_count: u32(slot_count),
@@ -79,13 +78,8 @@ pub fn Objects.add(edit self, byte_count: Size, slot_count: Size, label: Label?)
   id
 }
 
-fn Objects.add_secret(edit self, id: Id, label: Label) -> Home {
-  @secrets.push(Secret { id, label })
-  :sensitive(u32(@secrets.size - 1))
-}
-
 pub fn Objects.label(self, id: Id) -> Label? {
-  if @table[id].home is :sensitive(position) { @secrets[position].label } else { none }
+  if @table[id].home is :sensitive(position) { @secrets.entries[position].label } else { none }
 }
 
 // Makes an object at least as sensitive as the label says. If it was ordinary, it moves to the
@@ -93,7 +87,7 @@ pub fn Objects.label(self, id: Id) -> Label? {
 pub fn Objects.tighten(edit self, id: Id, label: Label) {
   object = @table[id]
   if object.home is :sensitive(position) {
-    @secrets[position].label = stricter(@secrets[position].label, label) else never
+    @secrets.tighten(position, label)
     return
   }
 
@@ -102,12 +96,20 @@ pub fn Objects.tighten(edit self, id: Id, label: Label) {
   offset = @sensitive.allocate(size)
   @sensitive.write(offset, @ordinary.active[start..start + size])
   @ordinary.erase(start, size)
-  @table[id] = Object { ..object, home: @add_secret(id, label), offset }
+  @table[id] = Object { ..object, home: :sensitive(@secrets.add(id, label)), offset }
 }
 
 pub fn Objects.hold(edit self, id: Id) { @table[id].handle_count += 1 }
 
 pub fn Objects.release(edit self, id: Id) { @table[id].handle_count -= 1 }
+
+// A reference to this object has just been dropped. Returns the shortest delay of the secrets that
+// could have died with it, or none if none could.
+pub fn Objects.delay_at_risk(self, id: Id) -> Span? {
+  object = @table[id]
+  if object.handle_count > 0 { return none }
+  if object.slot_count == 0 { @label(id)?.delay } else { @secrets.shortest_delay }
+}
 
 pub fn Objects.byte_count(self, id: Id) -> Size { @table[id].byte_count }
 

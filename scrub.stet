@@ -15,7 +15,7 @@ type Search { suspects: List<Suspect> = [], dependents: List<Dependent> = [] }
 
 pub fn Objects.scrub(edit self) {
   var search = Search {}
-  for secret in @secrets { _ = search.include(secret.id, edit @table[secret.id].mark) }
+  for secret in @secrets.entries { _ = search.include(secret.id, edit @table[secret.id].mark) }
 
   var next = 0
   while next < search.suspects.size {

@@ -5,6 +5,7 @@ pub module
 import ./labels { covers, stricter }
 import ./objects { Id, Objects }
 import ./roots { Roots }
+import ./schedule { Schedule }
 import ./space
 
 pub type Capacity = space.Capacity
@@ -30,18 +31,26 @@ Problem is Shown {
 }
 
 // It's unique, since a copy of a collector would be a copy of all its secrets.
-pub unique type Collector { objects: Objects, roots: Roots, now: Span }
+pub unique type Collector { objects: Objects, roots: Roots, schedule: Schedule }
+  // No call returns with a scrub still due.
+  claim every pub method {
+    if not (old @schedule).is_due() { not @schedule.is_due() }
+  }
 
 // A capacity is how many bytes of live objects fit. Twice as much memory is taken, at once.
 pub fn Collector.new(ordinary_capacity: Capacity, sensitive_capacity: Capacity) -> Collector {
-  Collector { objects: Objects(ordinary_capacity, sensitive_capacity), roots: Roots(), now: 0s }
+  Collector {
+    objects: Objects(ordinary_capacity, sensitive_capacity),
+    roots: Roots(),
+    schedule: Schedule(),
+  }
 }
 
 // Makes an object with `size` bytes of zeros, and empty slots for references to other objects.
 // With a policy, it's sensitive.
 pub fn Collector.allocate(edit self, size: Size, slots: Size = 0, policy: Policy? = none) -> Handle
     fails Problem {
-  @hold(@add(size, slots, policy.map(asked => asked.label_at(@now))))
+  @hold(@add(size, slots, policy.map(asked => asked.label_at(@now()))))
 }
 
 // Makes an object that holds these bytes. With a policy, it's sensitive.
@@ -53,7 +62,7 @@ pub fn Collector.store(edit self, bytes: [u8], policy: Policy? = none) -> Handle
 
 // Makes an object sensitive. If it already is, it keeps the stricter delay and the earlier end.
 pub fn Collector.label(edit self, handle: Handle, policy: Policy) fails Problem {
-  @tighten(@find(handle), policy.label_at(@now))
+  @tighten(@find(handle), policy.label_at(@now()))
 }
 
 // Returns none for an ordinary object.
@@ -67,6 +76,7 @@ pub fn Collector.share(edit self, handle: Handle) -> Handle fails Problem { @hol
 pub fn Collector.release(edit self, handle: Handle) fails Problem {
   id = @roots.remove(handle) else fail :released
   @objects.release(id)
+  @note_drop(id)
 }
 
 pub fn Collector.size(self, handle: Handle) -> Size fails Problem {
@@ -159,14 +169,42 @@ pub fn Collector.get(edit self, owner: Handle, slot: Int) -> Handle? fails Probl
 pub fn Collector.set(edit self, owner: Handle, slot: Int, target: Handle?) fails Problem {
   id = @find_slot(owner, slot)
   target_id: Id? = if target is some(handle) { @find(handle) } else { none }
+  previous = @objects.target(id, slot)
   @objects.set_target(id, slot, target_id)
+  if previous is some(dropped) { @note_drop(dropped) }
 }
 
+// The time since the collector was made, which only `advance` changes.
+pub fn Collector.now(self) -> Span { @schedule.now }
+
+// Moves the clock on, and scrubs if a dead secret's delay may have run out.
+pub fn Collector.advance(edit self, elapsed: Span) {
+  claim @now() == (old self).now() + elapsed
+  claim if (old self).next_deadline() is some(deadline) and deadline <= @now() {
+    Objects.scrub called
+  } else {
+    @next_deadline() == (old self).next_deadline()
+  }
+
+  @schedule.advance(elapsed)
+  @scrub_if_due()
+}
+
+// When `advance` will next scrub, or none if no secret can be dead. Any call that releases a handle
+// or sets a slot may bring it forward.
+pub fn Collector.next_deadline(self) -> Span? { @schedule.deadline }
+
 // Moves every live object, and zeroes all the rest of memory.
-pub fn Collector.collect(edit self) { @objects.collect() }
+pub fn Collector.collect(edit self) {
+  @objects.collect()
+  @schedule.clear()
+}
 
 // Moves the live secrets and zeroes the dead ones. Ordinary objects stay where they are.
-pub fn Collector.scrub(edit self) { @objects.scrub() }
+pub fn Collector.scrub(edit self) {
+  @objects.scrub()
+  @schedule.clear()
+}
 
 pub fn Collector.stats(self) -> Stats { @objects.stats }
 
@@ -202,6 +240,17 @@ fn Collector.find_slot(self, handle: Handle, slot: Int) -> Id fails Problem {
 fn Collector.hold(edit self, id: Id) -> Handle {
   @objects.hold(id)
   @roots.add(id)
+}
+
+// Has to follow each drop of a reference, since that's the only way for a secret to die.
+fn Collector.note_drop(edit self, id: Id) {
+  delay = @objects.delay_at_risk(id) else return
+  @schedule.scrub_within(delay)
+  @scrub_if_due()
+}
+
+fn Collector.scrub_if_due(edit self) {
+  if @schedule.is_due() { @scrub() }
 }
 
 // Nothing holds the new object yet, so the caller mustn't collect before something does.

@@ -1,0 +1,35 @@
+// The sensitive objects that are in memory, dead or alive, with their labels.
+import ./labels { Label, Span, stricter }
+import ./objects { Id }
+
+pub data Secret { id: Id, label: Label }
+
+pub type Secrets {
+  pub readonly entries: List<Secret> = [],
+  pub readonly shortest_delay: Span? = none,
+}
+  // Deadlines are set by this delay, so no secret may need a shorter one.
+  claim every secret in @entries {
+    @shortest_delay is some(delay) and delay <= secret.label.delay
+  }
+
+pub fn Secrets.new() -> Secrets { Secrets {} }
+
+// Returns the secret's position, which lasts until the next `retain`.
+pub fn Secrets.add(edit self, id: Id, label: Label) -> u32 {
+  @entries.push(Secret { id, label })
+  @shortest_delay = shorter(@shortest_delay, label.delay)
+  u32(@entries.size - 1)
+}
+
+pub fn Secrets.tighten(edit self, position: u32, label: Label) {
+  @entries[position].label = stricter(@entries[position].label, label) else never
+  @shortest_delay = shorter(@shortest_delay, label.delay)
+}
+
+pub fn Secrets.retain(edit self, is_kept: fn(Id) -> Bool) {
+  @entries.retain(secret => is_kept(secret.id))
+  @shortest_delay = @entries.min_by(secret => secret.label.delay)?.label.delay
+}
+
+fn shorter(known: Span?, delay: Span) -> Span { min(known else delay, delay) }

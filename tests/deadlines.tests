@@ -1,0 +1,98 @@
+import scrubheap { Collector, Label }
+import ./helpers { attach, id_number, policy }
+
+test "a dead secret is zeroed when its delay runs out, counting from its death" {
+  var heap = Collector(64, 64)
+  secret = heap.store(id_number, policy(5s))
+  heap.advance(1m)
+  heap.release(secret)
+  expect heap.next_deadline() == 65s
+  heap.advance(5s - 1us)
+  expect heap.stats().scrubs == 0
+  heap.advance(each(1us, 1h))
+  expect heap.count_copies(id_number) == 0 and heap.next_deadline() is none
+}
+
+test "a secret that dies with its form, or by losing its slot, meets its deadline" {
+  var heap = Collector(64, 64)
+  form = heap.allocate(0, slots: 1)
+  attach(edit heap, form, 0, heap.store(id_number, policy(5s)))
+  other = heap.store("other")
+  heap.advance(1m)
+  expect heap.count_copies(id_number) == 1
+  match each(0..3) {
+    0 => heap.release(form)
+    1 => heap.set(form, 0, none)
+    else => heap.set(form, 0, other)
+  }
+
+  heap.advance(5s)
+  expect heap.count_copies(id_number) == 0 and heap.stats().collections == 0
+}
+
+test "a lenient secret doesn't delay a strict one that it holds" {
+  var heap = Collector(64, 64)
+  form = heap.allocate(0, slots: 1, policy: policy(1h))
+  secret = heap.store(id_number, policy(1h))
+  heap.label(secret, policy(1s))
+  attach(edit heap, form, 0, secret)
+  heap.advance(1m)
+  heap.release(form)
+  heap.advance(1s)
+  expect heap.count_copies(id_number) == 0
+}
+
+test "a secret with no delay is zeroed by the call that kills it" {
+  var heap = Collector(64, 64)
+  heap.release(heap.store(id_number, policy(0s)))
+  expect heap.count_copies(id_number) == 0
+}
+
+test "later deaths share the first one's scrub, and don't put it off" {
+  var heap = Collector(64, 1024)
+  for _ in 0..5 {
+    heap.release(heap.store(id_number, policy(5s)))
+    heap.advance(1s)
+  }
+
+  expect heap.count_copies(id_number) == 0 and heap.stats().scrubs == 1
+}
+
+test "nothing is scheduled unless a secret could have died" {
+  var heap = Collector(64, 64)
+  heap.release(heap.allocate(0, slots: 1))
+  secret = heap.store(id_number, policy(0s))
+  heap.release(heap.share(secret))
+  heap.release(heap.store("plain"))
+  heap.advance(24h)
+  expect heap.stats().scrubs == 0
+}
+
+test "a strict secret stops setting the pace once it's gone" {
+  var heap = Collector(64, 64)
+  _ = heap.store("lenient", policy(1h))
+  heap.release(heap.store(id_number, policy(1s)))
+  heap.collect()
+  expect heap.next_deadline() is none
+  heap.release(heap.allocate(0, slots: 1))
+  expect heap.next_deadline() == 1h
+}
+
+test "a copy doesn't start a new expected life" {
+  var heap = Collector(64, 64)
+  heap.advance(1m)
+  secret = heap.store(id_number, policy(5s, 10s))
+  heap.advance(8s)
+  twin = heap.duplicate(secret)
+  expect heap.label_of(twin) == Label { delay: 5s, expected_until: 70s }
+}
+
+test "a secret is still zeroed at the far end of the clock" {
+  var heap = Collector(64, 64)
+  forever = Duration.from_ms(Int.max_value())
+  secret = heap.store(id_number, policy(forever, forever))
+  heap.advance(each(0s, 1s, forever))
+  heap.release(secret)
+  heap.advance(forever)
+  expect heap.count_copies(id_number) == 0
+}
