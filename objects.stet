@@ -99,6 +99,9 @@ pub fn Objects.tighten(edit self, id: Id, label: Label) {
   @table[id] = Object { ..object, home: :sensitive(@secrets.add(id, label)), offset }
 }
 
+// Every id is less than this.
+pub fn Objects.id_limit(self) -> Size { @table.size }
+
 pub fn Objects.hold(edit self, id: Id) { @table[id].handle_count += 1 }
 
 pub fn Objects.release(edit self, id: Id) { @table[id].handle_count -= 1 }

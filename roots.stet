@@ -3,11 +3,13 @@ import ./objects { Id }
 
 // The serial number is never reused, so a released handle can't reach whatever took its place.
 // Nothing ties a handle to one collector, so use it only with the one that it came from.
-pub type Handle { index: u32, serial: Int }
+pub type Handle { index: u32, pub readonly serial: Int }
 
 pub Handle is Equal
 
-type Root { serial: Int, object: Id }
+pub data Holder { handle: Handle, name: Text, object: Id }
+
+type Root { serial: Int, object: Id, name: Text = "" }
 
 // No handle has this serial number.
 const vacant = 0
@@ -38,4 +40,24 @@ pub fn Roots.remove(edit self, handle: Handle) -> Id? {
   @entries[handle.index].serial = vacant
   @vacancies.push(handle.index)
   object
+}
+
+// Returns false if the handle has been released.
+pub fn Roots.name(edit self, handle: Handle, name: Str) -> Bool {
+  if @get(handle) is none { return false }
+  @entries[handle.index].name = name
+  true
+}
+
+// Every handle that's held. Those with names come first, so that an audit prefers them.
+pub fn Roots.holders(self) -> List<Holder> {
+  var named = List<Holder>(), unnamed = List<Holder>()
+  for index, root in @entries {
+    if root.serial == vacant { continue }
+    handle = Handle { index: u32(index), serial: root.serial }
+    edit holders = if root.name.is_empty() { unnamed } else { named }
+    holders.push(Holder { handle, name: root.name, object: root.object })
+  }
+
+  named + unnamed
 }

@@ -2,6 +2,7 @@
 
 pub module
 
+import ./audit
 import ./labels { covers, stricter }
 import ./objects { Id, Objects }
 import ./roots { Roots }
@@ -9,7 +10,9 @@ import ./schedule { Schedule }
 import ./space
 
 pub type Capacity = space.Capacity
+pub type Finding = audit.Finding
 pub type Handle = roots.Handle
+pub type HoldingPath = audit.HoldingPath
 pub type Label = labels.Label
 pub type Policy = labels.Policy
 pub type Span = labels.Span
@@ -204,6 +207,16 @@ pub fn Collector.collect(edit self) {
 pub fn Collector.scrub(edit self) {
   @objects.scrub()
   @schedule.clear()
+}
+
+// Names a handle, for the paths in an audit.
+pub fn Collector.name(edit self, handle: Handle, name: Str) fails Problem {
+  if not @roots.name(handle, name) { fail :released }
+}
+
+// Lists the secrets that are reachable past their expected life, with the most overdue first.
+pub fn Collector.audit(self) -> List<Finding> {
+  audit.overdue_secrets(@objects, @roots.holders(), @now())
 }
 
 pub fn Collector.stats(self) -> Stats { @objects.stats }

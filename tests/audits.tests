@@ -1,0 +1,68 @@
+import scrubheap { Collector }
+import ./helpers { attach, id_number, policy }
+
+fn report(heap: Collector) -> List<Text> { heap.audit().map(finding => "{finding}") }
+
+test "a secret is listed with its path, from just after its expected life until it's dead" {
+  var heap = Collector(64, 64)
+  sessions = heap.allocate(0, slots: 4)
+  heap.name(sessions, "sessions")
+  form = heap.allocate(0, slots: 2)
+  attach(edit heap, form, 1, heap.store(id_number, policy(1h, 10s)))
+  attach(edit heap, sessions, 3, form)
+  heap.advance(10s)
+  expect report(heap).is_empty()
+
+  heap.advance(2s)
+  expect report(heap) == ["sessions[3][1] holds a secret of 9 bytes, 2s overdue"]
+  expect heap.byte_at(heap.audit()[0].address) == 'Q'
+
+  heap.set(sessions, 3, none)
+  expect report(heap).is_empty() and heap.count_copies(id_number) == 1
+}
+
+test "a forgotten handle is listed, and can be released from its finding" {
+  var heap = Collector(64, 64)
+  named = heap.store("gone")
+  heap.name(named, "an earlier handle")
+  heap.release(named)
+  expect heap.name(named, "again") fails :released
+
+  _ = heap.store(id_number, policy(0s, 0s))
+  heap.advance(1s)
+  expect report(heap) == ["(handle 2) holds a secret of 9 bytes, 1s overdue"]
+  heap.release(heap.audit()[0].path().handle)
+  expect heap.count_copies(id_number) == 0
+}
+
+test "each secret is listed once, by a shortest path, with the most overdue first" {
+  var heap = Collector(64, 64)
+  cache = heap.allocate(0, slots: 3)
+  heap.name(heap.share(cache), "cache")
+  ring = heap.allocate(1, slots: 2, policy: policy(1h, 9s))
+  older = heap.store(id_number, policy(1h, 1s))
+  heap.set(ring, 0, cache)
+  heap.set(ring, 1, older)
+  attach(edit heap, cache, 0, ring)
+  attach(edit heap, cache, 2, older)
+  heap.advance(10s)
+  expect report(heap) == [
+    "cache[2] holds a secret of 9 bytes, 9s overdue",
+    "cache[0] holds a secret of 1 byte, 1s overdue",
+  ]
+}
+
+test "a long list of overdue secrets is audited without writing out every path" {
+  length = 20_000
+  var heap = Collector(0, 8 * length)
+  var head = heap.allocate(0, slots: 1, policy: policy(1h, 0s))
+  for _ in 1..length {
+    node = heap.allocate(0, slots: 1, policy: policy(1h, 0s))
+    attach(edit heap, node, 0, head)
+    head = node
+  }
+
+  heap.advance(1s)
+  findings = heap.audit()
+  expect findings.size == length and findings[length - 1].path().slots.size == length - 1
+}
