@@ -1,0 +1,308 @@
+// Runs the same calls on a collector and on the plain model, and compares them after each one.
+import random
+import scrubheap { Collector, Handle, Policy, Problem }
+import ./model { Limits, Model, Thing, strictest }
+
+// This is small enough that spaces often fill, and that every byte of a slot is below 128. All the
+// bytes that are written are 128 or more, so a dump of memory can tell the two apart.
+const capacity = 192
+
+// Each number is reduced to the range that it picks from.
+type Step =
+  | allocate(u8, u8)
+  | allocate_secret(u8, u8, u8)
+  | write(u8)
+  | label(u8, u8)
+  | share(u8)
+  | release(u8)
+  | set(u8, u8, u8)
+  | clear(u8, u8)
+  | get(u8, u8)
+  | duplicate(u8)
+  | concat(u8, u8)
+  | slice(u8, u8, u8)
+  | copy_bytes(u8, u8, u8)
+  | advance(u8)
+  | collect
+  | scrub
+
+// `handles` is in the order of the model's `held`.
+type Pair { heap: Collector, handles: List<Handle> = [], model: Model = Model {}, writes: Int = 0 }
+
+fn policy_from(pick: u8) -> Policy {
+  Policy { delay: [0s, 1s, 2s, 3s, 5s, 9s, 1m][pick % 7], expected_life: Int(pick % 11) * 1s }
+}
+
+fn Pair.limits_from(self, pick: u8) -> Limits {
+  policy = policy_from(pick)
+  Limits { delay: policy.delay, expected_until: @model.now + policy.expected_life }
+}
+
+fn Pair.held(self, pick: u8) -> Int { @model.held[Int(pick) % @handles.size] }
+
+fn Pair.handle(self, pick: u8) -> Handle { @handles[Int(pick) % @handles.size] }
+
+fn Pair.thing(self, pick: u8) -> Thing { @model.things[@held(pick)] }
+
+fn Pair.hold(edit self, handle: Handle, thing: Int) {
+  @handles.push(handle)
+  @model.held.push(thing)
+}
+
+// Expects a call to have been refused exactly if the live objects left no room for the thing.
+fn Pair.check_room(self, thing: Thing, refusal: Problem?) {
+  is_sensitive = thing.limits is not none
+  full: Problem = if is_sensitive { :sensitive_space_full } else { :ordinary_space_full }
+  fits = @model.live_footprint(is_sensitive) + thing.footprint() <= capacity
+  expect refusal == if fits { none } else { some(full) }
+}
+
+fn Pair.create(edit self, take thing: Thing, make: fn(edit Collector) -> Handle fails Problem) {
+  handle = make(edit @heap) catch problem {
+    @check_room(thing, problem)
+    return
+  }
+
+  @check_room(thing, none)
+  @hold(handle, @model.things.size)
+  @model.things.push(thing)
+}
+
+// Makes a call that adds limits to a thing, and returns whether there was room for that.
+fn Pair.restrict(
+  edit self,
+  pick: u8,
+  limits: Limits?,
+  call: fn(edit Collector) fails Problem,
+) -> Bool {
+  before = @thing(pick)
+  after = Thing { ..before, limits: strictest([before.limits, limits]) }
+  has_to_move = before.limits is none and limits is not none
+  call(edit @heap) catch problem {
+    expect has_to_move
+    @check_room(after, problem)
+    return false
+  }
+
+  if has_to_move { @check_room(after, none) }
+  @model.things[@held(pick)] = after
+  true
+}
+
+// Gives an object bytes that few others have.
+fn Pair.write(edit self, pick: u8) {
+  bytes = List.filled_by(@thing(pick).bytes.size, at => u8(128 + (@writes + at) % 128))
+  @writes += bytes.size
+  @heap.write(@handle(pick), 0, bytes)
+  @model.things[@held(pick)].bytes = bytes
+}
+
+fn Pair.allocate(edit self, size: Size, slots: Size, policy_pick: u8?) {
+  limits = policy_pick.map(pick => @limits_from(pick))
+  thing = Thing { bytes: List.filled(size, u8(0)), slots: List.filled(slots, none), limits }
+  count = @handles.size
+  @create(thing, (edit heap) => heap.allocate(size, slots, policy_pick.map(policy_from)))
+  if @handles.size == count { return }
+  expect @heap.expose(@handles[count]).all(byte => byte == 0)
+  @write(u8(count))
+}
+
+fn Pair.set(edit self, owner: u8, slot_pick: u8, target: u8?) {
+  if @thing(owner).slots.is_empty() { return }
+  slot = Int(slot_pick) % @thing(owner).slots.size
+  @heap.set(@handle(owner), slot, target.map(pick => @handle(pick)))
+  @model.things[@held(owner)].slots[slot] = target.map(pick => @held(pick))
+}
+
+fn Pair.get(edit self, owner: Handle, thing: Int, slot: Int) {
+  found = @heap.get(owner, slot)
+  expected = @model.things[thing].slots[slot]
+  expect (found is none) == (expected is none)
+  if found is some(handle) and expected is some(target) { @hold(handle, target) }
+}
+
+fn Pair.take_step(edit self, step: Step) {
+  // A pick has to be able to name any handle.
+  if @handles.size > 255 { return }
+  if @handles.is_empty()
+      and step is not (:allocate(_, _) | :allocate_secret(_, _, _) | :advance(_)) {
+    return
+  }
+
+  match step {
+    :allocate(size, slots) => @allocate(size % 10, slots % 4, none)
+    :allocate_secret(size, slots, policy) => @allocate(size % 10, slots % 3, policy)
+    :write(pick) => @write(pick)
+    :label(pick, policy) => {
+      handle = @handle(pick)
+      _ = @restrict(
+        pick,
+        @limits_from(policy),
+        (edit heap) => heap.label(handle, policy_from(policy)),
+      )
+    }
+    :share(pick) => @hold(@heap.share(@handle(pick)), @held(pick))
+    :release(pick) => {
+      position = Int(pick) % @handles.size
+      @heap.release(@handles.remove(position))
+      @model.held.remove(position)
+    }
+    :set(owner, slot, target) => @set(owner, slot, target)
+    :clear(owner, slot) => @set(owner, slot, none)
+    :get(owner, slot) => if not @thing(owner).slots.is_empty() {
+      @get(@handle(owner), @held(owner), Int(slot) % @thing(owner).slots.size)
+    }
+    :duplicate(pick) => {
+      handle = @handle(pick)
+      @create(@thing(pick), (edit heap) => heap.duplicate(handle))
+    }
+    :concat(first, second) => {
+      (a, b) = (@thing(first), @thing(second))
+      parts = [@handle(first), @handle(second)]
+      limits = strictest([a.limits, b.limits])
+      whole = Thing { bytes: a.bytes + b.bytes, slots: a.slots + b.slots, limits }
+      @create(whole, (edit heap) => heap.concat(parts))
+    }
+    :slice(pick, start, length) => {
+      (handle, source) = (@handle(pick), @thing(pick))
+      at = Int(start) % (source.bytes.size + 1)
+      size = Int(length) % (source.bytes.size - at + 1)
+      piece = Thing { bytes: source.bytes[at..at + size].list(), limits: source.limits }
+      @create(piece, (edit heap) => heap.slice(handle, at, size))
+    }
+    :copy_bytes(source_pick, target_pick, length) => {
+      // The end of the source goes to the start of the target.
+      (source, target) = (@handle(source_pick), @handle(target_pick))
+      bytes = @thing(source_pick).bytes
+      size = Int(length) % (min(bytes.size, @thing(target_pick).bytes.size) + 1)
+      from = bytes.size - size
+      limits = @thing(source_pick).limits
+      if @restrict(
+        target_pick,
+        limits,
+        (edit heap) => heap.copy_bytes(source, from, target, 0, size),
+      ) {
+        @model.things[@held(target_pick)].bytes[..size].copy_from(bytes[from..])
+      }
+    }
+    :advance(pick) => {
+      elapsed = Int(pick % 4) * 500ms
+      @heap.advance(elapsed)
+      @model.now += elapsed
+    }
+    :collect => @heap.collect()
+    :scrub => @heap.scrub()
+  }
+
+  @model.record_deaths()
+}
+
+fn Pair.check_objects(self) {
+  for position, handle in @handles {
+    thing = @model.things[@model.held[position]]
+    label = @heap.label_of(handle)
+    expect @heap.expose(handle) == thing.bytes and @heap.slot_count(handle) == thing.slots.size
+    expect label?.delay == thing.limits?.delay
+    expect label?.expected_until == thing.limits?.expected_until
+  }
+}
+
+// Every byte in a space has to be accounted for by an object that may still be there. So this
+// notices a copy that a move left behind, a secret in the wrong space, and one that's zeroed late.
+fn Pair.check_memory(self, is_sensitive: Bool) {
+  var allowed = [0; 256]
+  for thing in @model.things {
+    if (thing.limits is not none) != is_sensitive or not thing.may_be_in_memory(@model.now) {
+      continue
+    }
+
+    for byte in thing.bytes { allowed[byte] += 1 }
+  }
+
+  start = if is_sensitive { 2 * capacity } else { 0 }
+  for address in start..start + 2 * capacity {
+    byte = @heap.byte_at(address) else panic("the address is in memory")
+    allowed[byte] -= 1
+  }
+
+  expect allowed[128..].all(count => count >= 0)
+}
+
+fn Pair.check_audit(self) {
+  var listed = Set<Int>()
+  distances = @model.distances()
+  findings = @heap.audit()
+  for finding in findings {
+    path = finding.path()
+    var thing = @model.held[@handles.find(path.handle) else panic("a path starts at a handle")]
+    for slot in path.slots {
+      thing = @model.things[thing].slots[slot] else panic("an empty slot")
+    }
+
+    expect @model.things[thing].overdue_by(@model.now) == finding.overdue_by
+    expect distances[thing] == path.slots.size and not listed.has(thing)
+    listed.add(thing)
+  }
+
+  expect listed.size == @model.things.count(thing => thing.overdue_by(@model.now) is not none)
+  expect findings.is_sorted_by(finding => -finding.overdue_by)
+}
+
+// Takes a handle to everything that's reachable. It's left to the end, as it keeps it all alive.
+fn Pair.hold_everything(edit self) {
+  var opened = Set<Int>(), next = 0
+  while next < @handles.size {
+    thing = @model.held[next]
+    if not opened.has(thing) {
+      opened.add(thing)
+      for slot in 0..@model.things[thing].slots.size { @get(@handles[next], thing, slot) }
+    }
+
+    next += 1
+  }
+}
+
+fn compare(steps: [Step]) {
+  var pair = Pair { heap: Collector(capacity, capacity) }
+  for step in steps {
+    pair.take_step(step)
+    pair.check_objects()
+    pair.check_memory(is_sensitive: false)
+    pair.check_memory(is_sensitive: true)
+    pair.check_audit()
+  }
+
+  pair.hold_everything()
+  pair.check_objects()
+}
+
+test "the collector agrees with the model" (steps: List<Step>) { compare(steps) }
+
+// Handles are released about as fast as they're made, so most objects are held through slots.
+fn random_step(edit rng: random.Rng) -> Step {
+  (a, b, c) = (u8(rng.below(256)), u8(rng.below(256)), u8(rng.below(256)))
+  match rng.below(100) {
+    0..=8 => :allocate(a, b)
+    9..=15 => :allocate_secret(a, b, c)
+    16..=17 => :write(a)
+    18..=19 => :label(a, b)
+    20 => :share(a)
+    21..=44 => :release(a)
+    45..=70 => :set(a, b, c)
+    71..=73 => :clear(a, b)
+    74..=79 => :get(a, b)
+    80 => :duplicate(a)
+    81..=82 => :concat(a, b)
+    83 => :slice(a, b, c)
+    84..=85 => :copy_bytes(a, b, c)
+    86..=97 => :advance(a)
+    98 => :collect
+    else => :scrub
+  }
+}
+
+test "the collector agrees with the model over a long run" (seed: u32) {
+  set_time_limit(120s)
+  var rng = random.new(seed)
+  compare(List.filled_by(300, _ => random_step(edit rng)))
+}
