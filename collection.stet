@@ -12,7 +12,15 @@ pub data Stats {
   bytes_moved: Int = 0,
 }
 
+// Every address of the half that was in use holds zero.
+spec fn is_vacated(before: Space, after: Space) -> Bool {
+  after.capacity() == before.capacity()
+    and every offset in 0..before.capacity() { after.byte_at(before.address(offset)) == 0 }
+}
+
 pub fn Objects.collect(edit self) {
+  claim is_vacated(old @ordinary, @ordinary) and is_vacated(old @sensitive, @sensitive)
+
   @mark_reachable()
 
   // Going backward puts the lowest id on top of the vacancies, so new objects fill the table in

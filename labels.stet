@@ -28,6 +28,8 @@ pub fn covers(label: Label?, other: Label?) -> Bool {
 pub fn stricter(first: Label?, second: Label?) -> Label? {
   claim covers(result, first) and covers(result, second)
 
+  claim if first is some(a) and second is some(b) { result?.delay == min(a.delay, b.delay) }
+
   // It's no stricter than it has to be.
   claim every other: Label? {
     if covers(other, first) and covers(other, second) { covers(other, result) }

@@ -14,6 +14,9 @@ type Dependent { suspect: u32, next: u32? }
 type Search { suspects: List<Suspect> = [], dependents: List<Dependent> = [] }
 
 pub fn Objects.scrub(edit self) {
+  claim is_vacated(old @sensitive, @sensitive)
+  claim identical(@ordinary, old @ordinary)
+
   var search = Search {}
   for secret in @secrets.entries { _ = search.include(secret.id, edit @table[secret.id].mark) }
 
