@@ -16,3 +16,17 @@
 5. The audit lists exactly the secrets that are reachable past their expected life, each with a path
    that really holds it.
 6. Meeting a deadline doesn't move ordinary objects, or look at those that lead to no secret.
+
+## Other rules
+- A delay counts from the moment that the secret becomes unreachable. It may be zeroed sooner.
+- An expected life counts from when the label is given, and a secret is overdue only after it ends.
+- Labeling an object doesn't reach the copies that were made of it earlier.
+- `copy_bytes` labels its whole target, even if it copies no bytes. Overwriting a secret doesn't make
+  it ordinary again.
+- `duplicate` and `concat` share what their sources' slots refer to. A `slice` has no slots.
+- A space is full only if its live objects leave no room. It never grows, and a secret never spills
+  into the ordinary space.
+- The audit lists the most overdue first, and each secret once. Among the shortest paths, it prefers
+  one from a handle that has a name.
+- The clock starts at zero, and stops where a Duration does, after about 36,000 years. From then on,
+  a secret is zeroed as soon as it dies, and one that's labeled never becomes overdue.

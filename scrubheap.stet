@@ -42,6 +42,8 @@ pub unique type Collector { objects: Objects, roots: Roots, schedule: Schedule }
 
 // A capacity is how many bytes of live objects fit. Twice as much memory is taken, at once.
 pub fn Collector.new(ordinary_capacity: Capacity, sensitive_capacity: Capacity) -> Collector {
+  claim result.next_deadline() is none
+
   Collector {
     objects: Objects(ordinary_capacity, sensitive_capacity),
     roots: Roots(),
