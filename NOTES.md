@@ -16,6 +16,7 @@
 5. The audit lists exactly the secrets that are reachable past their expected life, each with a path
    that really holds it.
 6. Meeting a deadline doesn't move ordinary objects, or look at those that lead to no secret.
+7. A handle only works with the collector that gave it, and only until it's released.
 
 ## Other rules
 - A delay counts from the moment that the secret becomes unreachable. It may be zeroed sooner.

@@ -4,7 +4,9 @@ A moving collector over simulated memory, for data that mustn't linger. It zeroe
 move leaves behind, zeroes a dead secret by its deadline, and lists the secrets that are still
 reachable past their expected life, with the path that holds each.
 
-Add it to a program with `stet add PATH/TO/THIS/FOLDER local/scrubheap`.
+Add it to a program with `stet add PATH/TO/THIS/FOLDER local/scrubheap`, and write
+`may use Random` below its entry in package.stet. Each collector draws one random number, by which it
+knows its own handles.
 
 ```stet
 import local/scrubheap { Collector, Policy }
@@ -37,7 +39,7 @@ demo/main.stet is a longer example, of a portal with a leaky cache. Build it wit
 ## Using it
 
 An object has bytes, and slots that refer to other objects. It's alive while a handle leads to it.
-**Release every handle that a call returns,** and use it only with the collector that it came from.
+**Release every handle that a call returns.** Any other collector refuses it, with `:foreign_handle`.
 
 A `Policy` makes an object sensitive. `delay` is how long its bytes may stay once it's dead, and
 `expected_life` is how long it may stay reachable before the audit lists it.

@@ -2,8 +2,8 @@
 import ./objects { Id }
 
 // The serial number is never reused, so a released handle can't reach whatever took its place.
-// Nothing ties a handle to one collector, so use it only with the one that it came from.
-pub type Handle { index: u32, pub readonly serial: Int }
+// `issuer` says which collector it came from, since each one counts its serial numbers from 1.
+pub type Handle { issuer: Int, index: u32, pub readonly serial: Int }
 
 pub Handle is Equal
 
@@ -14,39 +14,46 @@ type Root { serial: Int, object: Id, name: Text = "" }
 // No handle has this serial number.
 const vacant = 0
 
-pub type Roots { entries: List<Root> = [], vacancies: List<u32> = [], last_serial: Int = vacant }
+pub type Roots {
+  issuer: Int,
+  entries: List<Root> = [],
+  vacancies: List<u32> = [],
+  last_serial: Int = vacant,
+}
 
-pub fn Roots.new() -> Roots { Roots {} }
+pub fn Roots.new(issuer: Int) -> Roots { Roots { issuer } }
+
+pub fn Roots.has_issued(self, handle: Handle) -> Bool { handle.issuer == @issuer }
 
 pub fn Roots.add(edit self, object: Id) -> Handle {
   @last_serial += 1
   root = Root { serial: @last_serial, object }
   if @vacancies.pop() is some(index) {
     @entries[index] = root
-    return Handle { index, serial: root.serial }
+    return Handle { issuer: @issuer, index, serial: root.serial }
   }
 
   @entries.push(root)
-  Handle { index: u32(@entries.size - 1), serial: root.serial }
+  Handle { issuer: @issuer, index: u32(@entries.size - 1), serial: root.serial }
 }
 
 pub fn Roots.get(self, handle: Handle) -> Id? {
+  if not @has_issued(handle) { return none }
   root = try @entries.get(handle.index)
   if root.serial == handle.serial { root.object } else { none }
 }
 
-pub fn Roots.remove(edit self, handle: Handle) -> Id? {
-  object = try @get(handle)
+pub fn Roots.remove(edit self, handle: Handle) {
+  require @get(handle) is not none
+
   @entries[handle.index].serial = vacant
   @vacancies.push(handle.index)
-  object
 }
 
-// Returns false if the handle has been released.
-pub fn Roots.name(edit self, handle: Handle, name: Str) -> Bool {
-  if @get(handle) is none { return false }
+pub fn Roots.name(edit self, handle: Handle, name: Str) {
+  require @get(handle) is not none
+
   @entries[handle.index].name = name
-  true
 }
 
 // Every handle that's held. Those with names come first, so that an audit prefers them.
@@ -54,7 +61,7 @@ pub fn Roots.holders(self) -> List<Holder> {
   var named = List<Holder>(), unnamed = List<Holder>()
   for index, root in @entries {
     if root.serial == vacant { continue }
-    handle = Handle { index: u32(index), serial: root.serial }
+    handle = Handle { issuer: @issuer, index: u32(index), serial: root.serial }
     edit holders = if root.name.is_empty() { unnamed } else { named }
     holders.push(Holder { handle, name: root.name, object: root.object })
   }

@@ -2,6 +2,7 @@
 
 pub module
 
+import clock { random_id }
 import ./audit
 import ./labels { covers, stricter }
 import ./objects { Id, Objects }
@@ -19,12 +20,19 @@ pub type Span = labels.Span
 pub type Stats = objects.Stats
 
 // A call that fails changes no object, though it may have collected.
-pub type Problem = released | out_of_range | sensitive | ordinary_space_full | sensitive_space_full
+pub type Problem =
+  | released
+  | foreign_handle
+  | out_of_range
+  | sensitive
+  | ordinary_space_full
+  | sensitive_space_full
 
 Problem is Shown {
   fn text(self) -> Text {
     match self {
       :released => "the handle has been released"
+      :foreign_handle => "the handle belongs to another collector"
       :out_of_range => "the position is outside the object"
       :sensitive => "the object is sensitive, so only `expose` gives its bytes"
       :ordinary_space_full => "the live ordinary objects don't fit in ordinary_capacity"
@@ -41,12 +49,14 @@ pub unique type Collector { objects: Objects, roots: Roots, schedule: Schedule }
   }
 
 // A capacity is how many bytes of live objects fit. Twice as much memory is taken, at once.
-pub fn Collector.new(ordinary_capacity: Capacity, sensitive_capacity: Capacity) -> Collector {
+pub fn Collector.new(ordinary_capacity: Capacity, sensitive_capacity: Capacity) -> Collector
+    uses Random {
   claim result.next_deadline() is none
 
   Collector {
     objects: Objects(ordinary_capacity, sensitive_capacity),
-    roots: Roots(),
+    // Collectors share no state, so only chance can give each a number of its own.
+    roots: Roots(issuer: random_id(Int.max_value())),
     schedule: Schedule(),
   }
 }
@@ -79,7 +89,8 @@ pub fn Collector.label_of(self, handle: Handle) -> Label? fails Problem {
 pub fn Collector.share(edit self, handle: Handle) -> Handle fails Problem { @hold(@find(handle)) }
 
 pub fn Collector.release(edit self, handle: Handle) fails Problem {
-  id = @roots.remove(handle) else fail :released
+  id = @find(handle)
+  @roots.remove(handle)
   @objects.release(id)
   @note_drop(id)
 }
@@ -213,7 +224,8 @@ pub fn Collector.scrub(edit self) {
 
 // Names a handle, for the paths in an audit.
 pub fn Collector.name(edit self, handle: Handle, name: Str) fails Problem {
-  if not @roots.name(handle, name) { fail :released }
+  _ = @find(handle)
+  @roots.name(handle, name)
 }
 
 // Lists the secrets that are reachable past their expected life, with the most overdue first.
@@ -235,6 +247,7 @@ pub fn Collector.byte_at(self, address: Int) -> u8? { @objects.byte_at(address) 
 pub fn Collector.count_copies(self, bytes: [u8]) -> Int { @objects.count_copies(bytes) }
 
 fn Collector.find(self, handle: Handle) -> Id fails Problem {
+  if not @roots.has_issued(handle) { fail :foreign_handle }
   @roots.get(handle) else fail :released
 }
 
