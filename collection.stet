@@ -78,7 +78,7 @@ fn Objects.mark_reachable(edit self) {
 // Forgets a dead object. Its bytes stay until its space flips. Whatever refers to it has to be
 // removed before the next object is added, since that may take its id.
 fn Objects.remove(edit self, id: Id) {
-  for slot in 0..@slot_count(id) { @unlink(@link_in(id, slot)) }
+  for slot in 0..@slot_count(id) { @unlink(id, slot) }
   @table[id].home = :vacant
   @vacancies.push(id)
 }

@@ -158,9 +158,9 @@ pub fn Objects.target(self, id: Id, slot: Size) -> Id? {
 pub fn Objects.set_target(edit self, id: Id, slot: Size, target: Id?) {
   require slot < @slot_count(id)
 
-  @unlink(@link_in(id, slot))
+  @unlink(id, slot)
   link = if target is some(to) {
-    @links.add(id, to, edit @table[to].first_referrer)
+    @links.add(id, slot, to, edit @table[to].first_referrer)
   } else {
     no_link
   }
@@ -173,10 +173,11 @@ fn Objects.link_in(self, id: Id, slot: Size) -> LinkId {
   @space_of(id).active.load_le32(@table[id].slot_offset(slot))
 }
 
-fn Objects.unlink(edit self, link: LinkId) {
+fn Objects.unlink(edit self, id: Id, slot: Size) {
+  link = @link_in(id, slot)
   if link == no_link { return }
   target = @links.get(link).target
-  @links.remove(link, edit @table[target].first_referrer)
+  @links.remove(link, id, slot, edit @table[target].first_referrer)
 }
 
 // Simulated memory has both halves of the ordinary space, and then both of the sensitive one.
