@@ -35,7 +35,7 @@ pub fn Objects.collect(edit self) {
 
     @table[id].mark = unmarked
     if object.home is :ordinary {
-      @table[id].offset = @ordinary.keep(object.offset, object.footprint())
+      @table[id].offset = @ordinary.keep(u32(id), object.offset, object.footprint())
     }
   }
 
@@ -51,7 +51,7 @@ fn Objects.move_secrets(edit self) {
   for position, secret in @secrets.entries {
     edit object = @table[secret.id]
     object.home = :sensitive(u32(position))
-    object.offset = @sensitive.keep(object.offset, object.footprint())
+    object.offset = @sensitive.keep(secret.id, object.offset, object.footprint())
   }
 
   @stats.bytes_moved += @sensitive.moved

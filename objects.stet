@@ -69,7 +69,11 @@ pub fn Objects.add(edit self, byte_count: Size, slot_count: Size, label: Label?)
   size = footprint(byte_count, slot_count)
   object = Object {
     home: if label is some(own) { :sensitive(@secrets.add(id, own)) } else { :ordinary },
-    offset: if label is none { @ordinary.allocate(size) } else { @sensitive.allocate(size) },
+    offset: if label is none {
+      @ordinary.allocate(id, size)
+    } else {
+      @sensitive.allocate(id, size)
+    },
     byte_count: u32(byte_count),
     slot_count: u32(slot_count),
   }
@@ -93,9 +97,9 @@ pub fn Objects.tighten(edit self, id: Id, label: Label) {
 
   start = Int(object.offset)
   size = object.footprint()
-  offset = @sensitive.allocate(size)
-  @sensitive.write(offset, @ordinary.active[start..start + size])
-  @ordinary.erase(start, size)
+  offset = @sensitive.allocate(id, size)
+  @sensitive.write(id, offset, @ordinary.active[start..start + size])
+  @ordinary.erase(id, start, size)
   @table[id] = Object { ..object, home: :sensitive(@secrets.add(id, label)), offset }
 }
 
@@ -128,7 +132,7 @@ pub fn Objects.write(edit self, id: Id, at: Size, bytes: [u8]) {
   require at + bytes.size <= @byte_count(id)
 
   offset = @table[id].bytes_offset() + at
-  @space_of(id).write(offset, bytes)
+  @space_of(id).write(id, offset, bytes)
 }
 
 // Copies straight from one block to the other, so that no buffer is left with the bytes.
@@ -141,9 +145,9 @@ pub fn Objects.copy_bytes(edit self, source: Id, from: Size, target: Id, to: Siz
   start = @table[source].bytes_offset() + from
   offset = @table[target].bytes_offset() + to
   if @label(source) is none and @label(target) is not none {
-    @sensitive.write(offset, @ordinary.active[start..start + size])
+    @sensitive.write(target, offset, @ordinary.active[start..start + size])
   } else {
-    @space_of(target).copy_within(start, offset, size)
+    @space_of(target).copy_within(target, start, offset, size)
   }
 }
 
@@ -166,7 +170,7 @@ pub fn Objects.set_target(edit self, id: Id, slot: Size, target: Id?) {
   }
 
   offset = @table[id].slot_offset(slot)
-  @space_of(id).write(offset, link.le_bytes())
+  @space_of(id).write(id, offset, link.le_bytes())
 }
 
 fn Objects.link_in(self, id: Id, slot: Size) -> LinkId {

@@ -1,8 +1,12 @@
 // A region of simulated memory in two halves. Blocks are handed out from the active half, and a
 // collection moves the survivors to the spare half and zeroes all that they left.
+import ./objects { Id }
 
 // Offsets are kept in 32 bits.
 pub type Capacity = Int where 0 <= it < 1 << 32
+
+// What proofs know of a block. They find it by its owner, which is why the methods are told that.
+pub data Block { offset: Size, size: Size }
 
 // Neither list ever grows, since a list that did would leave a copy in the host's freed memory.
 pub type Space {
@@ -12,14 +16,89 @@ pub type Space {
   // How much of the spare half the survivors fill. It's 0 between collections.
   pub readonly moved: Capacity = 0,
   pub readonly is_flipped: Bool = false,
+  blocks: ProofOnly<SpecMap<Id, Block>> = proof_only(SpecMap<Id, Block>()),
+  kept: ProofOnly<SpecMap<Id, Block>> = proof_only(SpecMap<Id, Block>()),
 }
   claim @spare.size == @active.size and @active.size < 1 << 32
   claim @used <= @active.size and @moved <= @spare.size
   // Memory that isn't handed out holds nothing.
   claim every at in @used..@active.size { @active[at] == 0 }
   claim every at in @moved..@spare.size { @spare[at] == 0 }
+  claim are_apart(@blocks, @used) and are_apart(@kept, @moved)
+  claim leave_no_gap(@kept, @moved)
+
+pub spec fn Block.includes(self, offset: Int, size: Int) -> Bool {
+  @offset <= offset and offset + size <= @offset + @size
+}
+
+// No two blocks overlap, and none goes past the end.
+spec fn are_apart(blocks: SpecMap<Id, Block>, end: Int) -> Bool {
+  opaque
+  every id: Id {
+    if blocks.get(id) is some(a) {
+      a.offset + a.size <= end and every other: Id {
+        if other != id and blocks.get(other) is some(b) {
+          a.offset + a.size <= b.offset or b.offset + b.size <= a.offset
+        }
+      }
+    }
+  }
+}
+
+spec fn is_in_a_block(blocks: SpecMap<Id, Block>, offset: Int) -> Bool {
+  any id: Id { blocks.get(id) is some(block) and block.includes(offset, 1) }
+}
+
+spec fn leave_no_gap(blocks: SpecMap<Id, Block>, end: Int) -> Bool {
+  opaque
+  every offset in 0..end { is_in_a_block(blocks, offset) }
+}
+
+// Every byte that's been handed out is in some owner's block.
+pub spec fn Space.has_no_strays(self) -> Bool { leave_no_gap(@blocks, @used) }
+
+pub spec fn Space.block(self, owner: Id) -> Block? { @blocks.get(owner) }
+
+pub spec fn Space.kept_block(self, owner: Id) -> Block? { @kept.get(owner) }
+
+spec fn bytes_in(half: [u8], block: Block?) -> [u8] {
+  opaque
+  if block is some(own) and own.offset + own.size <= half.size {
+    half[own.offset..own.offset + own.size]
+  } else {
+    []
+  }
+}
+
+pub spec fn Space.contents(self, owner: Id) -> [u8] { bytes_in(@active, @block(owner)) }
+
+pub spec fn Space.kept_contents(self, owner: Id) -> [u8] { bytes_in(@spare, @kept_block(owner)) }
+
+// The bytes with a part of them replaced.
+pub spec fn overwritten(bytes: [u8], at: Int, part: [u8]) -> [u8] {
+  if 0 <= at <= bytes.size - part.size {
+    bytes[..at] + part + bytes[at + part.size..]
+  } else {
+    bytes
+  }
+}
+
+// No other block has moved or changed, and no collection has begun.
+pub spec fn differ_only_for(before: Space, after: Space, owner: Id) -> Bool {
+  after.capacity() == before.capacity()
+    and after.is_flipped == before.is_flipped
+    and after.moved == before.moved
+    and every id: Id {
+      after.kept_block(id) == before.kept_block(id)
+        and (id == owner
+          or (after.block(id) == before.block(id) and after.contents(id) == before.contents(id)))
+    }
+}
 
 pub fn Space.new(capacity: Capacity) -> Space {
+  claim result.has_no_strays()
+  claim every id: Id { result.block(id) is none and result.kept_block(id) is none }
+
   Space { active: List.filled(capacity, u8(0)), spare: List.filled(capacity, u8(0)) }
 }
 
@@ -28,32 +107,64 @@ pub fn Space.capacity(self) -> Size { @active.size }
 pub fn Space.room(self) -> Int { @active.size - @used }
 
 // Hands out a block of zeros, and returns its offset.
-pub fn Space.allocate(edit self, size: Size) -> u32 {
+pub fn Space.allocate(edit self, _owner: Id, size: Size) -> u32 {
   require size <= @room()
   claim result == old @used and @used == result + size
   claim every at in Int(result)..@used { @active[at] == 0 }
+  claim @block(_owner) == Block { offset: result, size }
+  claim @contents(_owner) == repeated_byte(0, size)
+  claim differ_only_for(old self, self, _owner)
+  claim if (old self).has_no_strays() and (old self).block(_owner) is none { @has_no_strays() }
 
   offset = u32(@used)
+  proof add_block(@blocks, @used, _owner, size)
   @used += size
+  @blocks = proof_only(@blocks.with_entry(_owner, Block { offset, size }))
   offset
 }
 
-pub fn Space.write(edit self, offset: Size, bytes: [u8]) {
+proof fn add_block(blocks: SpecMap<Id, Block>, end: Size, owner: Id, size: Size) {
+  spec after = blocks.with_entry(owner, Block { offset: end, size })
+
+  require are_apart(blocks, end)
+
+  claim are_apart(after, end + size)
+  claim if leave_no_gap(blocks, end) and blocks.get(owner) is none {
+    leave_no_gap(after, end + size)
+  }
+}
+
+pub fn Space.write(edit self, _owner: Id, offset: Size, bytes: [u8]) {
   require offset + bytes.size <= @used
+  proved require @block(_owner) is some(block) and block.includes(offset, bytes.size)
+  claim is_written(old self, self, _owner, offset, bytes)
 
   @active[offset..offset + bytes.size].copy_from(bytes)
 }
 
-// The two ranges may overlap.
-pub fn Space.copy_within(edit self, from: Size, to: Size, size: Size) {
+// The bytes have been put in the owner's block, and nothing else has changed.
+pub spec fn is_written(before: Space, after: Space, owner: Id, offset: Int, bytes: [u8]) -> Bool {
+  before.block(owner) is some(block)
+    and after.block(owner) == block
+    and after.contents(owner) == overwritten(before.contents(owner), offset - block.offset, bytes)
+    and after.has_no_strays() == before.has_no_strays()
+    and differ_only_for(before, after, owner)
+}
+
+// The two ranges may overlap. It's the second that has to be in the owner's block.
+pub fn Space.copy_within(edit self, _owner: Id, from: Size, to: Size, size: Size) {
   require from + size <= @used, to + size <= @used
+  proved require @block(_owner) is some(block) and block.includes(to, size)
+  claim is_written(old self, self, _owner, to, (old @active)[from..from + size])
 
   @active.copy_items(from, to, size)
 }
 
 // Zeroes a block whose object has moved to another space.
-pub fn Space.erase(edit self, offset: Size, size: Size) {
+pub fn Space.erase(edit self, _owner: Id, offset: Size, size: Size) {
   require offset + size <= @used
+  proved require @block(_owner) == Block { offset, size }
+  claim differ_only_for(old self, self, _owner)
   claim every at, byte in @active {
     byte == if offset <= at < offset + size { 0 } else { (old @active)[at] }
   }
@@ -62,16 +173,27 @@ pub fn Space.erase(edit self, offset: Size, size: Size) {
 }
 
 // Copies a survivor to the spare half, and returns the offset that it will have after the flip.
-pub fn Space.keep(edit self, offset: Size, size: Size) -> u32 {
+pub fn Space.keep(edit self, _owner: Id, offset: Size, size: Size) -> u32 {
   require offset + size <= @used, @moved + size <= @spare.size
+  proved require @block(_owner) == Block { offset, size } and @kept_block(_owner) is none
   claim result == old @moved and @moved == result + size
   claim every at in 0..size { @spare[result + at] == @active[offset + at] }
   claim every at in 0..Int(result) { @spare[at] == (old @spare)[at] }
   claim @active == old @active
+  claim @kept_block(_owner) == Block { offset: result, size }
+  claim @kept_contents(_owner) == @contents(_owner)
+  claim every id: Id {
+    @block(id) == (old self).block(id)
+      and (id == _owner
+        or (@kept_block(id) == (old self).kept_block(id)
+          and @kept_contents(id) == (old self).kept_contents(id)))
+  }
 
   to = @moved
+  proof add_block(@kept, @moved, _owner, size)
   @spare[to..to + size].copy_from(@active[offset..offset + size])
   @moved += size
+  @kept = proof_only(@kept.with_entry(_owner, Block { offset: to, size }))
   u32(to)
 }
 
@@ -80,12 +202,20 @@ pub fn Space.flip(edit self) {
   claim @active == old @spare and @used == old @moved
   claim every byte in @spare { byte == 0 }
   claim @is_flipped != old @is_flipped
+  claim @has_no_strays()
+  claim every id: Id {
+    @block(id) == (old self).kept_block(id)
+      and @contents(id) == (old self).kept_contents(id)
+      and @kept_block(id) is none
+  }
 
   @active[..@used].fill(0)
   swap(edit @active, edit @spare)
   @used = @moved
   @moved = 0
   @is_flipped = not @is_flipped
+  @blocks = @kept
+  @kept = proof_only(SpecMap<Id, Block>())
 }
 
 // An address counts from the start of the first half, whichever half is active.

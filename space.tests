@@ -4,11 +4,11 @@ fn bytes_at(space: Space, address: Int, size: Int) -> List<u8> {
 
 test "a flip moves what was kept, and leaves nothing behind" {
   var space = Space(16)
-  for word in ["dead", "live"] { space.write(space.allocate(4), word) }
+  for id, word in ["dead", "live"] { space.write(u32(id), space.allocate(u32(id), 4), word) }
   for _ in 0..3 {
     offset = space.used - 4
     before = space.address(offset)
-    after = space.keep(offset, 4)
+    after = space.keep(1, offset, 4)
     space.flip()
     expect bytes_at(space, before, 4) == [0, 0, 0, 0]
     expect bytes_at(space, space.address(after), 4) == "live".bytes
