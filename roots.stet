@@ -4,6 +4,7 @@ import ./objects { Id }
 // The serial number is never reused, so a released handle can't reach whatever took its place.
 // `issuer` says which collector it came from, since each one counts its serial numbers from 1.
 pub type Handle { issuer: Int, index: u32, pub readonly serial: Int }
+  claim @serial > vacant
 
 pub Handle is Equal
 
@@ -20,12 +21,63 @@ pub type Roots {
   vacancies: List<u32> = [],
   last_serial: Int = vacant,
 }
+  claim @is_consistent()
 
-pub fn Roots.new(issuer: Int) -> Roots { Roots { issuer } }
+spec fn Roots.is_consistent(self) -> Bool {
+  opaque
+  @last_serial >= vacant
+    and (every root in @entries { vacant <= root.serial <= @last_serial })
+    and (every index in @vacancies { index < @entries.size and @entries[index].serial == vacant })
+    and every j in 0..@vacancies.size {
+      every i in 0..j { @vacancies[i] != @vacancies[j] }
+    }
+    and @entries.size <= 1 << 32
+}
+
+// How many handles hold the object.
+pub spec fn Roots.count_for(self, object: Id) -> Int {
+  @entries.count(root => root.serial != vacant and root.object == object)
+}
+
+// The handle is released or foreign, and no handle that's added later can be mistaken for it.
+pub spec fn Roots.has_retired(self, handle: Handle) -> Bool {
+  not @has_issued(handle) or (@get(handle) is none and handle.serial <= @last_serial)
+}
+
+// Every handle that worked still finds the same object, and no retired one has come back.
+pub spec fn keeps_handles(before: Roots, after: Roots, but: Handle?) -> Bool {
+  every handle: Handle {
+    after.has_issued(handle) == before.has_issued(handle)
+      and (handle == but or before.get(handle) is none or after.get(handle) == before.get(handle))
+      and (after.has_retired(handle) or not before.has_retired(handle))
+  }
+}
+
+pub proof fn counts_handles(roots: Roots, object: Id) {
+  claim (roots.count_for(object) > 0) == any handle: Handle { roots.get(handle) == object }
+
+  unfold roots.is_consistent()
+  if roots.entries.find_where(root => root.serial != vacant and root.object == object) is some(at) {
+    handle = Handle { issuer: roots.issuer, index: u32(at), serial: roots.entries[at].serial }
+    prove roots.get(handle) == object
+  }
+}
+
+pub fn Roots.new(issuer: Int) -> Roots {
+  claim every id: Id { result.count_for(id) == 0 }
+
+  Roots { issuer }
+}
 
 pub fn Roots.has_issued(self, handle: Handle) -> Bool { handle.issuer == @issuer }
 
 pub fn Roots.add(edit self, object: Id) -> Handle {
+  claim @get(result) == object and (old self).get(result) is none
+  claim keeps_handles(old self, self, but: none)
+  claim every id: Id {
+    @count_for(id) == (old self).count_for(id) + Int(id == object)
+  }
+
   @last_serial += 1
   root = Root { serial: @last_serial, object }
   if @vacancies.pop() is some(index) {
@@ -45,6 +97,10 @@ pub fn Roots.get(self, handle: Handle) -> Id? {
 
 pub fn Roots.remove(edit self, handle: Handle) {
   require @get(handle) is not none
+  claim @has_retired(handle) and keeps_handles(old self, self, but: handle)
+  claim every id: Id {
+    @count_for(id) == (old self).count_for(id) - Int(id == (old self).get(handle))
+  }
 
   @entries[handle.index].serial = vacant
   @vacancies.push(handle.index)
@@ -52,6 +108,8 @@ pub fn Roots.remove(edit self, handle: Handle) {
 
 pub fn Roots.name(edit self, handle: Handle, name: Str) {
   require @get(handle) is not none
+  claim keeps_handles(old self, self, but: none)
+  claim every id: Id { @count_for(id) == (old self).count_for(id) }
 
   @entries[handle.index].name = name
 }
