@@ -1,0 +1,161 @@
+// The heap as its caller thinks of it, with no addresses, links or marks. It's only for proofs.
+// validity.stet says how the real tables and memory agree with it.
+import ./labels { Label }
+import ./objects { Id }
+
+// An object that's in memory, dead or alive, or else `absent()`.
+pub spec data Node {
+  is_present: Bool,
+  handle_count: Int,
+  label: Label?,
+  bytes: List<u8>,
+  targets: List<Id?>,
+}
+
+pub spec fn absent() -> Node {
+  Node { is_present: false, handle_count: 0, label: none, bytes: [], targets: [] }
+}
+
+pub spec type Graph { nodes: List<Node> }
+
+pub spec fn empty_graph() -> Graph { Graph { nodes: [] } }
+
+pub spec fn Graph.at(self, id: Id) -> Node {
+  opaque
+  if id < @nodes.size { @nodes[id] } else { absent() }
+}
+
+pub spec fn Graph.with_node(self, id: Id, node: Node) -> Graph {
+  opaque
+
+  claim every other: Id {
+    result.at(other) == if other == id { node } else { @at(other) }
+  }
+
+  size = max(@nodes.size, id + 1)
+  Graph {
+    nodes: range_list(0, size)
+      .map(at => if at == id { node } else { @nodes.get(at) else absent() }),
+  }
+}
+
+pub spec fn Graph.is_held(self, id: Id) -> Bool { @at(id).handle_count > 0 }
+
+pub spec fn Graph.target(self, owner: Id, slot: Size) -> Id? {
+  targets = @at(owner).targets
+  if slot < targets.size { targets[slot] } else { none }
+}
+
+pub spec fn Graph.refers(self, owner: Id, target: Id) -> Bool {
+  any slot: Size { @target(owner, slot) == target }
+}
+
+spec data Route { ids: List<Id> }
+
+// It starts at a handle, and each object on it refers to the next.
+spec fn Graph.leads_to(self, route: Route, id: Id) -> Bool {
+  ids = route.ids
+  ids.size > 0
+    and @is_held(ids[0])
+    and ids[ids.size - 1] == id
+    and every i in 1..ids.size { @refers(ids[i - 1], ids[i]) }
+}
+
+pub spec fn Graph.is_reachable(self, id: Id) -> Bool {
+  opaque
+  any route: Route { @leads_to(route, id) }
+}
+
+pub spec fn Graph.is_dead_secret(self, id: Id) -> Bool {
+  @at(id).label is not none and not @is_reachable(id)
+}
+
+// Neither a handle nor a slot leads out of the set.
+pub spec fn Graph.is_closed(self, is_in: fn(Id) -> Bool) -> Bool {
+  every id: Id {
+    (is_in(id) or not @is_held(id)) and every slot: Size {
+      if is_in(id) and @target(id, slot) is some(next) { is_in(next) }
+    }
+  }
+}
+
+pub proof fn held_is_reachable(graph: Graph, id: Id) {
+  about graph.is_reachable(id)
+  claim if graph.is_held(id) { graph.is_reachable(id) }
+
+  if graph.is_held(id) { prove graph.leads_to(Route { ids: [id] }, id) }
+}
+
+pub proof fn target_is_reachable(graph: Graph, owner: Id, target: Id) {
+  require graph.is_reachable(owner), graph.refers(owner, target)
+  claim graph.is_reachable(target)
+
+  unfold graph.is_reachable(owner)
+  prove every route: Route {
+    if graph.leads_to(route, owner) { graph.is_reachable(target) }
+  } by {
+    prove graph.leads_to(Route { ids: route.ids + [target] }, target)
+  }
+}
+
+pub proof fn reachable_is_closed(graph: Graph) {
+  claim graph.is_closed(id => graph.is_reachable(id))
+
+  prove every id: Id {
+    every next: Id {
+      if graph.is_reachable(id) and graph.refers(id, next) { graph.is_reachable(next) }
+    }
+  } by {
+    target_is_reachable(graph, id, next)
+  }
+}
+
+// This is how to show that something isn't reachable.
+pub proof fn closed_has_reachable(graph: Graph, is_in: fn(Id) -> Bool) {
+  require graph.is_closed(is_in)
+  claim every id: Id {
+    if graph.is_reachable(id) { is_in(id) }
+  }
+
+  prove every id: Id {
+    every route: Route {
+      if graph.leads_to(route, id) { is_in(id) }
+    }
+  } by {
+    prove every i in 0..route.ids.size { is_in(route.ids[i]) }
+  }
+}
+
+// A reference to `dropped` may have gone, but no other that a reachable object had.
+pub spec fn drops_at_most(before: Graph, after: Graph, dropped: Id?) -> Bool {
+  every id: Id {
+    (after.is_held(id) or not before.is_held(id) or id == dropped) and every slot: Size {
+      if before.is_reachable(id) and before.target(id, slot) is some(next) {
+        after.target(id, slot) == next or next == dropped
+      }
+    }
+  }
+}
+
+// Nothing dies unless a reference is dropped, or if a handle still holds what it referred to. If
+// that has no slots, nothing else dies with it.
+pub proof fn survivors(before: Graph, after: Graph, dropped: Id?) {
+  spec is_safe = dropped is not some(_) or (dropped is some(id) and after.is_held(id))
+
+  require drops_at_most(before, after, dropped)
+
+  claim if is_safe or (dropped is some(leaf) and before.at(leaf).targets.size == 0) {
+    every id: Id {
+      if before.is_reachable(id) and id != dropped { after.is_reachable(id) }
+    }
+  }
+
+  if is_safe or (dropped is some(leaf) and before.at(leaf).targets.size == 0) {
+    reachable_is_closed(before)
+    reachable_is_closed(after)
+    closed_has_reachable(
+      before,
+      id => before.is_reachable(id) and (after.is_reachable(id) or id == dropped),
+    )
+  }
+}
