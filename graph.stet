@@ -2,6 +2,7 @@
 // validity.stet says how the real tables and memory agree with it.
 import ./labels { Label }
 import ./objects { Id }
+import ./space { overwritten }
 
 // An object that's in memory, dead or alive, or else `absent()`.
 pub spec data Node {
@@ -16,9 +17,31 @@ pub spec fn absent() -> Node {
   Node { is_present: false, handle_count: 0, label: none, bytes: [], targets: [] }
 }
 
+// An object with bytes that are zero, and empty slots.
+pub spec fn blank(byte_count: Int, slot_count: Int, label: Label?) -> Node {
+  Node {
+    is_present: true,
+    handle_count: 0,
+    label,
+    bytes: repeated_byte(0, byte_count),
+    targets: empty_slots(slot_count),
+  }
+}
+
+spec fn empty_slots(count: Int) -> List<Id?> {
+  decreases count
+  claim result.size == max(count, 0) and every target in result { target is none }
+
+  if count <= 0 { [] } else { empty_slots(count - 1) + [none] }
+}
+
 pub spec type Graph { nodes: List<Node> }
 
-pub spec fn empty_graph() -> Graph { Graph { nodes: [] } }
+pub spec fn empty_graph() -> Graph {
+  claim every id: Id { result.at(id) == absent() }
+
+  Graph { nodes: [] }
+}
 
 pub spec fn Graph.at(self, id: Id) -> Node {
   opaque
@@ -39,6 +62,20 @@ pub spec fn Graph.with_node(self, id: Id, node: Node) -> Graph {
   }
 }
 
+pub spec fn Graph.with_more_handles(self, id: Id, count: Int) -> Graph {
+  @with_node(id, Node { ..@at(id), handle_count: @at(id).handle_count + count })
+}
+
+pub spec fn Graph.with_bytes(self, id: Id, at: Int, part: [u8]) -> Graph {
+  @with_node(id, Node { ..@at(id), bytes: overwritten(@at(id).bytes, at, part) })
+}
+
+pub spec fn Graph.with_target(self, id: Id, slot: Int, target: Id?) -> Graph {
+  targets = @at(id).targets
+  if not 0 <= slot < targets.size { return self }
+  @with_node(id, Node { ..@at(id), targets: targets.with_item_at(slot, target) })
+}
+
 pub spec fn Graph.is_held(self, id: Id) -> Bool { @at(id).handle_count > 0 }
 
 pub spec fn Graph.target(self, owner: Id, slot: Size) -> Id? {
@@ -48,6 +85,14 @@ pub spec fn Graph.target(self, owner: Id, slot: Size) -> Id? {
 
 pub spec fn Graph.refers(self, owner: Id, target: Id) -> Bool {
   any slot: Size { @target(owner, slot) == target }
+}
+
+pub spec fn Graph.has_no_dangling(self) -> Bool {
+  every id: Id {
+    every slot: Size {
+      if @target(id, slot) is some(next) { @at(next).is_present }
+    }
+  }
 }
 
 spec data Route { ids: List<Id> }

@@ -133,6 +133,30 @@ pub spec fn differ_only_at(before: Links, after: Links, owner: Id, slot: Size) -
   }
 }
 
+pub proof fn Links.follow_slot(self, owner: Id, slot: Size) {
+  spec id = @in_slot(owner, slot)
+
+  claim (id == no_link) == (@target_of(owner, slot) is none)
+  claim if @target_of(owner, slot) is some(target) { @get(id).target == target }
+
+  unfold @is_consistent()
+}
+
+// An object that no slot refers to has an empty list.
+pub proof fn Links.has_empty_list(self, target: Id) {
+  require every owner: Id {
+    every slot: Size { @target_of(owner, slot) != target }
+  }
+
+  claim @first_to(target) == no_link
+
+  unfold @is_consistent()
+  first = @first_to(target)
+  if first != no_link {
+    prove @target_of(@entries[first].owner, @slot_of(first)) == target
+  }
+}
+
 pub fn Links.new() -> Links {
   claim every owner: Id {
     result.first_to(owner) == no_link

@@ -1,11 +1,12 @@
 // The objects, and the simulated memory that they live in. An object is known by its place in a
 // table, so moving it changes one offset and none of the references to it.
-import ./labels { Label, Span, covers }
-import ./links { LinkId, Links, no_link }
+import ./graph { Graph, Node, absent, blank, empty_graph }
+import ./labels { Label, Span, covers, stricter }
+import ./links { LinkId, Links, differ_only_at, no_link }
 import ./secrets { Secrets }
-import ./space { Capacity, Space }
+import ./space { Block, Capacity, Space, overwritten }
 
-part collection, scrub
+part collection, scrub, validity
 
 // Each object takes at least `alignment` bytes of a space, so there are too few to overflow this.
 pub type Id = u32
@@ -36,9 +37,12 @@ pub type Objects {
   ordinary: Space,
   sensitive: Space,
   pub readonly stats: Stats = Stats {},
+  pub readonly graph: ProofOnly<Graph> = proof_only(empty_graph()),
 }
 
 pub fn Objects.new(ordinary: Capacity, sensitive: Capacity) -> Objects {
+  claim result.is_valid() and result.graph == empty_graph()
+
   Objects { ordinary: Space(ordinary), sensitive: Space(sensitive) }
 }
 
@@ -52,6 +56,8 @@ pub fn Objects.room(self, is_sensitive: Bool) -> Int {
 
 // How much of a space an object takes.
 pub fn footprint(byte_count: Int, slot_count: Int) -> Int {
+  claim result == block_size(byte_count, slot_count)
+
   max(slot_count * slot_size + byte_count, 1).round_up(alignment)
 }
 
@@ -65,7 +71,13 @@ fn Object.bytes_offset(self) -> Int { @slot_offset(@slot_count) }
 
 // Adds an object with empty slots and bytes that are zero. Its space has to have room.
 pub fn Objects.add(edit self, byte_count: Size, slot_count: Size, label: Label?) -> Id {
+  proved require @is_valid()
+  claim @is_valid() and (old @graph).at(result) == absent()
+  claim @graph == (old @graph).with_node(result, blank(byte_count, slot_count, label))
+
+  proof unfold @is_valid()
   id = @vacancies.pop() else u32(@table.size)
+  proof @links.has_empty_list(id)
   size = footprint(byte_count, slot_count)
   object = Object {
     home: if label is some(own) { :sensitive(@secrets.add(id, own)) } else { :ordinary },
@@ -79,50 +91,111 @@ pub fn Objects.add(edit self, byte_count: Size, slot_count: Size, label: Label?)
   }
 
   if id == @table.size { @table.push(object) } else { @table[id] = object }
+  @graph = proof_only(@graph.with_node(id, blank(byte_count, slot_count, label)))
+  proof zeros_are_empty(slot_count, byte_count)
+  prove every slot: Size { @links.in_slot(id, slot) == no_link } by { @links.follow_slot(id, slot) }
+  prove @table_agrees()
+  prove @links_agree()
+  prove @secrets_agree()
+  prove @memory_agrees()
+  prove @is_settled()
+  prove @graph.has_no_dangling()
   id
 }
 
 pub fn Objects.label(self, id: Id) -> Label? {
+  claim if @is_valid() { result == @graph.at(id).label }
+
   if @table[id].home is :sensitive(position) { @secrets.entries[position].label } else { none }
 }
 
 // Makes an object at least as sensitive as the label says. If it was ordinary, it moves to the
 // sensitive space, which has to have room.
 pub fn Objects.tighten(edit self, id: Id, label: Label) {
+  spec node = (old @graph).at(id)
+  spec tightened = Node { ..node, label: stricter(node.label, label) }
+
+  proved require @is_valid() and @graph.at(id).is_present
+  claim @is_valid() and @graph == (old @graph).with_node(id, tightened)
+
+  proof unfold @is_valid()
+  @graph = proof_only(@graph.with_node(id, tightened))
   object = @table[id]
   if object.home is :sensitive(position) {
     @secrets.tighten(position, label)
     return
   }
 
+  proof @ordinary.locate(id)
   start = Int(object.offset)
   size = object.footprint()
   offset = @sensitive.allocate(id, size)
   @sensitive.write(id, offset, @ordinary.active[start..start + size])
   @ordinary.erase(id, start, size)
   @table[id] = Object { ..object, home: :sensitive(@secrets.add(id, label)), offset }
+  prove @table_agrees()
+  prove @links_agree()
+  prove @secrets_agree()
+  prove @memory_agrees()
+  prove @is_settled()
+  prove @graph.has_no_dangling()
 }
 
 // Every id is less than this.
 pub fn Objects.id_limit(self) -> Size { @table.size }
 
-pub fn Objects.hold(edit self, id: Id) { @table[id].handle_count += 1 }
+pub fn Objects.hold(edit self, id: Id) {
+  proved require @is_valid() and @graph.at(id).is_present
+  claim @is_valid() and @graph == (old @graph).with_more_handles(id, 1)
 
-pub fn Objects.release(edit self, id: Id) { @table[id].handle_count -= 1 }
+  @table[id].handle_count += 1
+  @graph = proof_only(@graph.with_more_handles(id, 1))
+}
+
+pub fn Objects.release(edit self, id: Id) {
+  proved require @is_valid() and @graph.is_held(id)
+  claim @is_valid() and @graph == (old @graph).with_more_handles(id, -1)
+
+  @table[id].handle_count -= 1
+  @graph = proof_only(@graph.with_more_handles(id, -1))
+}
 
 // A reference to this object has just been dropped. Returns the shortest delay of the secrets that
 // could have died with it, or none if none could.
 pub fn Objects.delay_at_risk(self, id: Id) -> Span? {
+  claim if @is_valid() and not @graph.is_held(id) {
+    every other: Id {
+      if @graph.at(other).label is some(label) and (other == id or @graph.at(id).targets.size > 0) {
+        result is some(delay) and delay <= label.delay
+      }
+    }
+  }
+
   object = @table[id]
   if object.handle_count > 0 { return none }
   if object.slot_count == 0 { @label(id)?.delay } else { @secrets.shortest_delay }
 }
 
-pub fn Objects.byte_count(self, id: Id) -> Size { @table[id].byte_count }
+pub fn Objects.byte_count(self, id: Id) -> Size {
+  claim if @is_valid() and @graph.at(id).is_present { result == @graph.at(id).bytes.size }
 
-pub fn Objects.slot_count(self, id: Id) -> Size { @table[id].slot_count }
+  @table[id].byte_count
+}
+
+pub fn Objects.slot_count(self, id: Id) -> Size {
+  claim if @is_valid() and @graph.at(id).is_present { result == @graph.at(id).targets.size }
+
+  @table[id].slot_count
+}
 
 pub fn Objects.bytes(self, id: Id) -> [u8] {
+  claim if @is_valid() and @graph.at(id).is_present { result == @graph.at(id).bytes }
+
+  proof {
+    @ordinary.locate(id)
+    @sensitive.locate(id)
+  }
+
   object = @table[id]
   start = object.bytes_offset()
   @space_of(id).active[start..start + object.byte_count]
@@ -130,30 +203,57 @@ pub fn Objects.bytes(self, id: Id) -> [u8] {
 
 pub fn Objects.write(edit self, id: Id, at: Size, bytes: [u8]) {
   require at + bytes.size <= @byte_count(id)
+  proved require @is_valid() and @graph.at(id).is_present
+  claim @is_valid() and @graph == (old @graph).with_bytes(id, at, bytes)
 
+  proof unfold @is_valid()
+  proof bytes_are_apart_from_slots(@contents(id), @table[id], at, bytes)
   offset = @table[id].bytes_offset() + at
   @space_of(id).write(id, offset, bytes)
+  @graph = proof_only(@graph.with_bytes(id, at, bytes))
+  prove @memory_agrees()
 }
 
 // Copies straight from one block to the other, so that no buffer is left with the bytes.
 pub fn Objects.copy_bytes(edit self, source: Id, from: Size, target: Id, to: Size, size: Size) {
+  spec part = (old @graph).at(source).bytes[from..from + size]
+
   require from + size <= @byte_count(source), to + size <= @byte_count(target)
 
   // Every copy comes through here, so none can lose its label.
   require covers(@label(target), @label(source))
+  proved require @is_valid() and @graph.at(source).is_present and @graph.at(target).is_present
+  claim @is_valid() and @graph == (old @graph).with_bytes(target, to, part)
+
+  proof {
+    unfold @is_valid()
+    @ordinary.locate(source)
+    @sensitive.locate(source)
+    bytes_are_apart_from_slots(@contents(target), @table[target], to, part)
+  }
 
   start = @table[source].bytes_offset() + from
   offset = @table[target].bytes_offset() + to
+  prove part == @space_of(source).active[start..start + size]
   if @label(source) is none and @label(target) is not none {
     @sensitive.write(target, offset, @ordinary.active[start..start + size])
   } else {
     @space_of(target).copy_within(target, start, offset, size)
   }
+
+  @graph = proof_only(@graph.with_bytes(target, to, part))
+  prove @memory_agrees()
 }
 
 // The object that a slot refers to.
 pub fn Objects.target(self, id: Id, slot: Size) -> Id? {
   require slot < @slot_count(id)
+  claim if @is_valid() and @graph.at(id).is_present { result == @graph.target(id, slot) }
+
+  proof {
+    unfold @is_valid()
+    @links.follow_slot(id, slot)
+  }
 
   link = @link_in(id, slot)
   if link == no_link { none } else { @links.get(link).target }
@@ -161,7 +261,11 @@ pub fn Objects.target(self, id: Id, slot: Size) -> Id? {
 
 pub fn Objects.set_target(edit self, id: Id, slot: Size, target: Id?) {
   require slot < @slot_count(id)
+  proved require @is_valid() and @graph.at(id).is_present
+  proved require if target is some(to) { @graph.at(to).is_present }
+  claim @is_valid() and @graph == (old @graph).with_target(id, slot, target)
 
+  proof unfold @is_valid()
   @unlink(id, slot)
   link = if target is some(to) {
     @links.add(id, slot, to, edit @table[to].first_referrer)
@@ -169,15 +273,46 @@ pub fn Objects.set_target(edit self, id: Id, slot: Size, target: Id?) {
     no_link
   }
 
+  proof slots_are_apart(@contents(id), @table[id], slot, link)
   offset = @table[id].slot_offset(slot)
   @space_of(id).write(id, offset, link.le_bytes())
+  @graph = proof_only(@graph.with_target(id, slot, target))
+  prove @table_agrees()
+  prove @links_agree()
+  prove @secrets_agree()
+  prove @memory_agrees()
+  prove @is_settled()
+  prove @graph.has_no_dangling()
+}
+
+// The slot's four bytes are where the table says, and have the id that the links expect.
+spec fn Objects.holds_link(self, id: Id, slot: Size) -> Bool {
+  @is_in_use(id)
+    and @is_in_place(id)
+    and (@graph.at(id).label is none) == (@table[id].home is :ordinary)
+    and slot < @table[id].slot_count
+    and link_of(@contents(id), slot) == @links.in_slot(id, slot)
 }
 
 fn Objects.link_in(self, id: Id, slot: Size) -> LinkId {
+  claim if @holds_link(id, slot) { result == @links.in_slot(id, slot) }
+
+  proof {
+    @ordinary.locate(id)
+    @sensitive.locate(id)
+  }
+
   @space_of(id).active.load_le32(@table[id].slot_offset(slot))
 }
 
 fn Objects.unlink(edit self, id: Id, slot: Size) {
+  proved require @holds_link(id, slot) and @lists_agree()
+  claim @lists_agree() and @links.in_slot(id, slot) == no_link
+  claim differ_only_at(old @links, @links, id, slot)
+  claim identical(self, Objects { ..old self, links: @links, table: @table })
+  claim differ_only_in_lists(old @table, @table)
+
+  proof @links.follow_slot(id, slot)
   link = @link_in(id, slot)
   if link == no_link { return }
   target = @links.get(link).target

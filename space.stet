@@ -72,6 +72,13 @@ spec fn bytes_in(half: [u8], block: Block?) -> [u8] {
 
 pub spec fn Space.contents(self, owner: Id) -> [u8] { bytes_in(@active, @block(owner)) }
 
+pub proof fn Space.locate(self, owner: Id) {
+  claim if @block(owner) is some(block) {
+    block.offset + block.size <= @used
+      and @contents(owner) == @active[block.offset..block.offset + block.size]
+  }
+}
+
 pub spec fn Space.kept_contents(self, owner: Id) -> [u8] { bytes_in(@spare, @kept_block(owner)) }
 
 // The bytes with a part of them replaced.
