@@ -204,3 +204,18 @@ pub proof fn survivors(before: Graph, after: Graph, dropped: Id?) {
     )
   }
 }
+
+// Every object is as it was, unless it was dead and has gone.
+pub spec fn loses_only_dead(before: Graph, after: Graph) -> Bool {
+  every id: Id {
+    after.at(id) == before.at(id) or (after.at(id) == absent() and not before.is_reachable(id))
+  }
+}
+
+pub proof fn dead_dont_matter(before: Graph, after: Graph) {
+  require loses_only_dead(before, after)
+  claim every id: Id { after.is_reachable(id) == before.is_reachable(id) }
+
+  survivors(before, after, none)
+  survivors(after, before, none)
+}

@@ -1,6 +1,6 @@
 // The objects, and the simulated memory that they live in. An object is known by its place in a
 // table, so moving it changes one offset and none of the references to it.
-import ./graph { Graph, Node, absent, blank, empty_graph }
+import ./graph { Graph, Node, absent, blank, empty_graph, loses_only_dead }
 import ./labels { Label, Span, covers, stricter }
 import ./links { LinkId, Links, differ_only_at, no_link }
 import ./secrets { Secrets }
@@ -248,6 +248,10 @@ pub fn Objects.copy_bytes(edit self, source: Id, from: Size, target: Id, to: Siz
 // The object that a slot refers to.
 pub fn Objects.target(self, id: Id, slot: Size) -> Id? {
   require slot < @slot_count(id)
+  claim if @is_readable() and @is_in_use(id) and @is_in_place(id) {
+    result == @graph.target(id, slot)
+  }
+
   claim if @is_valid() and @graph.at(id).is_present { result == @graph.target(id, slot) }
 
   proof {

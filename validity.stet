@@ -93,12 +93,13 @@ spec fn Objects.memory_agrees(self) -> Bool {
 
 // No collection is under way.
 spec fn Objects.is_settled(self) -> Bool {
-  @ordinary.moved == 0
-    and @sensitive.moved == 0
-    and (every secret in @secrets.entries { @is_in_use(secret.id) })
-    and every id: Id {
-      @is_in_place(id) and @ordinary.kept_block(id) is none and @sensitive.kept_block(id) is none
-    }
+  @is_in_place_throughout() and every secret in @secrets.entries { @is_in_use(secret.id) }
+}
+
+spec fn Objects.is_in_place_throughout(self) -> Bool {
+  @ordinary.moved == 0 and @sensitive.moved == 0 and every id: Id {
+    @is_in_place(id) and @ordinary.kept_block(id) is none and @sensitive.kept_block(id) is none
+  }
 }
 
 spec fn Objects.is_in_place(self, id: Id) -> Bool {
@@ -110,6 +111,30 @@ spec fn Objects.is_in_place(self, id: Id) -> Bool {
 
 spec fn Objects.is_unmarked(self) -> Bool {
   every object in @table { object.mark == unmarked }
+}
+
+spec fn Objects.is_marked(self, id: Id) -> Bool { id < @table.size and @table[id].mark != unmarked }
+
+spec fn differ_only_in_marks(before: Objects, after: Objects) -> Bool {
+  identical(after, Objects { ..before, table: after.table, stats: after.stats })
+    and after.table.size == before.table.size
+    and every id, object in after.table {
+      object == Object { ..before.table[id], mark: object.mark }
+    }
+}
+
+proof fn marks_dont_matter(before: Objects, after: Objects) {
+  require differ_only_in_marks(before, after), before.is_readable(), before.is_settled()
+  claim after.is_readable() and after.is_settled()
+}
+
+// The ordinary space's memory is as it was, and no object that's left in it has moved.
+pub spec fn keeps_ordinary(before: Objects, after: Objects) -> Bool {
+  identical(after.ordinary, before.ordinary)
+    and after.table.size == before.table.size
+    and every id, object in after.table {
+      object.home is not :ordinary or object.offset == before.table[id].offset
+    }
 }
 
 spec fn Objects.contents(self, id: Id) -> [u8] {
