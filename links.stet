@@ -142,6 +142,41 @@ pub proof fn Links.follow_slot(self, owner: Id, slot: Size) {
   unfold @is_consistent()
 }
 
+// A walk along an object's list starts with every link to it still to come.
+pub proof fn Links.start_walk(self, target: Id) {
+  spec first = @first_to(target)
+
+  claim first == no_link or @leads_to(first, target)
+  claim every owner: Id {
+    every slot: Size {
+      if @target_of(owner, slot) == target { @is_still_to_come(@in_slot(owner, slot), first) }
+    }
+  }
+
+  unfold @is_consistent()
+}
+
+// Each step passes one link, which is in a slot of its owner.
+pub proof fn Links.walk_on(self, cursor: LinkId, target: Id) {
+  spec link = @get(cursor)
+
+  require @leads_to(cursor, target)
+
+  claim any slot: Size { @target_of(link.owner, slot) == target }
+  claim link.next == no_link or @leads_to(link.next, target)
+  claim every owner: Id {
+    every slot: Size {
+      id = @in_slot(owner, slot)
+      if @target_of(owner, slot) == target and @is_still_to_come(id, cursor) {
+        owner == link.owner or @is_still_to_come(id, link.next)
+      }
+    }
+  }
+
+  unfold @is_consistent()
+  prove @target_of(link.owner, @slot_of(cursor)) == target
+}
+
 // An object that no slot refers to has an empty list.
 pub proof fn Links.has_empty_list(self, target: Id) {
   require every owner: Id {
