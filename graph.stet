@@ -1,6 +1,6 @@
 // The heap as its caller thinks of it, with no addresses, links or marks. It's only for proofs.
 // validity.stet says how the real tables and memory agree with it.
-import ./labels { Label }
+import ./labels { Label, covers }
 import ./objects { Id }
 import ./space { overwritten }
 
@@ -218,4 +218,17 @@ pub proof fn dead_dont_matter(before: Graph, after: Graph) {
 
   survivors(before, after, none)
   survivors(after, before, none)
+}
+
+// Whatever was reachable still is, with the same bytes and references, and a label that's no
+// looser.
+pub spec fn keeps_live(before: Graph, after: Graph) -> Bool {
+  every id: Id {
+    if before.is_reachable(id) {
+      after.is_reachable(id)
+        and after.at(id).bytes == before.at(id).bytes
+        and after.at(id).targets == before.at(id).targets
+        and covers(after.at(id).label, before.at(id).label)
+    }
+  }
 }

@@ -4,9 +4,10 @@ pub module
 
 import clock { random_id }
 import ./audit
+import ./graph { Graph, Node, absent, blank, keeps_live, loses_only_dead }
 import ./labels { covers, stricter }
 import ./objects { Id, Objects }
-import ./roots { Roots }
+import ./roots { Roots, keeps_handles }
 import ./schedule { Schedule }
 import ./space
 
@@ -43,10 +44,30 @@ Problem is Shown {
 
 // It's unique, since a copy of a collector would be a copy of all its secrets.
 pub unique type Collector { objects: Objects, roots: Roots, schedule: Schedule }
+  claim @objects.is_valid()
+  claim every id: Id { @graph().at(id).handle_count == @roots.count_for(id) }
+  // While a dead secret is in memory, a scrub is due within its delay.
+  claim is_in_time(@schedule, @graph())
+  // No call puts that scrub off.
+  claim every pub method {
+    if old @schedule.deadline is some(earlier) and @schedule.deadline is some(deadline) {
+      deadline <= earlier
+    }
+  }
   // No call returns with a scrub still due.
   claim every pub method {
     if not (old @schedule).is_due() { not @schedule.is_due() }
   }
+
+spec fn Collector.graph(self) -> Graph { @objects.graph }
+
+spec fn is_in_time(schedule: Schedule, graph: Graph) -> Bool {
+  every id: Id {
+    if graph.is_dead_secret(id) and graph.at(id).label is some(label) {
+      schedule.deadline is some(deadline) and deadline - schedule.now <= label.delay
+    }
+  }
+}
 
 // A capacity is how many bytes of live objects fit. Twice as much memory is taken, at once.
 pub fn Collector.new(ordinary_capacity: Capacity, sensitive_capacity: Capacity) -> Collector
@@ -65,7 +86,8 @@ pub fn Collector.new(ordinary_capacity: Capacity, sensitive_capacity: Capacity) 
 // With a policy, it's sensitive.
 pub fn Collector.allocate(edit self, size: Size, slots: Size = 0, policy: Policy? = none) -> Handle
     fails Problem {
-  @hold(@add(size, slots, policy.map(asked => asked.label_at(@now()))))
+  (_, handle) = @add(size, slots, policy.map(asked => asked.label_at(@now())))
+  handle
 }
 
 // Makes an object that holds these bytes. With a policy, it's sensitive.
@@ -92,7 +114,9 @@ pub fn Collector.release(edit self, handle: Handle) fails Problem {
   id = @find(handle)
   @roots.remove(handle)
   @objects.release(id)
-  @note_drop(id)
+  proof graph.survivors((old self).graph(), @graph(), id)
+  note_drop(edit @schedule, @objects, id)
+  @scrub_if_due()
 }
 
 pub fn Collector.size(self, handle: Handle) -> Size fails Problem {
@@ -113,6 +137,7 @@ pub fn Collector.expose(self, handle: Handle) -> [u8] fails Problem {
 
 pub fn Collector.write(edit self, handle: Handle, at: Int, bytes: [u8]) fails Problem {
   @objects.write(@find_range(handle, at, bytes.size), at, bytes)
+  proof graph.survivors((old self).graph(), @graph(), none)
 }
 
 // Makes an object with the same bytes, references and label. What it refers to isn't copied.
@@ -121,22 +146,35 @@ pub fn Collector.duplicate(edit self, source: Handle) -> Handle fails Problem { 
 // Makes an object with the bytes of all the parts, their references, and the strictest of their
 // labels.
 pub fn Collector.concat(edit self, parts: [Handle]) -> Handle fails Problem {
-  sources = parts.map(handle => @find(handle))
+  sources = parts.map(part => @find(part))
   size = sources.sum(source => Int(@objects.byte_count(source)))
   slots = sources.sum(source => Int(@objects.slot_count(source)))
-  whole = @add(size, slots, strictest_label(@objects, sources))
+  (whole, handle) = @add(size, slots, strictest_label(@objects, sources))
+  spec start = @graph()
 
   var at = 0, next_slot = 0
   for source in sources {
+    invariant @objects.is_valid() and is_filling(start, @graph(), whole)
+
     @objects.copy_bytes(source, 0, whole, at, @objects.byte_count(source))
     at += @objects.byte_count(source)
     for slot in 0..@objects.slot_count(source) {
+      invariant @objects.is_valid() and is_filling(start, @graph(), whole)
+
       @objects.set_target(whole, next_slot, @objects.target(source, slot))
       next_slot += 1
     }
   }
 
-  @hold(whole)
+  proof graph.survivors(start, @graph(), none)
+  handle
+}
+
+// Only the bytes and the slots of the one object have changed.
+spec fn is_filling(before: Graph, after: Graph, whole: Id) -> Bool {
+  node = after.at(whole)
+  node == Node { ..before.at(whole), bytes: node.bytes, targets: node.targets }
+    and every id: Id { id == whole or after.at(id) == before.at(id) }
 }
 
 fn strictest_label(all: Objects, sources: [Id]) -> Label? {
@@ -151,9 +189,11 @@ fn strictest_label(all: Objects, sources: [Id]) -> Label? {
 // Makes an object with `size` of the source's bytes, from `at` on, and with its label.
 pub fn Collector.slice(edit self, source: Handle, at: Int, size: Int) -> Handle fails Problem {
   source_id = @find_range(source, at, size)
-  piece = @add(size, 0, @objects.label(source_id))
+  (piece, handle) = @add(size, 0, @objects.label(source_id))
+  spec start = @graph()
   @objects.copy_bytes(source_id, at, piece, 0, size)
-  @hold(piece)
+  proof graph.survivors(start, @graph(), none)
+  handle
 }
 
 // Copies bytes into an object that already exists, which takes the stricter of the two labels.
@@ -168,7 +208,9 @@ pub fn Collector.copy_bytes(
   source_id = @find_range(source, from, size)
   target_id = @find_range(target, to, size)
   if @objects.label(source_id) is some(label) { @tighten(target_id, label) }
+  spec start = @graph()
   @objects.copy_bytes(source_id, from, target_id, to, size)
+  proof graph.survivors(start, @graph(), none)
 }
 
 pub fn Collector.slot_count(self, handle: Handle) -> Size fails Problem {
@@ -178,6 +220,7 @@ pub fn Collector.slot_count(self, handle: Handle) -> Size fails Problem {
 // Returns a new handle to what a slot refers to, which has to be released, or none if it's empty.
 pub fn Collector.get(edit self, owner: Handle, slot: Int) -> Handle? fails Problem {
   target = try @objects.target(@find_slot(owner, slot), slot)
+  proof graph.reachable_is_closed(@graph())
   @hold(target)
 }
 
@@ -187,7 +230,9 @@ pub fn Collector.set(edit self, owner: Handle, slot: Int, target: Handle?) fails
   target_id: Id? = if target is some(handle) { @find(handle) } else { none }
   previous = @objects.target(id, slot)
   @objects.set_target(id, slot, target_id)
-  if previous is some(dropped) { @note_drop(dropped) }
+  proof graph.survivors((old self).graph(), @graph(), previous)
+  if previous is some(dropped) { note_drop(edit @schedule, @objects, dropped) }
+  @scrub_if_due()
 }
 
 // The time since the collector was made, which only `advance` changes.
@@ -202,6 +247,15 @@ pub fn Collector.advance(edit self, elapsed: Span) {
     @next_deadline() == (old self).next_deadline()
   }
 
+  // Every dead secret whose delay is no longer than this is gone.
+  claim every id: Id {
+    if (old self).graph().is_dead_secret(id)
+        and (old self).graph().at(id).label is some(label)
+        and label.delay <= elapsed {
+      @graph().at(id) == absent()
+    }
+  }
+
   @schedule.advance(elapsed)
   @scrub_if_due()
 }
@@ -212,13 +266,29 @@ pub fn Collector.next_deadline(self) -> Span? { @schedule.deadline }
 
 // Moves every live object, and zeroes all the rest of memory.
 pub fn Collector.collect(edit self) {
+  claim loses_only_dead((old self).graph(), @graph()) and keeps_live((old self).graph(), @graph())
+  claim every id: Id {
+    @graph().at(id).is_present == (old self).graph().is_reachable(id)
+  }
+
+  claim @next_deadline() is none
+
   @objects.collect()
+  proof graph.dead_dont_matter((old self).graph(), @graph())
   @schedule.clear()
 }
 
 // Moves the live secrets and zeroes the dead ones. Ordinary objects stay where they are.
 pub fn Collector.scrub(edit self) {
+  claim loses_only_dead((old self).graph(), @graph()) and keeps_live((old self).graph(), @graph())
+  claim every id: Id {
+    if (old self).graph().is_dead_secret(id) { @graph().at(id) == absent() }
+  }
+
+  claim @next_deadline() is none
+
   @objects.scrub()
+  proof graph.dead_dont_matter((old self).graph(), @graph())
   @schedule.clear()
 }
 
@@ -247,6 +317,15 @@ pub fn Collector.byte_at(self, address: Int) -> u8? { @objects.byte_at(address) 
 pub fn Collector.count_copies(self, bytes: [u8]) -> Int { @objects.count_copies(bytes) }
 
 fn Collector.find(self, handle: Handle) -> Id fails Problem {
+  claim if @roots.get(handle) is some(id) {
+    succeeds and result == id and @graph().is_held(id)
+  } else if @roots.has_issued(handle) {
+    fails :released
+  } else {
+    fails :foreign_handle
+  }
+
+  proof if @roots.get(handle) is some(id) { roots.counts_handles(@roots, id) }
   if not @roots.has_issued(handle) { fail :foreign_handle }
   @roots.get(handle) else fail :released
 }
@@ -266,30 +345,48 @@ fn Collector.find_slot(self, handle: Handle, slot: Int) -> Id fails Problem {
 }
 
 fn Collector.hold(edit self, id: Id) -> Handle {
+  proved require @graph().is_reachable(id)
+  claim @roots.get(result) == id and keeps_live((old self).graph(), @graph())
+
   @objects.hold(id)
+  proof graph.survivors((old self).graph(), @graph(), none)
   @roots.add(id)
 }
 
 // Has to follow each drop of a reference, since that's the only way for a secret to die.
-fn Collector.note_drop(edit self, id: Id) {
-  delay = @objects.delay_at_risk(id) else return
-  @schedule.scrub_within(delay)
-  @scrub_if_due()
+fn note_drop(edit schedule: Schedule, all: Objects, dropped: Id) {
+  if all.delay_at_risk(dropped) is some(delay) { schedule.scrub_within(delay) }
 }
 
 fn Collector.scrub_if_due(edit self) {
   if @schedule.is_due() { @scrub() }
 }
 
-// Nothing holds the new object yet, so the caller mustn't collect before something does.
-fn Collector.add(edit self, size: Int, slots: Int, label: Label?) -> Id fails Problem {
+// The new object is held from the start, so it's never a dead secret that has no deadline.
+fn Collector.add(edit self, size: Int, slots: Int, label: Label?) -> (Id, Handle) fails Problem {
+  claim keeps_live((old self).graph(), @graph())
+  claim if succeeds {
+    @roots.get(result.1) == result.0
+      and not (old self).graph().is_reachable(result.0)
+      and @graph().at(result.0) == Node { ..blank(size, slots, label), handle_count: 1 }
+  }
+
   @make_room(objects.footprint(size, slots), is_sensitive: label is not none)
-  @objects.add(size, slots, label)
+  spec start = @graph()
+  id = @objects.add(size, slots, label)
+  @objects.hold(id)
+  proof graph.survivors(start, @graph(), none)
+  (id, @roots.add(id))
 }
 
 fn Collector.tighten(edit self, id: Id, label: Label) fails Problem {
+  proved require @graph().is_held(id)
+  claim keeps_live((old self).graph(), @graph())
+
   if @objects.label(id) is none { @make_room(@objects.footprint(id), is_sensitive: true) }
+  spec start = @graph()
   @objects.tighten(id, label)
+  proof graph.survivors(start, @graph(), none)
 }
 
 fn Collector.make_room(edit self, size: Int, is_sensitive: Bool) fails Problem {

@@ -6,7 +6,16 @@ part of objects
 pub spec fn Objects.is_valid(self) -> Bool {
   opaque
 
-  claim if result { @is_readable() }
+  claim if result { @is_readable() and @graph.has_no_dangling() }
+  claim if result {
+    every id: Id {
+      @graph.at(id).is_present or (@graph.at(id) == absent() and not @graph.is_reachable(id))
+    }
+  } by {
+    if result {
+      graph.closed_has_reachable(@graph, id => @graph.at(id).is_present)
+    }
+  }
 
   @is_readable()
     and @is_settled()
