@@ -232,3 +232,30 @@ pub spec fn keeps_live(before: Graph, after: Graph) -> Bool {
     }
   }
 }
+
+// Nothing that's still reachable has a looser label than it had.
+pub spec fn keeps_labels(before: Graph, after: Graph) -> Bool {
+  every id: Id {
+    if before.is_reachable(id) and after.is_reachable(id) {
+      covers(after.at(id).label, before.at(id).label)
+    }
+  }
+}
+
+pub spec fn Graph.nodes_at(self, ids: [Id]) -> [Node] { ids.map(id => @at(id)) }
+
+pub spec fn joined_bytes(nodes: [Node]) -> [u8] { nodes.flat_map(node => node.bytes) }
+
+pub spec fn joined_targets(nodes: [Node]) -> [Id?] { nodes.flat_map(node => node.targets) }
+
+pub proof fn joined_sizes(graph: Graph, ids: [Id]) {
+  claim joined_bytes(graph.nodes_at(ids)).size == ids.sum(id => graph.at(id).bytes.size)
+  claim joined_targets(graph.nodes_at(ids)).size == ids.sum(id => graph.at(id).targets.size)
+}
+
+// The label is as strict as each of theirs, and no stricter than that needs.
+pub spec fn is_strictest(label: Label?, nodes: [Node]) -> Bool {
+  (every node in nodes { covers(label, node.label) }) and every other: Label? {
+    if every node in nodes { covers(other, node.label) } { covers(other, label) }
+  }
+}

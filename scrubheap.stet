@@ -4,12 +4,15 @@ pub module
 
 import clock { random_id }
 import ./audit
-import ./graph { Graph, Node, absent, blank, keeps_live, loses_only_dead }
+import ./graph {
+  Graph, Node, absent, blank, is_strictest, joined_bytes, joined_targets, keeps_labels, keeps_live,
+  loses_only_dead,
+}
 import ./labels { covers, stricter }
 import ./objects { Id, Objects }
 import ./roots { Roots, keeps_handles }
 import ./schedule { Schedule }
-import ./space
+import ./space { overwritten }
 
 pub type Capacity = space.Capacity
 pub type Finding = audit.Finding
@@ -46,6 +49,8 @@ Problem is Shown {
 pub unique type Collector { objects: Objects, roots: Roots, schedule: Schedule }
   claim @objects.is_valid()
   claim every id: Id { @graph().at(id).handle_count == @roots.count_for(id) }
+  // Only its own release stops a handle from finding its object, and nothing brings it back.
+  claim every pub method except [release] { keeps_handles(old @roots, @roots, but: none) }
   // While a dead secret is in memory, a scrub is due within its delay.
   claim is_in_time(@schedule, @graph())
   // No call puts that scrub off.
@@ -54,12 +59,46 @@ pub unique type Collector { objects: Objects, roots: Roots, schedule: Schedule }
       deadline <= earlier
     }
   }
+  // No call loosens the label of an object that's reachable.
+  claim every pub method { keeps_labels((old self).graph(), @graph()) }
+  // Only these four calls can lose or change an object that's reachable.
+  claim every pub method except [release, set, write, copy_bytes] {
+    keeps_live((old self).graph(), @graph())
+  }
+  // A call that's refused changes no object.
+  claim every pub method {
+    if fails { loses_only_dead((old self).graph(), @graph()) }
+  }
   // No call returns with a scrub still due.
   claim every pub method {
     if not (old @schedule).is_due() { not @schedule.is_due() }
   }
 
 spec fn Collector.graph(self) -> Graph { @objects.graph }
+
+spec fn Collector.has(self, handle: Handle) -> Bool { @roots.get(handle) is not none }
+
+// The object that a handle holds.
+spec fn Collector.node(self, handle: Handle) -> Node {
+  if @roots.get(handle) is some(id) { @graph().at(id) } else { absent() }
+}
+
+spec fn Collector.has_range(self, handle: Handle, at: Int, size: Int) -> Bool {
+  @has(handle) and 0 <= at <= at + size <= @node(handle).bytes.size
+}
+
+spec fn Collector.has_slot(self, handle: Handle, slot: Int) -> Bool {
+  0 <= slot < @node(handle).targets.size
+}
+
+// Only that handle's object may have changed, among those that were reachable.
+spec fn Collector.changes_only(self, before: Collector, handle: Handle) -> Bool {
+  every id: Id {
+    if before.graph().is_reachable(id) and id != before.roots.get(handle) {
+      @graph().at(id) == before.graph().at(id)
+    }
+  }
+}
 
 spec fn is_in_time(schedule: Schedule, graph: Graph) -> Bool {
   every id: Id {
@@ -86,12 +125,27 @@ pub fn Collector.new(ordinary_capacity: Capacity, sensitive_capacity: Capacity) 
 // With a policy, it's sensitive.
 pub fn Collector.allocate(edit self, size: Size, slots: Size = 0, policy: Policy? = none) -> Handle
     fails Problem {
+  spec label = policy.map(asked => asked.label_at((old self).now()))
+
+  claim if succeeds {
+    @node(result) == Node { ..blank(size, slots, label), handle_count: 1 }
+  }
+
+  claim if succeeds {
+    @roots.get(result) is some(id) and not (old self).graph().is_reachable(id)
+  }
+
   (_, handle) = @add(size, slots, policy.map(asked => asked.label_at(@now())))
   handle
 }
 
 // Makes an object that holds these bytes. With a policy, it's sensitive.
 pub fn Collector.store(edit self, bytes: [u8], policy: Policy? = none) -> Handle fails Problem {
+  claim if succeeds {
+    @node(result).bytes == bytes
+      and @node(result).label == policy.map(asked => asked.label_at(@now()))
+  }
+
   handle = @allocate(bytes.size, policy: policy)
   @write(handle, 0, bytes)
   handle
@@ -99,18 +153,42 @@ pub fn Collector.store(edit self, bytes: [u8], policy: Policy? = none) -> Handle
 
 // Makes an object sensitive. If it already is, it keeps the stricter delay and the earlier end.
 pub fn Collector.label(edit self, handle: Handle, policy: Policy) fails Problem {
+  claim if succeeds {
+    @node(handle).label == stricter((old self).node(handle).label, policy.label_at(@now()))
+  }
+
+  claim @changes_only(old self, handle)
+
   @tighten(@find(handle), policy.label_at(@now()))
 }
 
 // Returns none for an ordinary object.
 pub fn Collector.label_of(self, handle: Handle) -> Label? fails Problem {
+  claim if @has(handle) { succeeds and result == @node(handle).label } else { fails }
+
   @objects.label(@find(handle))
 }
 
 // Returns a second handle to the same object, which has to be released too.
-pub fn Collector.share(edit self, handle: Handle) -> Handle fails Problem { @hold(@find(handle)) }
+pub fn Collector.share(edit self, handle: Handle) -> Handle fails Problem {
+  claim if (old self).has(handle) {
+    succeeds and @roots.get(result) == @roots.get(handle)
+  } else {
+    fails
+  }
+
+  @hold(@find(handle))
+}
 
 pub fn Collector.release(edit self, handle: Handle) fails Problem {
+  spec before = (old self).graph()
+
+  claim succeeds == (old self).has(handle)
+  claim keeps_handles(old @roots, @roots, but: handle)
+  claim if (old @roots).get(handle) is some(id) {
+    @roots.has_retired(handle) and loses_only_dead(before.with_more_handles(id, -1), @graph())
+  }
+
   id = @find(handle)
   @roots.remove(handle)
   @objects.release(id)
@@ -125,6 +203,12 @@ pub fn Collector.size(self, handle: Handle) -> Size fails Problem {
 
 // Lends an ordinary object's bytes. It refuses a secret, so that none is copied out by accident.
 pub fn Collector.bytes(self, handle: Handle) -> [u8] fails Problem {
+  claim if @has(handle) and @node(handle).label is none {
+    succeeds and result == @node(handle).bytes
+  } else {
+    fails
+  }
+
   id = @find(handle)
   if @objects.label(id) is not none { fail :sensitive }
   @objects.bytes(id)
@@ -132,54 +216,109 @@ pub fn Collector.bytes(self, handle: Handle) -> [u8] fails Problem {
 
 // Lends any object's bytes. A copy that's made from them has no label, and is yours to wipe.
 pub fn Collector.expose(self, handle: Handle) -> [u8] fails Problem {
+  claim if @has(handle) { succeeds and result == @node(handle).bytes } else { fails }
+
   @objects.bytes(@find(handle))
 }
 
 pub fn Collector.write(edit self, handle: Handle, at: Int, bytes: [u8]) fails Problem {
+  claim succeeds == (old self).has_range(handle, at, bytes.size)
+  claim if succeeds and (old @roots).get(handle) is some(id) {
+    @graph() == (old self).graph().with_bytes(id, at, bytes)
+  }
+
   @objects.write(@find_range(handle, at, bytes.size), at, bytes)
   proof graph.survivors((old self).graph(), @graph(), none)
 }
 
 // Makes an object with the same bytes, references and label. What it refers to isn't copied.
-pub fn Collector.duplicate(edit self, source: Handle) -> Handle fails Problem { @concat([source]) }
+pub fn Collector.duplicate(edit self, source: Handle) -> Handle fails Problem {
+  claim if succeeds {
+    @node(result).label == (old self).node(source).label
+      and @node(result).bytes == (old self).node(source).bytes
+  }
+
+  @concat([source])
+}
 
 // Makes an object with the bytes of all the parts, their references, and the strictest of their
 // labels.
 pub fn Collector.concat(edit self, parts: [Handle]) -> Handle fails Problem {
-  sources = parts.map(part => @find(part))
-  size = sources.sum(source => Int(@objects.byte_count(source)))
-  slots = sources.sum(source => Int(@objects.slot_count(source)))
-  (whole, handle) = @add(size, slots, strictest_label(@objects, sources))
-  spec start = @graph()
+  spec originals = parts.map(part => (old self).node(part))
 
-  var at = 0, next_slot = 0
-  for source in sources {
-    invariant @objects.is_valid() and is_filling(start, @graph(), whole)
-
-    @objects.copy_bytes(source, 0, whole, at, @objects.byte_count(source))
-    at += @objects.byte_count(source)
-    for slot in 0..@objects.slot_count(source) {
-      invariant @objects.is_valid() and is_filling(start, @graph(), whole)
-
-      @objects.set_target(whole, next_slot, @objects.target(source, slot))
-      next_slot += 1
-    }
+  claim if succeeds {
+    every part in parts { (old self).has(part) }
   }
 
+  claim if succeeds { is_strictest(@node(result).label, originals) }
+  claim if succeeds { @node(result).bytes == joined_bytes(originals) }
+  claim if succeeds { @node(result).targets == joined_targets(originals) }
+
+  sources = parts.map(handle => @find(handle))
+  size = sources.sum(source => Int(@objects.byte_count(source)))
+  slots = sources.sum(source => Int(@objects.slot_count(source)))
+  prove @graph().nodes_at(sources) == originals
+  proof graph.joined_sizes(@graph(), sources)
+  prove size == joined_bytes(originals).size and slots == joined_targets(originals).size
+  (whole, handle) = @add(size, slots, strictest_label(@objects, sources))
+  spec start = @graph()
+  prove start.nodes_at(sources) == originals
+  fill(edit @objects, whole, sources)
   proof graph.survivors(start, @graph(), none)
   handle
 }
 
-// Only the bytes and the slots of the one object have changed.
+// Copies the sources' bytes and references, in order, into an object that has just room for them.
+fn fill(edit all: Objects, whole: Id, sources: [Id]) {
+  spec start = old all.graph
+  spec nodes = start.nodes_at(sources)
+
+  proved require all.is_valid() and start.at(whole).is_present
+  proved require every source in sources { source != whole and start.at(source).is_present }
+  proved require start.at(whole).bytes.size == joined_bytes(nodes).size
+  proved require start.at(whole).targets.size == joined_targets(nodes).size
+  claim all.is_valid() and is_filling(start, all.graph, whole)
+  claim all.graph.at(whole).bytes == joined_bytes(nodes)
+  claim all.graph.at(whole).targets == joined_targets(nodes)
+
+  var at = 0, next_slot = 0
+  for done, source in sources {
+    invariant all.is_valid() and is_filling(start, all.graph, whole)
+    invariant 0 <= at <= all.graph.at(whole).bytes.size
+      and 0 <= next_slot <= all.graph.at(whole).targets.size
+    invariant all.graph.at(whole).bytes[..at] == joined_bytes(nodes[..done])
+    invariant all.graph.at(whole).targets[..next_slot] == joined_targets(nodes[..done])
+
+    all.copy_bytes(source, 0, whole, at, all.byte_count(source))
+    at += all.byte_count(source)
+    spec bytes = all.graph.at(whole).bytes
+    for slot in 0..all.slot_count(source) {
+      invariant all.is_valid() and is_filling(start, all.graph, whole)
+      invariant all.graph.at(whole).bytes == bytes
+        and 0 <= next_slot <= all.graph.at(whole).targets.size
+      invariant all.graph.at(whole).targets[..next_slot]
+        == joined_targets(nodes[..done]) + start.at(source).targets[..slot]
+
+      all.set_target(whole, next_slot, all.target(source, slot))
+      next_slot += 1
+    }
+  }
+}
+
+// Only the bytes and the slots of the one object have been overwritten.
 spec fn is_filling(before: Graph, after: Graph, whole: Id) -> Bool {
-  node = after.at(whole)
-  node == Node { ..before.at(whole), bytes: node.bytes, targets: node.targets }
+  (was, node) = (before.at(whole), after.at(whole))
+  node == Node { ..was, bytes: node.bytes, targets: node.targets }
+    and node.bytes.size == was.bytes.size
+    and node.targets.size == was.targets.size
     and every id: Id { id == whole or after.at(id) == before.at(id) }
 }
 
 fn strictest_label(all: Objects, sources: [Id]) -> Label? {
-  claim every source in sources { covers(result, all.label(source)) }
-  claim (result is none) == sources.all(source => all.label(source) is none)
+  proved require all.is_valid()
+  claim every source in sources { covers(result, all.graph.at(source).label) }
+  claim (result is none) == sources.all(source => all.graph.at(source).label is none)
+  claim is_strictest(result, all.graph.nodes_at(sources))
 
   var strictest: Label? = none
   for source in sources { strictest = stricter(strictest, all.label(source)) }
@@ -188,6 +327,14 @@ fn strictest_label(all: Objects, sources: [Id]) -> Label? {
 
 // Makes an object with `size` of the source's bytes, from `at` on, and with its label.
 pub fn Collector.slice(edit self, source: Handle, at: Int, size: Int) -> Handle fails Problem {
+  spec original = (old self).node(source)
+
+  claim if succeeds {
+    (old self).has_range(source, at, size)
+      and @node(result).label == original.label
+      and @node(result).bytes == original.bytes[at..at + size]
+  }
+
   source_id = @find_range(source, at, size)
   (piece, handle) = @add(size, 0, @objects.label(source_id))
   spec start = @graph()
@@ -205,6 +352,21 @@ pub fn Collector.copy_bytes(
   to: Int,
   size: Int,
 ) fails Problem {
+  spec original = (old self).node(source)
+  spec before = (old self).node(target)
+
+  claim if succeeds {
+    (old self).has_range(source, from, size)
+      and (old self).has_range(target, to, size)
+      and @node(target) == Node {
+        ..before,
+        label: stricter(before.label, original.label),
+        bytes: overwritten(before.bytes, to, original.bytes[from..from + size]),
+      }
+  }
+
+  claim @changes_only(old self, target)
+
   source_id = @find_range(source, from, size)
   target_id = @find_range(target, to, size)
   if @objects.label(source_id) is some(label) { @tighten(target_id, label) }
@@ -219,6 +381,16 @@ pub fn Collector.slot_count(self, handle: Handle) -> Size fails Problem {
 
 // Returns a new handle to what a slot refers to, which has to be released, or none if it's empty.
 pub fn Collector.get(edit self, owner: Handle, slot: Int) -> Handle? fails Problem {
+  claim succeeds == (old self).has_slot(owner, slot)
+  claim if succeeds {
+    target = (old self).node(owner).targets[slot]
+    if result is some(handle) {
+      @has(handle) and @roots.get(handle) == target
+    } else {
+      target is none
+    }
+  }
+
   target = try @objects.target(@find_slot(owner, slot), slot)
   proof graph.reachable_is_closed(@graph())
   @hold(target)
@@ -226,6 +398,14 @@ pub fn Collector.get(edit self, owner: Handle, slot: Int) -> Handle? fails Probl
 
 // Makes a slot refer to an object, or empties it. The target's handle still has to be released.
 pub fn Collector.set(edit self, owner: Handle, slot: Int, target: Handle?) fails Problem {
+  spec new_target = if target is some(handle) { (old @roots).get(handle) } else { none }
+
+  claim succeeds
+    == ((old self).has_slot(owner, slot) and (target is none or new_target is not none))
+  claim if succeeds and (old @roots).get(owner) is some(id) {
+    loses_only_dead((old self).graph().with_target(id, slot, new_target), @graph())
+  }
+
   id = @find_slot(owner, slot)
   target_id: Id? = if target is some(handle) { @find(handle) } else { none }
   previous = @objects.target(id, slot)
@@ -347,6 +527,7 @@ fn Collector.find_slot(self, handle: Handle, slot: Int) -> Id fails Problem {
 fn Collector.hold(edit self, id: Id) -> Handle {
   proved require @graph().is_reachable(id)
   claim @roots.get(result) == id and keeps_live((old self).graph(), @graph())
+  claim keeps_handles(old @roots, @roots, but: none)
 
   @objects.hold(id)
   proof graph.survivors((old self).graph(), @graph(), none)
@@ -365,6 +546,12 @@ fn Collector.scrub_if_due(edit self) {
 // The new object is held from the start, so it's never a dead secret that has no deadline.
 fn Collector.add(edit self, size: Int, slots: Int, label: Label?) -> (Id, Handle) fails Problem {
   claim keeps_live((old self).graph(), @graph())
+  claim keeps_handles(old @roots, @roots, but: none)
+  claim every id: Id {
+    if (old self).graph().is_reachable(id) { @graph().at(id) == (old self).graph().at(id) }
+  }
+
+  claim if fails { loses_only_dead((old self).graph(), @graph()) }
   claim if succeeds {
     @roots.get(result.1) == result.0
       and not (old self).graph().is_reachable(result.0)
@@ -382,6 +569,7 @@ fn Collector.add(edit self, size: Int, slots: Int, label: Label?) -> (Id, Handle
 fn Collector.tighten(edit self, id: Id, label: Label) fails Problem {
   proved require @graph().is_held(id)
   claim keeps_live((old self).graph(), @graph())
+  claim if fails { loses_only_dead((old self).graph(), @graph()) }
 
   if @objects.label(id) is none { @make_room(@objects.footprint(id), is_sensitive: true) }
   spec start = @graph()
