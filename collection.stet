@@ -25,6 +25,8 @@ pub fn Objects.collect(edit self) {
   claim @is_valid()
   claim is_vacated(old @ordinary, @ordinary) and is_vacated(old @sensitive, @sensitive)
 
+  claim flips_secrets(old self, self)
+
   // It keeps exactly the reachable objects, with their bytes, references and labels.
   claim every id: Id {
     @graph.at(id) == if before.is_reachable(id) { before.at(id) } else { absent() }
@@ -90,7 +92,7 @@ fn Objects.move_secrets(edit self) {
   proved require @graph.has_no_dangling()
   claim @is_valid() and @graph == old @graph
   claim is_vacated(old @sensitive, @sensitive)
-  claim keeps_ordinary(old self, self)
+  claim keeps_ordinary(old self, self) and flips_secrets(old self, self)
 
   @secrets.retain(id => @table[id].home is not :vacant)
   prove every secret in @secrets.entries {

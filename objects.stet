@@ -6,7 +6,7 @@ import ./links { LinkId, Links, differ_only_at, no_link }
 import ./secrets { Secrets }
 import ./space { Block, Capacity, Space, overwritten }
 
-part collection, scrub, validity
+part addresses, collection, scrub, validity
 
 // Each object takes at least `alignment` bytes of a space, so there are too few to overflow this.
 pub type Id = u32
@@ -39,6 +39,7 @@ pub type Objects {
   pub readonly stats: Stats = Stats {},
   pub readonly graph: ProofOnly<Graph> = proof_only(empty_graph()),
 }
+  claim every pub method except [collect, scrub] { keeps_secrets_in_place(old self, self) }
 
 pub fn Objects.new(ordinary: Capacity, sensitive: Capacity) -> Objects {
   claim result.is_valid() and result.graph == empty_graph()
@@ -117,6 +118,7 @@ pub fn Objects.tighten(edit self, id: Id, label: Label) {
 
   proved require @is_valid() and @graph.at(id).is_present
   claim @is_valid() and @graph == (old @graph).with_node(id, tightened)
+  claim if node.label is none { @has_wiped(old self, id) }
 
   proof unfold @is_valid()
   @graph = proof_only(@graph.with_node(id, tightened))
@@ -224,6 +226,7 @@ pub fn Objects.copy_bytes(edit self, source: Id, from: Size, target: Id, to: Siz
   require covers(@label(target), @label(source))
   proved require @is_valid() and @graph.at(source).is_present and @graph.at(target).is_present
   claim @is_valid() and @graph == (old @graph).with_bytes(target, to, part)
+  claim if @graph.at(target).label is not none { identical(@ordinary, old @ordinary) }
 
   proof {
     unfold @is_valid()
@@ -328,6 +331,17 @@ fn Objects.sensitive_start(self) -> Int { 2 * @ordinary.capacity() }
 
 // The address of the object's first byte.
 pub fn Objects.address(self, id: Id) -> Int {
+  claim if @is_valid() and @graph.at(id).is_present { @shows(result, @graph.at(id).bytes) }
+  claim if @is_valid() and @graph.at(id).is_present {
+    result == @start_of(id) + @graph.at(id).targets.size * slot_size
+  }
+
+  proof {
+    unfold @is_valid()
+    @ordinary.locate(id)
+    @sensitive.locate(id)
+  }
+
   start = if @table[id].home is :sensitive(_) { @sensitive_start() } else { 0 }
   start + @space_of(id).address(@table[id].bytes_offset())
 }

@@ -117,6 +117,8 @@ pub fn Objects.scrub(edit self) {
   claim is_vacated(old @sensitive, @sensitive)
   claim identical(@ordinary, old @ordinary) and keeps_ordinary(old self, self)
 
+  claim flips_secrets(old self, self)
+
   // It removes every dead secret, and neither loses nor changes anything that's reachable.
   claim every id: Id {
     if (old @graph).is_dead_secret(id) { @graph.at(id) == absent() }

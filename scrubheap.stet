@@ -9,7 +9,10 @@ import ./graph {
   loses_only_dead,
 }
 import ./labels { covers, stricter }
-import ./objects { Id, Objects }
+import ./objects {
+  Id, Objects, flips_at_most_once, flips_secrets, keeps_ordinary, keeps_secrets_in_place,
+  leaves_no_secret_behind,
+}
 import ./roots { Roots, keeps_handles }
 import ./schedule { Schedule }
 import ./space { overwritten }
@@ -59,6 +62,10 @@ pub unique type Collector { objects: Objects, roots: Roots, schedule: Schedule }
       deadline <= earlier
     }
   }
+  // The sensitive space has nothing but the secrets in the table, and zeros.
+  claim @objects.is_clean()
+  // After any call, no byte of a secret remains at an address that it has left.
+  claim every pub method { leaves_no_secret_behind(old @objects, @objects) }
   // No call loosens the label of an object that's reachable.
   claim every pub method { keeps_labels((old self).graph(), @graph()) }
   // Only these four calls can lose or change an object that's reachable.
@@ -97,6 +104,15 @@ spec fn Collector.changes_only(self, before: Collector, handle: Handle) -> Bool 
     if before.graph().is_reachable(id) and id != before.roots.get(handle) {
       @graph().at(id) == before.graph().at(id)
     }
+  }
+}
+
+// If the handle's object has just become sensitive, its block in the ordinary space is all zeros.
+spec fn Collector.wipes_if_labeled(self, before: Collector, handle: Handle) -> Bool {
+  if before.roots.get(handle) is some(id)
+      and before.node(handle).label is none
+      and @node(handle).label is not none {
+    @objects.has_wiped(before.objects, id)
   }
 }
 
@@ -157,7 +173,7 @@ pub fn Collector.label(edit self, handle: Handle, policy: Policy) fails Problem 
     @node(handle).label == stricter((old self).node(handle).label, policy.label_at(@now()))
   }
 
-  claim @changes_only(old self, handle)
+  claim @changes_only(old self, handle) and @wipes_if_labeled(old self, handle)
 
   @tighten(@find(handle), policy.label_at(@now()))
 }
@@ -278,12 +294,15 @@ fn fill(edit all: Objects, whole: Id, sources: [Id]) {
   proved require start.at(whole).bytes.size == joined_bytes(nodes).size
   proved require start.at(whole).targets.size == joined_targets(nodes).size
   claim all.is_valid() and is_filling(start, all.graph, whole)
+  claim keeps_secrets_in_place(old all, all)
   claim all.graph.at(whole).bytes == joined_bytes(nodes)
   claim all.graph.at(whole).targets == joined_targets(nodes)
 
   var at = 0, next_slot = 0
   for done, source in sources {
-    invariant all.is_valid() and is_filling(start, all.graph, whole)
+    invariant all.is_valid()
+      and is_filling(start, all.graph, whole)
+      and keeps_secrets_in_place(old all, all)
     invariant 0 <= at <= all.graph.at(whole).bytes.size
       and 0 <= next_slot <= all.graph.at(whole).targets.size
     invariant all.graph.at(whole).bytes[..at] == joined_bytes(nodes[..done])
@@ -293,7 +312,9 @@ fn fill(edit all: Objects, whole: Id, sources: [Id]) {
     at += all.byte_count(source)
     spec bytes = all.graph.at(whole).bytes
     for slot in 0..all.slot_count(source) {
-      invariant all.is_valid() and is_filling(start, all.graph, whole)
+      invariant all.is_valid()
+        and is_filling(start, all.graph, whole)
+        and keeps_secrets_in_place(old all, all)
       invariant all.graph.at(whole).bytes == bytes
         and 0 <= next_slot <= all.graph.at(whole).targets.size
       invariant all.graph.at(whole).targets[..next_slot]
@@ -365,7 +386,7 @@ pub fn Collector.copy_bytes(
       }
   }
 
-  claim @changes_only(old self, target)
+  claim @changes_only(old self, target) and @wipes_if_labeled(old self, target)
 
   source_id = @find_range(source, from, size)
   target_id = @find_range(target, to, size)
@@ -436,6 +457,8 @@ pub fn Collector.advance(edit self, elapsed: Span) {
     }
   }
 
+  claim keeps_ordinary(old @objects, @objects)
+
   @schedule.advance(elapsed)
   @scrub_if_due()
 }
@@ -451,7 +474,7 @@ pub fn Collector.collect(edit self) {
     @graph().at(id).is_present == (old self).graph().is_reachable(id)
   }
 
-  claim @next_deadline() is none
+  claim @next_deadline() is none and flips_secrets(old @objects, @objects)
 
   @objects.collect()
   proof graph.dead_dont_matter((old self).graph(), @graph())
@@ -465,7 +488,8 @@ pub fn Collector.scrub(edit self) {
     if (old self).graph().is_dead_secret(id) { @graph().at(id) == absent() }
   }
 
-  claim @next_deadline() is none
+  claim @next_deadline() is none and flips_secrets(old @objects, @objects)
+  claim keeps_ordinary(old @objects, @objects)
 
   @objects.scrub()
   proof graph.dead_dont_matter((old self).graph(), @graph())
@@ -487,6 +511,8 @@ pub fn Collector.stats(self) -> Stats { @objects.stats }
 
 // The simulated address of the object's first byte, until it next moves.
 pub fn Collector.address(self, handle: Handle) -> Int fails Problem {
+  claim if @has(handle) { succeeds and @objects.shows(result, @node(handle).bytes) } else { fails }
+
   @objects.address(@find(handle))
 }
 
@@ -546,7 +572,7 @@ fn Collector.scrub_if_due(edit self) {
 // The new object is held from the start, so it's never a dead secret that has no deadline.
 fn Collector.add(edit self, size: Int, slots: Int, label: Label?) -> (Id, Handle) fails Problem {
   claim keeps_live((old self).graph(), @graph())
-  claim keeps_handles(old @roots, @roots, but: none)
+  claim keeps_handles(old @roots, @roots, but: none) and flips_at_most_once(old @objects, @objects)
   claim every id: Id {
     if (old self).graph().is_reachable(id) { @graph().at(id) == (old self).graph().at(id) }
   }
@@ -570,6 +596,10 @@ fn Collector.tighten(edit self, id: Id, label: Label) fails Problem {
   proved require @graph().is_held(id)
   claim keeps_live((old self).graph(), @graph())
   claim if fails { loses_only_dead((old self).graph(), @graph()) }
+  claim flips_at_most_once(old @objects, @objects)
+  claim if succeeds and (old self).graph().at(id).label is none {
+    @objects.has_wiped(old @objects, id)
+  }
 
   if @objects.label(id) is none { @make_room(@objects.footprint(id), is_sensitive: true) }
   spec start = @graph()

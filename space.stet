@@ -79,6 +79,13 @@ pub proof fn Space.locate(self, owner: Id) {
   }
 }
 
+pub proof fn Space.has_an_owner(self, offset: Int) {
+  require @has_no_strays(), 0 <= offset < @used
+  claim any id: Id { @block(id) is some(block) and block.includes(offset, 1) }
+
+  prove is_in_a_block(@blocks, offset)
+}
+
 pub spec fn Space.kept_contents(self, owner: Id) -> [u8] { bytes_in(@spare, @kept_block(owner)) }
 
 // The bytes with a part of them replaced.

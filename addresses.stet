@@ -1,0 +1,120 @@
+// What a dump of simulated memory shows, in the words that claims use for it.
+part of objects
+
+// The address of the object's block, which has its slots and then its bytes.
+spec fn Objects.start_of(self, id: Id) -> Int {
+  offset = @table.get(id)?.offset else 0
+  if @graph.at(id).label is none {
+    @ordinary.address(offset)
+  } else {
+    2 * @ordinary.capacity() + @sensitive.address(offset)
+  }
+}
+
+spec fn Objects.occupies(self, id: Id, address: Int) -> Bool {
+  node = @graph.at(id)
+  node.is_present
+    and @start_of(id) <= address < @start_of(id) + block_size(node.bytes.size, node.targets.size)
+}
+
+pub spec fn Objects.shows(self, address: Int, bytes: [u8]) -> Bool {
+  every at: Int {
+    if address <= at < address + bytes.size { @byte_at(at) == bytes[at - address] }
+  }
+}
+
+// Every address that the object had before now holds zero.
+pub spec fn Objects.has_wiped(self, before: Objects, id: Id) -> Bool {
+  every address: Int {
+    if before.occupies(id, address) { @byte_at(address) == 0 }
+  }
+}
+
+// In the sensitive space, all that isn't zero belongs to a secret that's still in the table. So one
+// that has left the table has been zeroed.
+pub spec fn Objects.is_clean(self) -> Bool {
+  opaque
+  every address: Int {
+    if address >= 2 * @ordinary.capacity() and @byte_at(address) is some(byte) and byte != 0 {
+      any id: Id { @graph.at(id).label is not none and @occupies(id, address) }
+    }
+  }
+}
+
+proof fn valid_is_clean(all: Objects) {
+  about all.is_clean()
+  claim if all.is_valid() { all.is_clean() }
+
+  if all.is_valid() {
+    unfold all.is_valid()
+    prove every address: Int {
+      if address >= 2 * all.ordinary.capacity()
+          and all.byte_at(address) is some(byte)
+          and byte != 0 {
+        any id: Id {
+          all.graph.at(id).label is not none and all.occupies(id, address)
+        }
+      }
+    } by {
+      offset = address - 2 * all.ordinary.capacity() - all.sensitive.address(0)
+      all.sensitive.has_an_owner(offset)
+      prove every id: Id {
+        if all.sensitive.block(id) is some(block) and block.includes(offset, 1) {
+          all.graph.at(id).label is not none and all.occupies(id, address)
+        }
+      }
+    }
+  }
+}
+
+// Each secret is where it was, or else all of its old block is zero.
+pub spec fn leaves_no_secret_behind(before: Objects, after: Objects) -> Bool {
+  opaque
+  every id: Id {
+    if before.graph.at(id).label is not none {
+      (after.graph.at(id).label is not none and after.start_of(id) == before.start_of(id))
+        or after.has_wiped(before, id)
+    }
+  }
+}
+
+spec fn keeps_capacities(before: Objects, after: Objects) -> Bool {
+  after.ordinary.capacity() == before.ordinary.capacity()
+    and after.sensitive.capacity() == before.sensitive.capacity()
+}
+
+pub spec fn keeps_secrets_in_place(before: Objects, after: Objects) -> Bool {
+  keeps_capacities(before, after)
+    and after.sensitive.is_flipped == before.sensitive.is_flipped
+    and every id: Id {
+      if before.graph.at(id).label is not none {
+        after.graph.at(id).label is not none and after.start_of(id) == before.start_of(id)
+      }
+    }
+}
+
+pub spec fn flips_secrets(before: Objects, after: Objects) -> Bool {
+  keeps_capacities(before, after) and after.sensitive.is_flipped != before.sensitive.is_flipped
+}
+
+// A second flip in one call would put the survivors back on the addresses that the first vacated.
+pub spec fn flips_at_most_once(before: Objects, after: Objects) -> Bool {
+  keeps_secrets_in_place(before, after) or flips_secrets(before, after)
+}
+
+proof fn one_flip_wipes(before: Objects, after: Objects) {
+  about leaves_no_secret_behind(before, after)
+  claim if before.is_valid() and after.is_valid() and flips_at_most_once(before, after) {
+    leaves_no_secret_behind(before, after)
+  }
+
+  if before.is_valid() and after.is_valid() and flips_secrets(before, after) {
+    unfold before.is_valid()
+    unfold after.is_valid()
+    prove every id: Id {
+      if before.graph.at(id).label is not none { after.has_wiped(before, id) }
+    } by {
+      before.sensitive.locate(id)
+    }
+  }
+}
