@@ -98,7 +98,7 @@ pub spec fn flips_secrets(before: Objects, after: Objects) -> Bool {
 }
 
 // A second flip in one call would put the survivors back on the addresses that the first vacated.
-pub spec fn flips_at_most_once(before: Objects, after: Objects) -> Bool {
+spec fn flips_at_most_once(before: Objects, after: Objects) -> Bool {
   keeps_secrets_in_place(before, after) or flips_secrets(before, after)
 }
 

@@ -10,12 +10,13 @@ import ./graph {
 }
 import ./labels { covers, stricter }
 import ./objects {
-  Id, Objects, flips_at_most_once, flips_secrets, keeps_ordinary, keeps_secrets_in_place,
-  leaves_no_secret_behind,
+  Id, Objects, flips_secrets, keeps_ordinary, keeps_secrets_in_place, leaves_no_secret_behind,
 }
 import ./roots { Roots, keeps_handles }
 import ./schedule { Schedule }
 import ./space { overwritten }
+
+part terms
 
 pub type Capacity = space.Capacity
 pub type Finding = audit.Finding
@@ -50,10 +51,13 @@ Problem is Shown {
 
 // It's unique, since a copy of a collector would be a copy of all its secrets.
 pub unique type Collector { objects: Objects, roots: Roots, schedule: Schedule }
+  // The object table, the links, the list of secrets, the memory and the handles all agree.
   claim @objects.is_valid()
   claim every id: Id { @graph().at(id).handle_count == @roots.count_for(id) }
-  // Only its own release stops a handle from finding its object, and nothing brings it back.
-  claim every pub method except [release] { keeps_handles(old @roots, @roots, but: none) }
+  // The sensitive space has nothing but the secrets in the table, and zeros.
+  claim @objects.is_clean()
+  // After any call, no byte of a secret remains at an address that it has left.
+  claim every pub method { leaves_no_secret_behind(old @objects, @objects) }
   // While a dead secret is in memory, a scrub is due within its delay.
   claim is_in_time(@schedule, @graph())
   // No call puts that scrub off.
@@ -62,13 +66,15 @@ pub unique type Collector { objects: Objects, roots: Roots, schedule: Schedule }
       deadline <= earlier
     }
   }
-  // The sensitive space has nothing but the secrets in the table, and zeros.
-  claim @objects.is_clean()
-  // After any call, no byte of a secret remains at an address that it has left.
-  claim every pub method { leaves_no_secret_behind(old @objects, @objects) }
+  // A deadline only goes away by a scrub or a collection, and secrets only move in one.
+  claim every pub method { @waits_or_scrubs(old self) }
+  // No call returns with a scrub still due.
+  claim every pub method {
+    if not (old @schedule).is_due() { not @schedule.is_due() }
+  }
   // No call loosens the label of an object that's reachable.
   claim every pub method { keeps_labels((old self).graph(), @graph()) }
-  // Only these four calls can lose or change an object that's reachable.
+  // Only these four calls can lose an object that's reachable, or change its bytes or references.
   claim every pub method except [release, set, write, copy_bytes] {
     keeps_live((old self).graph(), @graph())
   }
@@ -76,53 +82,10 @@ pub unique type Collector { objects: Objects, roots: Roots, schedule: Schedule }
   claim every pub method {
     if fails { loses_only_dead((old self).graph(), @graph()) }
   }
-  // No call returns with a scrub still due.
-  claim every pub method {
-    if not (old @schedule).is_due() { not @schedule.is_due() }
-  }
-
-spec fn Collector.graph(self) -> Graph { @objects.graph }
-
-spec fn Collector.has(self, handle: Handle) -> Bool { @roots.get(handle) is not none }
-
-// The object that a handle holds.
-spec fn Collector.node(self, handle: Handle) -> Node {
-  if @roots.get(handle) is some(id) { @graph().at(id) } else { absent() }
-}
-
-spec fn Collector.has_range(self, handle: Handle, at: Int, size: Int) -> Bool {
-  @has(handle) and 0 <= at <= at + size <= @node(handle).bytes.size
-}
-
-spec fn Collector.has_slot(self, handle: Handle, slot: Int) -> Bool {
-  0 <= slot < @node(handle).targets.size
-}
-
-// Only that handle's object may have changed, among those that were reachable.
-spec fn Collector.changes_only(self, before: Collector, handle: Handle) -> Bool {
-  every id: Id {
-    if before.graph().is_reachable(id) and id != before.roots.get(handle) {
-      @graph().at(id) == before.graph().at(id)
-    }
-  }
-}
-
-// If the handle's object has just become sensitive, its block in the ordinary space is all zeros.
-spec fn Collector.wipes_if_labeled(self, before: Collector, handle: Handle) -> Bool {
-  if before.roots.get(handle) is some(id)
-      and before.node(handle).label is none
-      and @node(handle).label is not none {
-    @objects.has_wiped(before.objects, id)
-  }
-}
-
-spec fn is_in_time(schedule: Schedule, graph: Graph) -> Bool {
-  every id: Id {
-    if graph.is_dead_secret(id) and graph.at(id).label is some(label) {
-      schedule.deadline is some(deadline) and deadline - schedule.now <= label.delay
-    }
-  }
-}
+  // Only its own release stops a handle from finding its object, and nothing brings it back.
+  claim every pub method except [release] { keeps_handles(old @roots, @roots, but: none) }
+  // The clock only moves when the caller moves it.
+  claim every pub method except [advance] { @now() == (old self).now() }
 
 // A capacity is how many bytes of live objects fit. Twice as much memory is taken, at once.
 pub fn Collector.new(ordinary_capacity: Capacity, sensitive_capacity: Capacity) -> Collector
@@ -572,7 +535,7 @@ fn Collector.scrub_if_due(edit self) {
 // The new object is held from the start, so it's never a dead secret that has no deadline.
 fn Collector.add(edit self, size: Int, slots: Int, label: Label?) -> (Id, Handle) fails Problem {
   claim keeps_live((old self).graph(), @graph())
-  claim keeps_handles(old @roots, @roots, but: none) and flips_at_most_once(old @objects, @objects)
+  claim keeps_handles(old @roots, @roots, but: none) and @waits_or_scrubs(old self)
   claim every id: Id {
     if (old self).graph().is_reachable(id) { @graph().at(id) == (old self).graph().at(id) }
   }
@@ -596,7 +559,7 @@ fn Collector.tighten(edit self, id: Id, label: Label) fails Problem {
   proved require @graph().is_held(id)
   claim keeps_live((old self).graph(), @graph())
   claim if fails { loses_only_dead((old self).graph(), @graph()) }
-  claim flips_at_most_once(old @objects, @objects)
+  claim @waits_or_scrubs(old self)
   claim if succeeds and (old self).graph().at(id).label is none {
     @objects.has_wiped(old @objects, id)
   }

@@ -1,0 +1,84 @@
+// Laws about any number of calls. This file is only here for its proofs, and users can't import it.
+import ./objects { Id }
+import ./scrubheap { Collector, Handle, Policy, Span }
+
+// Every call that can change a collector.
+pub type Call =
+  | allocate(Size, Size, Policy?)
+  | store(List<u8>, Policy?)
+  | label(Handle, Policy)
+  | share(Handle)
+  | release(Handle)
+  | name(Handle, Text)
+  | write(Handle, Int, List<u8>)
+  | duplicate(Handle)
+  | concat(List<Handle>)
+  | slice(Handle, Int, Int)
+  | copy_bytes(Handle, Int, Handle, Int, Int)
+  | get(Handle, Int)
+  | set(Handle, Int, Handle?)
+  | advance(Span)
+  | collect
+  | scrub
+
+// Take a secret at any moment when it's dead, such as just after the call that killed it. Whatever
+// the caller does next, the clock can't move on by its delay until there's been a moment when its
+// block was all zeros, and no dead secret was left anywhere.
+pub fn wait_out(edit heap: Collector, _secret: Id, calls: [Call]) -> ProofOnly<Bool> {
+  proved require heap.is_idle() and heap.graph().is_dead_secret(_secret)
+  claim result
+
+  spec start = heap
+  spec delay = start.graph().at(_secret).label?.delay else 0s
+  spec var was_zeroed = false
+  for call in calls {
+    invariant was_zeroed or (heap.is_idle() and heap.is_waiting_since(start))
+
+    make(edit heap, call)
+    spec was_zeroed = was_zeroed or heap.has_zeroed(start, _secret)
+  }
+
+  proof_only(was_zeroed or heap.now() - start.now() < delay)
+}
+
+// A handle that's been released never works again, whatever is allocated later.
+pub fn release_then(edit heap: Collector, handle: Handle, calls: [Call]) {
+  claim if (old heap).has(handle) { not heap.has(handle) }
+
+  heap.release(handle) catch _ { return }
+  for call in calls {
+    invariant heap.has_retired(handle)
+
+    make(edit heap, call)
+  }
+}
+
+// A call that's refused counts too, so the laws carry on after one.
+fn make(edit heap: Collector, call: Call) {
+  claim heap.waits_or_scrubs(old heap)
+  claim if (old heap).is_idle() { heap.is_idle() }
+  claim every handle: Handle {
+    if (old heap).has_retired(handle) { heap.has_retired(handle) }
+  }
+
+  match call {
+    :allocate(size, slots, policy) => _ = heap.allocate(size, slots, policy) catch _ { return }
+    :store(bytes, policy) => _ = heap.store(bytes, policy) catch _ { return }
+    :label(handle, policy) => heap.label(handle, policy) catch _ { return }
+    :share(handle) => _ = heap.share(handle) catch _ { return }
+    :release(handle) => heap.release(handle) catch _ { return }
+    :name(handle, name) => heap.name(handle, name) catch _ { return }
+    :write(handle, at, bytes) => heap.write(handle, at, bytes) catch _ { return }
+    :duplicate(source) => _ = heap.duplicate(source) catch _ { return }
+    :concat(parts) => _ = heap.concat(parts) catch _ { return }
+    :slice(source, at, size) => _ = heap.slice(source, at, size) catch _ { return }
+    :copy_bytes(source, from, target, to, size) => {
+      heap.copy_bytes(source, from, target, to, size) catch _ { return }
+    }
+    :get(owner, slot) => _ = heap.get(owner, slot) catch _ { return }
+    :set(owner, slot, target) => heap.set(owner, slot, target) catch _ { return }
+    :advance(elapsed) => heap.advance(elapsed)
+    :collect => heap.collect()
+    :scrub => heap.scrub()
+  }
+}

@@ -1,0 +1,74 @@
+// The words that the collector's claims use.
+part of scrubheap
+
+internal spec fn Collector.graph(self) -> Graph { @objects.graph }
+
+internal spec fn Collector.has(self, handle: Handle) -> Bool { @roots.get(handle) is not none }
+
+// The object that a handle holds.
+spec fn Collector.node(self, handle: Handle) -> Node {
+  if @roots.get(handle) is some(id) { @graph().at(id) } else { absent() }
+}
+
+spec fn Collector.has_range(self, handle: Handle, at: Int, size: Int) -> Bool {
+  @has(handle) and 0 <= at <= at + size <= @node(handle).bytes.size
+}
+
+spec fn Collector.has_slot(self, handle: Handle, slot: Int) -> Bool {
+  0 <= slot < @node(handle).targets.size
+}
+
+// Only that handle's object may have changed, among those that were reachable.
+spec fn Collector.changes_only(self, before: Collector, handle: Handle) -> Bool {
+  every id: Id {
+    if before.graph().is_reachable(id) and id != before.roots.get(handle) {
+      @graph().at(id) == before.graph().at(id)
+    }
+  }
+}
+
+// If the handle's object has just become sensitive, its block in the ordinary space is all zeros.
+spec fn Collector.wipes_if_labeled(self, before: Collector, handle: Handle) -> Bool {
+  if before.roots.get(handle) is some(id)
+      and before.node(handle).label is none
+      and @node(handle).label is not none {
+    @objects.has_wiped(before.objects, id)
+  }
+}
+
+spec fn is_in_time(schedule: Schedule, graph: Graph) -> Bool {
+  every id: Id {
+    if graph.is_dead_secret(id) and graph.at(id).label is some(label) {
+      schedule.deadline is some(deadline) and deadline - schedule.now <= label.delay
+    }
+  }
+}
+
+internal spec fn Collector.has_retired(self, handle: Handle) -> Bool { @roots.has_retired(handle) }
+
+// No scrub is due, as is so of a new collector and after every call.
+internal spec fn Collector.is_idle(self) -> Bool { not @schedule.is_due() }
+
+// No secret has moved or gone, and the scrub that was scheduled hasn't been put off.
+internal spec fn Collector.is_waiting_since(self, before: Collector) -> Bool {
+  keeps_secrets_in_place(before.objects, @objects)
+    and if before.schedule.deadline is some(earlier) {
+      @schedule.deadline is some(deadline) and deadline <= earlier
+    }
+}
+
+// The secrets have moved once, and no deadline is left, so none of those that remain is dead.
+spec fn Collector.has_scrubbed_since(self, before: Collector) -> Bool {
+  flips_secrets(before.objects, @objects) and @schedule.deadline is none
+}
+
+internal spec fn Collector.waits_or_scrubs(self, before: Collector) -> Bool {
+  @is_waiting_since(before) or @has_scrubbed_since(before)
+}
+
+// The block that the secret had is all zeros, and there's no dead secret at any other address.
+internal spec fn Collector.has_zeroed(self, before: Collector, secret: Id) -> Bool {
+  @objects.has_wiped(before.objects, secret)
+    and @objects.is_clean()
+    and every id: Id { not @graph().is_dead_secret(id) }
+}
