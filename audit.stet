@@ -1,4 +1,5 @@
 // Finds the secrets that have outlived their expected life, and what holds each.
+import ./graph { Graph, closed_has_reachable, reachable_is_closed }
 import ./labels { Span }
 import ./objects { Id, Objects }
 import ./roots { Handle, Holder }
@@ -15,21 +16,91 @@ pub type Finding {
   step: Size,
   trail: Frozen<Trail>,
 }
+  claim @step < @trail.steps.size
+
+internal spec fn Finding.secret(self) -> Id { @trail.steps[@step].id }
+
+// The path starts at one of the handles that the audit was given, and leads to the secret.
+internal spec fn Finding.is_held_by(self, path: HoldingPath) -> Bool {
+  any holder in @trail.holders {
+    holder.handle == path.handle and @trail.graph.follow(holder.object, path.slots) == @secret()
+  }
+}
+
+internal spec fn Finding.comes_from(self, graph: Graph, holders: [Holder]) -> Bool {
+  @trail.graph == graph and @trail.holders == holders
+}
 
 // How each object was first reached. The findings share it, since the paths to the secrets of one
 // long list would take quadratic space if each were written out.
-type Trail { holders: List<Holder>, steps: List<Step> }
+type Trail { holders: List<Holder>, steps: List<Step>, graph: ProofOnly<Graph> }
+  claim every step in @steps { is_real(step, @steps, @holders, @graph) }
+
+spec fn is_real(step: Step, steps: [Step], holders: [Holder], graph: Graph) -> Bool {
+  match step.origin {
+    :holder(position) => position < holders.size and holders[position].object == step.id
+    :slot_of(owner, slot) => owner < steps.size and graph.target(steps[owner].id, slot) == step.id
+  }
+}
 
 type Step { id: Id, origin: Origin }
 
 // The numbers are positions in the trail's lists, and then a slot.
 type Origin = holder(u32) | slot_of(u32, u32)
 
+// The holders are of exactly the objects that are held.
+spec fn are_holders_of(holders: [Holder], graph: Graph) -> Bool {
+  every id: Id {
+    graph.is_held(id) == any holder in holders { holder.object == id }
+  }
+}
+
+// How far a reachable secret is past its expected life, if it is.
+spec fn overdue_by(graph: Graph, id: Id, now: Span) -> Duration? {
+  label = graph.at(id).label else return none
+  if graph.is_reachable(id) and now > label.expected_until {
+    now - label.expected_until
+  } else {
+    none
+  }
+}
+
+// There's one finding for each secret that's reachable past its expected life, and no other.
+pub spec fn lists_overdue(findings: [Finding], graph: Graph, now: Span) -> Bool {
+  (every finding in findings {
+    overdue_by(graph, finding.secret(), now) == finding.overdue_by
+  })
+    and every id: Id {
+      findings.count(finding => finding.secret() == id)
+        == Int(overdue_by(graph, id, now) is not none)
+    }
+}
+
 // Returns the findings with the most overdue first.
 pub fn overdue_secrets(objects: Objects, take holders: List<Holder>, now: Span) -> List<Finding> {
+  proved require objects.is_valid() and are_holders_of(holders, objects.graph)
+  claim lists_overdue(result, objects.graph, now)
+  claim every finding in result { finding.comes_from(objects.graph, holders) }
+  claim every at in 1..result.size { result[at - 1].overdue_by >= result[at].overdue_by }
+
+  spec given = holders
   trail = Frozen.of(explore(objects, holders))
   var findings = List<Finding>()
   for position, step in trail.steps {
+    invariant every finding in findings {
+      finding.comes_from(objects.graph, given)
+        and overdue_by(objects.graph, finding.secret(), now) == finding.overdue_by
+    }
+
+    invariant every id: Id {
+      findings.count(finding => finding.secret() == id)
+        == if overdue_by(objects.graph, id, now) is none {
+          0
+        } else {
+          times_in(trail.steps[..position], id)
+        }
+    }
+
     label = objects.label(step.id) else continue
     if now <= label.expected_until { continue }
     findings.push(Finding {
@@ -47,16 +118,42 @@ pub fn overdue_secrets(objects: Objects, take holders: List<Holder>, now: Span) 
 
 // Searches breadth first, so that each path is as short as any.
 fn explore(objects: Objects, take holders: List<Holder>) -> Trail {
+  proved require objects.is_valid() and are_holders_of(holders, objects.graph)
+  claim result.graph == objects.graph and result.holders == holders
+  claim every id: Id {
+    times_in(result.steps, id) == Int(objects.graph.is_reachable(id))
+  }
+
+  spec graph = objects.graph
   var steps = List<Step>(), is_seen = List.filled(objects.id_limit(), false)
   for position, holder in holders {
+    invariant has_seen(is_seen, steps, holders, graph)
+    invariant every done in 0..position { is_seen.get(holders[done].object) == true }
+
     if replace(edit is_seen[holder.object], true) { continue }
     steps.push(Step { id: holder.object, origin: :holder(u32(position)) })
   }
 
+  proof reachable_is_closed(graph)
   var next = 0
   while next < steps.size {
+    invariant has_seen(is_seen, steps, holders, graph)
+    invariant every holder in holders { is_seen.get(holder.object) == true }
+    invariant every done in 0..next {
+      done < steps.size and has_seen_targets(is_seen, steps[done].id, graph)
+    }
+
     id = steps[next].id
     for slot in 0..objects.slot_count(id) {
+      invariant has_seen(is_seen, steps, holders, graph)
+        and next < steps.size
+        and steps[next].id == id
+      invariant every holder in holders { is_seen.get(holder.object) == true }
+      invariant every done in 0..next { has_seen_targets(is_seen, steps[done].id, graph) }
+      invariant every at in 0..slot {
+        if graph.target(id, at) is some(to) { is_seen.get(to) == true }
+      }
+
       target = objects.target(id, slot) else continue
       if replace(edit is_seen[target], true) { continue }
       steps.push(Step { id: target, origin: :slot_of(u32(next), u32(slot)) })
@@ -65,13 +162,34 @@ fn explore(objects: Objects, take holders: List<Holder>) -> Trail {
     next += 1
   }
 
-  Trail { holders, steps }
+  proof closed_has_reachable(graph, id => is_seen.get(id) == true)
+  Trail { holders, steps, graph: objects.graph }
+}
+
+spec fn times_in(steps: [Step], id: Id) -> Int { steps.count(step => step.id == id) }
+
+// Each object that's been seen is reachable, and has one step, which says truly how it was reached.
+spec fn has_seen(is_seen: [Bool], steps: [Step], holders: [Holder], graph: Graph) -> Bool {
+  (every step in steps {
+    graph.is_reachable(step.id) and is_real(step, steps, holders, graph)
+  }) and every id: Id { times_in(steps, id) == Int(is_seen.get(id) == true) }
+}
+
+spec fn has_seen_targets(is_seen: [Bool], id: Id, graph: Graph) -> Bool {
+  every slot: Size {
+    if graph.target(id, slot) is some(next) { is_seen.get(next) == true }
+  }
 }
 
 // A shortest path that held the secret at the time of the audit. There may be others.
 pub fn Finding.path(self) -> HoldingPath {
+  claim @is_held_by(result)
+
   var slots = List<Int>(), step = @step
   loop {
+    invariant step < @trail.steps.size
+      and @trail.graph.follow(@trail.steps[step].id, slots.reversed()) == @secret()
+
     match @trail.steps[step].origin {
       :slot_of(owner, slot) => {
         slots.push(slot)

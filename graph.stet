@@ -95,6 +95,14 @@ pub spec fn Graph.has_no_dangling(self) -> Bool {
   }
 }
 
+// Where these slots lead from an object, if each of them holds a reference.
+pub spec fn Graph.follow(self, id: Id, slots: [Int]) -> Id? {
+  slot = slots.first() else return id
+  if not 0 <= slot < 1 << 32 { return none }
+  next = @target(id, slot) else return none
+  @follow(next, slots[1..])
+}
+
 spec data Route { ids: List<Id> }
 
 // It starts at a handle, and each object on it refers to the next.

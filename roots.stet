@@ -116,8 +116,23 @@ pub fn Roots.name(edit self, handle: Handle, name: Str) {
 
 // Every handle that's held. Those with names come first, so that an audit prefers them.
 pub fn Roots.holders(self) -> List<Holder> {
+  claim every holder in result { @get(holder.handle) == holder.object }
+  claim every id: Id {
+    (@count_for(id) > 0) == any holder in result { holder.object == id }
+  }
+
+  proof unfold @is_consistent()
   var named = List<Holder>(), unnamed = List<Holder>()
   for index, root in @entries {
+    invariant every holder in named { @get(holder.handle) == holder.object }
+    invariant every holder in unnamed { @get(holder.handle) == holder.object }
+    invariant every done in 0..index {
+      id = @entries[done].object
+      @entries[done].serial == vacant
+        or (any holder in named { holder.object == id })
+        or any holder in unnamed { holder.object == id }
+    }
+
     if root.serial == vacant { continue }
     handle = Handle { issuer: @issuer, index: u32(index), serial: root.serial }
     edit holders = if root.name.is_empty() { unnamed } else { named }

@@ -467,6 +467,17 @@ pub fn Collector.name(edit self, handle: Handle, name: Str) fails Problem {
 
 // Lists the secrets that are reachable past their expected life, with the most overdue first.
 pub fn Collector.audit(self) -> List<Finding> {
+  claim audit.lists_overdue(result, @graph(), @now())
+  claim every at in 1..result.size { result[at - 1].overdue_by >= result[at].overdue_by }
+
+  // Each path starts at a handle that's held, and really leads to its secret.
+  claim every finding in result {
+    if finding.path() returns path {
+      @roots.get(path.handle) is some(start)
+        and @graph().follow(start, path.slots) == finding.secret()
+    }
+  }
+
   audit.overdue_secrets(@objects, @roots.holders(), @now())
 }
 
