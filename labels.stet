@@ -15,6 +15,8 @@ pub data Policy {
 pub data Label { delay: Span, expected_until: Span }
 
 pub fn Policy.label_at(self, now: Span) -> Label {
+  claim result.delay == @delay
+
   Label { delay: @delay, expected_until: now + @expected_life }
 }
 
@@ -28,7 +30,10 @@ pub fn covers(label: Label?, other: Label?) -> Bool {
 pub fn stricter(first: Label?, second: Label?) -> Label? {
   claim covers(result, first) and covers(result, second)
 
-  claim if first is some(a) and second is some(b) { result?.delay == min(a.delay, b.delay) }
+  claim if first is some(a) and second is some(b) {
+    result?.delay == min(a.delay, b.delay)
+      and result?.expected_until == min(a.expected_until, b.expected_until)
+  }
 
   // It's no stricter than it has to be.
   claim every other: Label? {

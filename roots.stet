@@ -72,7 +72,7 @@ pub fn Roots.new(issuer: Int) -> Roots {
 pub fn Roots.has_issued(self, handle: Handle) -> Bool { handle.issuer == @issuer }
 
 pub fn Roots.add(edit self, object: Id) -> Handle {
-  claim @get(result) == object and (old self).get(result) is none
+  claim @get(result) == object and (old self).get(result) is none and result.issuer == @issuer
   claim keeps_handles(old self, self, but: none)
   claim every id: Id {
     @count_for(id) == (old self).count_for(id) + Int(id == object)
@@ -90,6 +90,8 @@ pub fn Roots.add(edit self, object: Id) -> Handle {
 }
 
 pub fn Roots.get(self, handle: Handle) -> Id? {
+  claim if handle.issuer != @issuer { result is none }
+
   if not @has_issued(handle) { return none }
   root = try @entries.get(handle.index)
   if root.serial == handle.serial { root.object } else { none }

@@ -91,6 +91,7 @@ pub unique type Collector { objects: Objects, roots: Roots, schedule: Schedule }
 pub fn Collector.new(ordinary_capacity: Capacity, sensitive_capacity: Capacity) -> Collector
     uses Random {
   claim result.next_deadline() is none
+  claim every id: Id { result.graph().at(id) == absent() }
 
   Collector {
     objects: Objects(ordinary_capacity, sensitive_capacity),
@@ -133,7 +134,8 @@ pub fn Collector.store(edit self, bytes: [u8], policy: Policy? = none) -> Handle
 // Makes an object sensitive. If it already is, it keeps the stricter delay and the earlier end.
 pub fn Collector.label(edit self, handle: Handle, policy: Policy) fails Problem {
   claim if succeeds {
-    @node(handle).label == stricter((old self).node(handle).label, policy.label_at(@now()))
+    (old self).has(handle)
+      and @node(handle).label == stricter((old self).node(handle).label, policy.label_at(@now()))
   }
 
   claim @changes_only(old self, handle) and @wipes_if_labeled(old self, handle)
@@ -177,6 +179,8 @@ pub fn Collector.release(edit self, handle: Handle) fails Problem {
 }
 
 pub fn Collector.size(self, handle: Handle) -> Size fails Problem {
+  claim if @has(handle) { succeeds and result == @node(handle).bytes.size } else { fails }
+
   @objects.byte_count(@find(handle))
 }
 
@@ -217,6 +221,10 @@ pub fn Collector.duplicate(edit self, source: Handle) -> Handle fails Problem {
       and @node(result).bytes == (old self).node(source).bytes
   }
 
+  claim if succeeds {
+    (old self).has(source) and @node(result).targets == (old self).node(source).targets
+  }
+
   @concat([source])
 }
 
@@ -232,6 +240,13 @@ pub fn Collector.concat(edit self, parts: [Handle]) -> Handle fails Problem {
   claim if succeeds { is_strictest(@node(result).label, originals) }
   claim if succeeds { @node(result).bytes == joined_bytes(originals) }
   claim if succeeds { @node(result).targets == joined_targets(originals) }
+
+  // No part's bytes may linger for longer because they've been copied.
+  claim every original in originals {
+    if succeeds and original.label is some(asked) {
+      @node(result).label is some(own) and own.delay <= asked.delay
+    }
+  }
 
   sources = parts.map(handle => @find(handle))
   size = sources.sum(source => Int(@objects.byte_count(source)))
@@ -360,6 +375,8 @@ pub fn Collector.copy_bytes(
 }
 
 pub fn Collector.slot_count(self, handle: Handle) -> Size fails Problem {
+  claim if @has(handle) { succeeds and result == @node(handle).targets.size } else { fails }
+
   @objects.slot_count(@find(handle))
 }
 
@@ -461,6 +478,8 @@ pub fn Collector.scrub(edit self) {
 
 // Names a handle, for the paths in an audit.
 pub fn Collector.name(edit self, handle: Handle, name: Str) fails Problem {
+  claim succeeds == (old self).has(handle)
+
   _ = @find(handle)
   @roots.name(handle, name)
 }
