@@ -1,6 +1,6 @@
 // Runs the same calls on a collector and on the plain model, and compares them after each one.
 import random
-import scrubheap { Collector, Handle, Policy, Problem }
+import scrubheap { Collector, Handle, Policy, Problem, Stats }
 import ./model { Limits, Model, Thing, strictest }
 
 // This is small enough that spaces often fill, and that every byte of a slot is below 128. All the
@@ -228,6 +228,14 @@ fn Pair.check_memory(self, is_sensitive: Bool) {
   expect allowed[128..].all(count => count >= 0)
 }
 
+// A step that scrubbed has looked at no more objects than lead to a secret.
+fn Pair.check_work(self, before: Stats) {
+  after = @heap.stats()
+  if after.scrubs == before.scrubs { return }
+  expect after.scrubs == before.scrubs + 1 and after.collections == before.collections
+  expect after.objects_traced - before.objects_traced <= @model.count_leading_to_secrets()
+}
+
 fn Pair.check_audit(self) {
   var listed = Set<Int>()
   distances = @model.distances()
@@ -265,7 +273,9 @@ fn Pair.hold_everything(edit self) {
 fn compare(steps: [Step]) {
   var pair = Pair { heap: Collector(capacity, capacity) }
   for step in steps {
+    stats = pair.heap.stats()
     pair.take_step(step)
+    pair.check_work(stats)
     pair.check_objects()
     pair.check_memory(is_sensitive: false)
     pair.check_memory(is_sensitive: true)

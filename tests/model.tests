@@ -45,6 +45,19 @@ pub fn Model.record_deaths(edit self) {
   }
 }
 
+// How many things, dead or alive, are secrets or have a way to one through their slots.
+pub fn Model.count_leading_to_secrets(self) -> Int {
+  var leads = @things.map(thing => thing.limits is not none)
+  loop {
+    wider = List.filled_by(
+      @things.size,
+      at => leads[at] or @things[at].slots.any(slot => slot is some(target) and leads[target]),
+    )
+    if wider == leads { return leads.count(is_leading => is_leading) }
+    leads = wider
+  }
+}
+
 // As README.md gives it.
 pub fn Thing.footprint(self) -> Int { max(8, (@bytes.size + 4 * @slots.size + 7) / 8 * 8) }
 
