@@ -46,7 +46,6 @@ proof fn valid_is_clean(all: Objects) {
   claim if all.is_valid() { all.is_clean() }
 
   if all.is_valid() {
-    unfold all.is_valid()
     prove every address: Int {
       if address >= 2 * all.ordinary.capacity()
           and all.byte_at(address) is some(byte)
@@ -58,11 +57,6 @@ proof fn valid_is_clean(all: Objects) {
     } by {
       offset = address - 2 * all.ordinary.capacity() - all.sensitive.address(0)
       all.sensitive.has_an_owner(offset)
-      prove every id: Id {
-        if all.sensitive.block(id) is some(block) and block.includes(offset, 1) {
-          all.graph.at(id).label is not none and all.occupies(id, address)
-        }
-      }
     }
   }
 }
@@ -106,15 +100,5 @@ proof fn one_flip_wipes(before: Objects, after: Objects) {
   about leaves_no_secret_behind(before, after)
   claim if before.is_valid() and after.is_valid() and flips_at_most_once(before, after) {
     leaves_no_secret_behind(before, after)
-  }
-
-  if before.is_valid() and after.is_valid() and flips_secrets(before, after) {
-    unfold before.is_valid()
-    unfold after.is_valid()
-    prove every id: Id {
-      if before.graph.at(id).label is not none { after.has_wiped(before, id) }
-    } by {
-      before.sensitive.locate(id)
-    }
   }
 }

@@ -138,7 +138,6 @@ fn explore(objects: Objects, take holders: List<Holder>) -> Trail {
   var next = 0
   while next < steps.size {
     invariant has_seen(is_seen, steps, holders, graph)
-    invariant every holder in holders { is_seen.get(holder.object) == true }
     invariant every done in 0..next {
       done < steps.size and has_seen_targets(is_seen, steps[done].id, graph)
     }
@@ -148,8 +147,6 @@ fn explore(objects: Objects, take holders: List<Holder>) -> Trail {
       invariant has_seen(is_seen, steps, holders, graph)
         and next < steps.size
         and steps[next].id == id
-      invariant every holder in holders { is_seen.get(holder.object) == true }
-      invariant every done in 0..next { has_seen_targets(is_seen, steps[done].id, graph) }
       invariant every at in 0..slot {
         if graph.target(id, at) is some(to) { is_seen.get(to) == true }
       }

@@ -32,16 +32,12 @@ pub fn Objects.collect(edit self) {
     @graph.at(id) == if before.is_reachable(id) { before.at(id) } else { absent() }
   }
 
-  proof unfold @is_valid()
   @mark_reachable()
 
   // Going backward puts the lowest id on top of the vacancies, so new objects fill the table in
   // the order of their addresses.
   for id in reverse 0..@table.size {
     invariant @is_readable() and @table.size == (old @table).size
-    invariant identical(@sensitive, old @sensitive)
-    invariant @ordinary.capacity() == (old @ordinary).capacity()
-    invariant @ordinary.is_flipped == (old @ordinary).is_flipped
     invariant every other: Id {
       if other < id { @awaits_sweep(other, before) } else { @is_swept(other, before) }
     }
@@ -95,24 +91,12 @@ fn Objects.move_secrets(edit self) {
   claim keeps_ordinary(old self, self) and flips_secrets(old self, self)
 
   @secrets.retain(id => @table[id].home is not :vacant)
-  prove every secret in @secrets.entries {
-    @is_in_use(secret.id) and @graph.at(secret.id).label == secret.label
-  }
 
   prove every j in 0..@secrets.entries.size {
     every i in 0..j { @secrets.entries[i].id != @secrets.entries[j].id }
   }
 
-  prove every id: Id {
-    if @graph.at(id).label is not none {
-      any secret in @secrets.entries { secret.id == id }
-    }
-  }
-
   for position, secret in @secrets.entries {
-    invariant @table.size == (old @table).size and @sensitive.active == old @sensitive.active
-    invariant @sensitive.is_flipped == old @sensitive.is_flipped
-    invariant every id: Id { @sensitive.block(id) == (old @sensitive).block(id) }
     invariant every id: Id { @has_moved_before(position, id, old @table) }
     invariant every at in 0..position { @sensitive.kept_block(@secrets.entries[at].id) is not none }
 
@@ -124,7 +108,6 @@ fn Objects.move_secrets(edit self) {
   @stats.bytes_moved += @sensitive.moved
   @sensitive.flip()
   prove @table_agrees()
-  prove @links_agree()
   prove @secrets_agree()
   prove @memory_agrees()
   prove @is_settled()
@@ -153,8 +136,6 @@ fn Objects.mark_reachable(edit self) {
   var pending = List<Id>()
   for id, edit object in @table {
     invariant differ_only_in_marks(old self, self)
-    invariant every other: Id { @is_marked(other) == (other < id and @graph.is_held(other)) }
-    invariant every other: Id { pending.has(other) == @is_marked(other) }
 
     if object.handle_count == 0 { continue }
     object.mark = reached
@@ -187,7 +168,6 @@ fn Objects.mark_reachable(edit self) {
     }
   }
 
-  proof marks_dont_matter(old self, self)
   proof graph.closed_has_reachable(@graph, id => @is_marked(id))
 }
 
@@ -221,7 +201,6 @@ fn Objects.remove(edit self, id: Id) {
   }
 
   for slot in 0..@slot_count(id) {
-    invariant identical(self, Objects { ..old self, links: @links, table: @table })
     invariant differ_only_in_lists(old @table, @table) and @lists_agree()
     invariant every owner: Id {
       every at: Size {
@@ -242,6 +221,4 @@ fn Objects.remove(edit self, id: Id) {
   @graph = proof_only(@graph.with_node(id, absent()))
   prove @table_agrees()
   prove @links_agree()
-  prove @secrets_agree()
-  prove @memory_agrees()
 }

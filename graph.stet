@@ -143,7 +143,6 @@ pub proof fn target_is_reachable(graph: Graph, owner: Id, target: Id) {
   require graph.is_reachable(owner), graph.refers(owner, target)
   claim graph.is_reachable(target)
 
-  unfold graph.is_reachable(owner)
   prove every route: Route {
     if graph.leads_to(route, owner) { graph.is_reachable(target) }
   } by {
@@ -205,7 +204,6 @@ pub proof fn survivors(before: Graph, after: Graph, dropped: Id?) {
 
   if is_safe or (dropped is some(leaf) and before.at(leaf).targets.size == 0) {
     reachable_is_closed(before)
-    reachable_is_closed(after)
     closed_has_reachable(
       before,
       id => before.is_reachable(id) and (after.is_reachable(id) or id == dropped),

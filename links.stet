@@ -138,8 +138,6 @@ pub proof fn Links.follow_slot(self, owner: Id, slot: Size) {
 
   claim (id == no_link) == (@target_of(owner, slot) is none)
   claim if @target_of(owner, slot) is some(target) { @get(id).target == target }
-
-  unfold @is_consistent()
 }
 
 // A walk along an object's list starts with every link to it still to come.
@@ -152,8 +150,6 @@ pub proof fn Links.start_walk(self, target: Id) {
       if @target_of(owner, slot) == target { @is_still_to_come(@in_slot(owner, slot), first) }
     }
   }
-
-  unfold @is_consistent()
 }
 
 // Each step passes one link, which is in a slot of its owner.
@@ -172,9 +168,6 @@ pub proof fn Links.walk_on(self, cursor: LinkId, target: Id) {
       }
     }
   }
-
-  unfold @is_consistent()
-  prove @target_of(link.owner, @slot_of(cursor)) == target
 }
 
 // An object that no slot refers to has an empty list.
@@ -184,12 +177,6 @@ pub proof fn Links.has_empty_list(self, target: Id) {
   }
 
   claim @first_to(target) == no_link
-
-  unfold @is_consistent()
-  first = @first_to(target)
-  if first != no_link {
-    prove @target_of(@entries[first].owner, @slot_of(first)) == target
-  }
 }
 
 pub fn Links.new() -> Links {
@@ -231,7 +218,6 @@ pub fn Links.add(edit self, owner: Id, _slot: Size, target: Id, edit first: Link
   @entries[first].previous = id
   first = id
   @ledger = proof_only(@ledger.after_adding(id, link, _slot))
-  proof unfold @is_consistent()
   id
 }
 
@@ -257,7 +243,6 @@ pub fn Links.remove(edit self, id: LinkId, _owner: Id, _slot: Size, edit first: 
     @first_to(to) == if to == target { first } else { (old self).first_to(to) }
   }
 
-  proof unfold @is_consistent()
   link = @entries[id]
   if link.previous == no_link {
     first = link.next
@@ -275,5 +260,4 @@ pub fn Links.remove(edit self, id: LinkId, _owner: Id, _slot: Size, edit first: 
       firsts: @ledger.firsts.with_entry(link.target, first),
     }
   )
-  proof unfold @is_consistent()
 }

@@ -76,7 +76,6 @@ pub fn Objects.add(edit self, byte_count: Size, slot_count: Size, label: Label?)
   claim @is_valid() and (old @graph).at(result) == absent()
   claim @graph == (old @graph).with_node(result, blank(byte_count, slot_count, label))
 
-  proof unfold @is_valid()
   id = @vacancies.pop() else u32(@table.size)
   proof @links.has_empty_list(id)
   size = footprint(byte_count, slot_count)
@@ -94,7 +93,7 @@ pub fn Objects.add(edit self, byte_count: Size, slot_count: Size, label: Label?)
   if id == @table.size { @table.push(object) } else { @table[id] = object }
   @graph = proof_only(@graph.with_node(id, blank(byte_count, slot_count, label)))
   proof zeros_are_empty(slot_count, byte_count)
-  prove every slot: Size { @links.in_slot(id, slot) == no_link } by { @links.follow_slot(id, slot) }
+  prove every slot: Size { @links.in_slot(id, slot) == no_link }
   prove @table_agrees()
   prove @links_agree()
   prove @secrets_agree()
@@ -120,7 +119,6 @@ pub fn Objects.tighten(edit self, id: Id, label: Label) {
   claim @is_valid() and @graph == (old @graph).with_node(id, tightened)
   claim if node.label is none { @has_wiped(old self, id) }
 
-  proof unfold @is_valid()
   @graph = proof_only(@graph.with_node(id, tightened))
   object = @table[id]
   if object.home is :sensitive(position) {
@@ -139,7 +137,6 @@ pub fn Objects.tighten(edit self, id: Id, label: Label) {
   prove @links_agree()
   prove @secrets_agree()
   prove @memory_agrees()
-  prove @is_settled()
   prove @graph.has_no_dangling()
 }
 
@@ -208,7 +205,6 @@ pub fn Objects.write(edit self, id: Id, at: Size, bytes: [u8]) {
   proved require @is_valid() and @graph.at(id).is_present
   claim @is_valid() and @graph == (old @graph).with_bytes(id, at, bytes)
 
-  proof unfold @is_valid()
   proof bytes_are_apart_from_slots(@contents(id), @table[id], at, bytes)
   offset = @table[id].bytes_offset() + at
   @space_of(id).write(id, offset, bytes)
@@ -257,11 +253,6 @@ pub fn Objects.target(self, id: Id, slot: Size) -> Id? {
 
   claim if @is_valid() and @graph.at(id).is_present { result == @graph.target(id, slot) }
 
-  proof {
-    unfold @is_valid()
-    @links.follow_slot(id, slot)
-  }
-
   link = @link_in(id, slot)
   if link == no_link { none } else { @links.get(link).target }
 }
@@ -272,7 +263,6 @@ pub fn Objects.set_target(edit self, id: Id, slot: Size, target: Id?) {
   proved require if target is some(to) { @graph.at(to).is_present }
   claim @is_valid() and @graph == (old @graph).with_target(id, slot, target)
 
-  proof unfold @is_valid()
   @unlink(id, slot)
   link = if target is some(to) {
     @links.add(id, slot, to, edit @table[to].first_referrer)
@@ -288,7 +278,6 @@ pub fn Objects.set_target(edit self, id: Id, slot: Size, target: Id?) {
   prove @links_agree()
   prove @secrets_agree()
   prove @memory_agrees()
-  prove @is_settled()
   prove @graph.has_no_dangling()
 }
 
@@ -304,11 +293,6 @@ spec fn Objects.holds_link(self, id: Id, slot: Size) -> Bool {
 fn Objects.link_in(self, id: Id, slot: Size) -> LinkId {
   claim if @holds_link(id, slot) { result == @links.in_slot(id, slot) }
 
-  proof {
-    @ordinary.locate(id)
-    @sensitive.locate(id)
-  }
-
   @space_of(id).active.load_le32(@table[id].slot_offset(slot))
 }
 
@@ -319,7 +303,6 @@ fn Objects.unlink(edit self, id: Id, slot: Size) {
   claim identical(self, Objects { ..old self, links: @links, table: @table })
   claim differ_only_in_lists(old @table, @table)
 
-  proof @links.follow_slot(id, slot)
   link = @link_in(id, slot)
   if link == no_link { return }
   target = @links.get(link).target
@@ -336,11 +319,7 @@ pub fn Objects.address(self, id: Id) -> Int {
     result == @start_of(id) + @graph.at(id).targets.size * slot_size
   }
 
-  proof {
-    unfold @is_valid()
-    @ordinary.locate(id)
-    @sensitive.locate(id)
-  }
+  proof { @ordinary.locate(id) }
 
   start = if @table[id].home is :sensitive(_) { @sensitive_start() } else { 0 }
   start + @space_of(id).address(@table[id].bytes_offset())

@@ -53,6 +53,7 @@ pub spec fn keeps_handles(before: Roots, after: Roots, but: Handle?) -> Bool {
   }
 }
 
+// An object is counted as held exactly if some handle finds it.
 pub proof fn counts_handles(roots: Roots, object: Id) {
   claim (roots.count_for(object) > 0) == any handle: Handle { roots.get(handle) == object }
 
@@ -123,18 +124,8 @@ pub fn Roots.holders(self) -> List<Holder> {
     (@count_for(id) > 0) == any holder in result { holder.object == id }
   }
 
-  proof unfold @is_consistent()
   var named = List<Holder>(), unnamed = List<Holder>()
   for index, root in @entries {
-    invariant every holder in named { @get(holder.handle) == holder.object }
-    invariant every holder in unnamed { @get(holder.handle) == holder.object }
-    invariant every done in 0..index {
-      id = @entries[done].object
-      @entries[done].serial == vacant
-        or (any holder in named { holder.object == id })
-        or any holder in unnamed { holder.object == id }
-    }
-
     if root.serial == vacant { continue }
     handle = Handle { issuer: @issuer, index: u32(index), serial: root.serial }
     edit holders = if root.name.is_empty() { unnamed } else { named }

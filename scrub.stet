@@ -134,7 +134,6 @@ pub fn Objects.scrub(edit self) {
   // Everything that refers to a dead suspect is one too, so no link is left dangling.
   for at, suspect in reverse search.suspects {
     invariant @is_readable() and @is_in_place_throughout() and keeps_ordinary(traced, self)
-    invariant identical(@sensitive, traced.sensitive)
     invariant every id: Id {
       is_done = traced.position_of(id) >= at
       @is_marked(id) == (traced.is_marked(id) and not is_done)
@@ -208,14 +207,14 @@ fn Objects.trace_back(edit self, edit search: Search, suspect: u32) -> Bool {
   claim @keeps_marks(old self) and search.extends(old search) and @marks_match(search)
   claim if result { @graph.is_reachable(id) } else { @is_traced(search, suspect) }
 
-  proof @links.start_walk(id)
   object = @table[search.suspects[suspect].id]
   if object.handle_count > 0 { return true }
 
+  // Every slot that refers to the object has its link on this list.
+  proof @links.start_walk(id)
   var link_id = object.first_referrer
   while link_id != no_link {
     invariant @keeps_marks(old self) and search.extends(old search) and @marks_match(search)
-    invariant link_id == no_link or @links.leads_to(link_id, id)
     invariant every owner: Id {
       every slot: Size {
         if @graph.target(owner, slot) == id {

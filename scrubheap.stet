@@ -524,6 +524,7 @@ fn Collector.find(self, handle: Handle) -> Id fails Problem {
     fails :foreign_handle
   }
 
+  // A handle that works is among those that its object counts, so the object is held.
   proof if @roots.get(handle) is some(id) { roots.counts_handles(@roots, id) }
   if not @roots.has_issued(handle) { fail :foreign_handle }
   @roots.get(handle) else fail :released

@@ -82,8 +82,6 @@ pub proof fn Space.locate(self, owner: Id) {
 pub proof fn Space.has_an_owner(self, offset: Int) {
   require @has_no_strays(), 0 <= offset < @used
   claim any id: Id { @block(id) is some(block) and block.includes(offset, 1) }
-
-  prove is_in_a_block(@blocks, offset)
 }
 
 pub spec fn Space.kept_contents(self, owner: Id) -> [u8] { bytes_in(@spare, @kept_block(owner)) }
@@ -131,21 +129,9 @@ pub fn Space.allocate(edit self, _owner: Id, size: Size) -> u32 {
   claim if (old self).has_no_strays() and (old self).block(_owner) is none { @has_no_strays() }
 
   offset = u32(@used)
-  proof add_block(@blocks, @used, _owner, size)
   @used += size
   @blocks = proof_only(@blocks.with_entry(_owner, Block { offset, size }))
   offset
-}
-
-proof fn add_block(blocks: SpecMap<Id, Block>, end: Size, owner: Id, size: Size) {
-  spec after = blocks.with_entry(owner, Block { offset: end, size })
-
-  require are_apart(blocks, end)
-
-  claim are_apart(after, end + size)
-  claim if leave_no_gap(blocks, end) and blocks.get(owner) is none {
-    leave_no_gap(after, end + size)
-  }
 }
 
 pub fn Space.write(edit self, _owner: Id, offset: Size, bytes: [u8]) {
@@ -204,7 +190,6 @@ pub fn Space.keep(edit self, _owner: Id, offset: Size, size: Size) -> u32 {
   }
 
   to = @moved
-  proof add_block(@kept, @moved, _owner, size)
   @spare[to..to + size].copy_from(@active[offset..offset + size])
   @moved += size
   @kept = proof_only(@kept.with_entry(_owner, Block { offset: to, size }))
