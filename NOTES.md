@@ -5,6 +5,9 @@
   otherwise a program could hide a leak from the audit by copying the secret now and then.
 - SPEC.md doesn't say whether a label spreads along references. Here it follows bytes only: an
   ordinary form may refer to a secret, and a sensitive form may refer to an ordinary object.
+- SPEC.md doesn't say how a collector knows its own handles. Here each draws a random number, so a
+  program that imports the package has to grant it `Random`. The other way is to have the caller
+  give each collector a number, but then the same number twice would expose a secret again.
 
 ## Rules that must always hold
 1. After a move, no byte of a sensitive object remains at its old address.
@@ -19,6 +22,7 @@
 7. A handle only works with the collector that gave it, and only until it's released.
 
 ## Other rules
+- Another collector's handle is refused as `:foreign_handle`, whether or not it's been released.
 - A delay counts from the moment that the secret becomes unreachable. It may be zeroed sooner.
 - An expected life counts from when the label is given, and a secret is overdue only after it ends.
 - Labeling an object doesn't reach the copies that were made of it earlier.

@@ -92,21 +92,46 @@ bench/main.stet took about this long on one core:
 
 ## What's proved, and what isn't
 
-Proved:
-- After a collection or a scrub, every address of the half that the secrets were in holds zero. The
-  unused part of a space always does.
-- A scrub leaves the ordinary space's memory exactly as it was.
-- Combining two labels gives the shorter delay and the earlier end.
-- Setting a deadline never puts off an earlier one, and `advance` scrubs whenever it reaches the
-  deadline. No call returns with a scrub still due.
+An object is *reachable* if a handle that's held leads to it through slots, and *dead* otherwise.
 
-Checked at run time, on every copy: the target's label is at least as strict as the source's.
+Proved, for every call that returns or is refused:
+- **A dead secret is zeroed in time.** Whatever calls follow its death, its block is zeroed before
+  the clock has moved on by its delay, or by the `advance` that takes it that far. With no delay, the
+  call that kills it zeroes it. That holds even if dead objects still refer to it.
+- **A move leaves nothing behind.** After any call, a secret is where it was, or its old block is
+  all zeros. So is the old block of an ordinary object that `label` or `copy_bytes` makes sensitive,
+  and all of a half that a collection leaves. The sensitive space has nothing but zeros outside the
+  blocks of its secrets.
+- **Labels follow copies.** `duplicate` and `slice` give their source's label. `concat` gives the
+  shortest delay and the earliest end among its parts, and `label` and `copy_bytes` give the
+  stricter of the two labels. No call loosens the label of a reachable object.
+- **Nothing that's reachable is lost or changed.** A collection keeps exactly the reachable objects,
+  with their bytes, references and labels. A scrub keeps those too, removes every dead secret, and
+  neither moves an ordinary object nor writes to the ordinary space. `write`, `copy_bytes` and `set`
+  change only what they're asked to, a copy has its sources' bytes, and a refused call changes
+  nothing that's reachable.
+- **The audit** lists each secret that's reachable past its expected life once, and nothing else,
+  with the most overdue first. Each path starts at a handle that's held, and leads to its secret.
+- **A handle** finds the same object until it's released, and never works again. One that has another
+  collector's number is refused. The numbers are random, so two collectors share one with a chance
+  of 1 in 2^63.
+- The object table, the links, the list of secrets, the handles and the memory all agree.
+
+Where the proofs stop:
+- They're about simulated memory, and not about the host's.
+- They don't rule out a panic, or a call that never ends. The indexes and sums that the compiler
+  couldn't prove safe are checked at run time.
+- They don't say when a call may be refused for lack of room. So a call that makes or labels an object
+  is proved right if it succeeds, and that it succeeds is only tested.
 
 Only tested, by examples and against a plain model that checks a dump of memory after each call:
-- Tracing keeps exactly the reachable objects, with their bytes and references.
-- Each death sets a deadline that's early enough. So that a dead secret is zeroed in time is tested,
-  and not proved.
-- Labeling an ordinary object zeroes its old block.
-- The audit lists exactly the overdue secrets, each with a shortest path.
+- A space is full only if its live objects leave no room.
+- A scrub looks only at the secrets and the objects that lead to them.
+- Each of the audit's paths is a shortest one.
 
-That a scrub doesn't trace unrelated objects is tested by an example.
+Only tested by examples: a finding's address, size and text, that its path prefers a handle with a
+name, `count_copies`, and that an idle heap schedules no scrub.
+
+The main claims are below `Collector` in scrubheap.stet, and on its methods. proved.stet has those
+about any number of calls. They speak of the plain graph in graph.stet, which validity.stet and
+addresses.stet tie to the real tables and memory. None of that is in a build.
