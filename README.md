@@ -39,7 +39,8 @@ demo/main.stet is a longer example, of a portal with a leaky cache. Build it wit
 ## Using it
 
 An object has bytes, and slots that refer to other objects. It's alive while a handle leads to it.
-**Release every handle that a call returns.** Any other collector refuses it, with `:foreign_handle`.
+**Release every handle that a call returns.** Any other collector refuses it, with
+`:foreign_handle`.
 
 A `Policy` makes an object sensitive. `delay` is how long its bytes may stay once it's dead, and
 `expected_life` is how long it may stay reachable before the audit lists it.
@@ -96,8 +97,8 @@ An object is *reachable* if a handle that's held leads to it through slots, and 
 
 Proved, for every call that returns or is refused:
 - **A dead secret is zeroed in time.** Whatever calls follow its death, its block is zeroed before
-  the clock has moved on by its delay, or by the `advance` that takes it that far. With no delay, the
-  call that kills it zeroes it. That holds even if dead objects still refer to it.
+  the clock has moved on by its delay, or by the `advance` that takes it that far. With no delay,
+  the call that kills it zeroes it. That holds even if dead objects still refer to it.
 - **A move leaves nothing behind.** After any call, a secret is where it was, or its old block is
   all zeros. So is the old block of an ordinary object that `label` or `copy_bytes` makes sensitive,
   and all of a half that a collection leaves. The sensitive space has nothing but zeros outside the
@@ -112,17 +113,17 @@ Proved, for every call that returns or is refused:
   nothing that's reachable.
 - **The audit** lists each secret that's reachable past its expected life once, and nothing else,
   with the most overdue first. Each path starts at a handle that's held, and leads to its secret.
-- **A handle** finds the same object until it's released, and never works again. One that has another
-  collector's number is refused. The numbers are random, so two collectors share one with a chance
-  of 1 in 2^63.
+- **A handle** finds the same object until it's released, and never works again. One that has
+  another collector's number is refused. The numbers are random, so two collectors share one with a
+  chance of 1 in 2^63.
 - The object table, the links, the list of secrets, the handles and the memory all agree.
 
 Where the proofs stop:
 - They're about simulated memory, and not about the host's.
 - They don't rule out a panic, or a call that never ends. The indexes and sums that the compiler
   couldn't prove safe are checked at run time.
-- They don't say when a call may be refused for lack of room. So a call that makes or labels an object
-  is proved right if it succeeds, and that it succeeds is only tested.
+- They don't say when a call may be refused for lack of room. So a call that makes or labels an
+  object is proved right if it succeeds, and that it succeeds is only tested.
 
 Only tested, by examples and against a plain model that checks a dump of memory after each call:
 - A space is full only if its live objects leave no room.
