@@ -96,3 +96,24 @@ test "a secret is still zeroed at the far end of the clock" {
   heap.advance(forever)
   expect heap.count_copies(id_number) == 0
 }
+
+test "opening and reading forms runs no scrub, even if their secrets have no delay" {
+  forms = 50
+  var heap = Collector(1024, 1024)
+  sessions = heap.allocate(0, slots: forms)
+  for session in 0..forms {
+    form = heap.allocate(0, slots: 1)
+    attach(edit heap, form, 0, heap.store(id_number, policy(0s)))
+    attach(edit heap, sessions, session, form)
+  }
+
+  for session in 0..forms {
+    form = try heap.get(sessions, session)
+    heap.release(try heap.get(form, 0))
+    heap.release(form)
+  }
+
+  expect heap.stats().scrubs == 0
+  heap.set(sessions, 0, none)
+  expect heap.stats().scrubs == 1 and heap.count_copies(id_number) == forms - 1
+}
