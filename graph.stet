@@ -87,6 +87,13 @@ pub spec fn Graph.refers(self, owner: Id, target: Id) -> Bool {
   any slot: Size { @target(owner, slot) == target }
 }
 
+// A handle holds the object, or else some objects refer to it and a handle holds each of them.
+pub spec fn Graph.is_plainly_alive(self, id: Id) -> Bool {
+  @is_held(id)
+    or ((any owner: Id { @refers(owner, id) })
+      and every owner: Id { @is_held(owner) or not @refers(owner, id) })
+}
+
 pub spec fn Graph.has_no_dangling(self) -> Bool {
   every id: Id {
     every slot: Size {

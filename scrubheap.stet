@@ -66,6 +66,10 @@ pub unique type Collector { objects: Objects, roots: Roots, schedule: Schedule }
       deadline <= earlier
     }
   }
+  // Only a call that drops a reference schedules one.
+  claim every pub method except [release, set] {
+    @schedule.deadline is none or @schedule.deadline == old @schedule.deadline
+  }
   // A deadline only goes away by a scrub or a collection, and secrets only move in one.
   claim every pub method { @waits_or_scrubs(old self) }
   // No call returns with a scrub still due.
@@ -168,6 +172,11 @@ pub fn Collector.release(edit self, handle: Handle) fails Problem {
   claim keeps_handles(old @roots, @roots, but: handle)
   claim if (old @roots).get(handle) is some(id) {
     @roots.has_retired(handle) and loses_only_dead(before.with_more_handles(id, -1), @graph())
+  }
+
+  claim if (old @roots).get(handle) is some(id)
+      and before.with_more_handles(id, -1).is_plainly_alive(id) {
+    @is_undisturbed_since(old self)
   }
 
   id = @find(handle)
@@ -399,12 +408,23 @@ pub fn Collector.get(edit self, owner: Handle, slot: Int) -> Handle? fails Probl
 
 // Makes a slot refer to an object, or empties it. The target's handle still has to be released.
 pub fn Collector.set(edit self, owner: Handle, slot: Int, target: Handle?) fails Problem {
+  spec before = (old self).graph()
   spec new_target = if target is some(handle) { (old @roots).get(handle) } else { none }
 
   claim succeeds
     == ((old self).has_slot(owner, slot) and (target is none or new_target is not none))
   claim if succeeds and (old @roots).get(owner) is some(id) {
-    loses_only_dead((old self).graph().with_target(id, slot, new_target), @graph())
+    loses_only_dead(before.with_target(id, slot, new_target), @graph())
+  }
+
+  claim if succeeds and (old @roots).get(owner) is some(id) {
+    is_harmless = if before.at(id).targets[slot] is some(dropped) {
+      before.with_target(id, slot, new_target).is_plainly_alive(dropped)
+    } else {
+      true
+    }
+
+    if is_harmless { @is_undisturbed_since(old self) }
   }
 
   id = @find_slot(owner, slot)

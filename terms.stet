@@ -57,6 +57,14 @@ internal spec fn Collector.is_waiting_since(self, before: Collector) -> Bool {
     }
 }
 
+// No scrub has been run or scheduled, unless one was due already.
+spec fn Collector.is_undisturbed_since(self, before: Collector) -> Bool {
+  if before.is_idle() {
+    @schedule.deadline == before.schedule.deadline
+      and keeps_secrets_in_place(before.objects, @objects)
+  }
+}
+
 // The secrets have moved once, and no deadline is left, so none of those that remain is dead.
 spec fn Collector.has_scrubbed_since(self, before: Collector) -> Bool {
   flips_secrets(before.objects, @objects) and @schedule.deadline is none
