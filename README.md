@@ -79,8 +79,12 @@ labeled later has no old copies.
 A secret can only die when a reference is dropped, so each drop that could kill one sets a deadline.
 When the clock reaches the earliest, a *scrub* runs. It follows references backward from the secrets
 until it comes to handles, so it sees through dead forms and cycles without tracing the rest of the
-heap. Its cost is that of the secrets and the objects that lead to them. A short delay means frequent
-scrubs: while a secret with no delay is in memory, any drop of an object with slots may run one.
+heap. Its cost is that of the secrets and the objects that lead to them.
+
+A drop sets no deadline if a handle still holds the object, or holds the last object to refer to it.
+So it's free to put an object in a slot and release it, or to `get` one from its only owner and
+release it before the owner. Other drops make a short delay costly: while a secret with no delay is
+in memory, each may run a scrub, so closing 20,000 such forms one by one takes about 6 s.
 
 bench/main.stet took about this long on one core:
 
@@ -111,6 +115,8 @@ Proved, for every call that returns or is refused:
   neither moves an ordinary object nor writes to the ordinary space. `write`, `copy_bytes` and `set`
   change only what they're asked to, a copy has its sources' bytes, and a refused call changes
   nothing that's reachable.
+- **Scrubs aren't scheduled idly.** Only `release` and `set` set a deadline. They don't if a handle
+  still holds what was dropped, or if it still has referrers and a handle holds each.
 - **The audit** lists each secret that's reachable past its expected life once, and nothing else,
   with the most overdue first. Each path starts at a handle that's held, and leads to its secret.
 - **A handle** finds the same object until it's released, and never works again. One that has
@@ -131,7 +137,7 @@ Only tested, by examples and against a plain model that checks a dump of memory 
 - Each of the audit's paths is a shortest one.
 
 Only tested by examples: a finding's address, size and text, that its path prefers a handle with a
-name, `count_copies`, and that an idle heap schedules no scrub.
+name, and `count_copies`.
 
 The main claims are below `Collector` in scrubheap.stet, and on its methods. proved.stet has those
 about any number of calls. They speak of the plain graph in graph.stet, which validity.stet and

@@ -196,10 +196,10 @@ pub spec fn drops_at_most(before: Graph, after: Graph, dropped: Id?) -> Bool {
   }
 }
 
-// Nothing dies unless a reference is dropped, or if a handle still holds what it referred to. If
+// Nothing dies unless a reference is dropped, or if what it referred to is still reachable. If
 // that has no slots, nothing else dies with it.
 pub proof fn survivors(before: Graph, after: Graph, dropped: Id?) {
-  spec is_safe = dropped is not some(_) or (dropped is some(id) and after.is_held(id))
+  spec is_safe = dropped is not some(_) or (dropped is some(id) and after.is_reachable(id))
 
   require drops_at_most(before, after, dropped)
 

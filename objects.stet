@@ -162,7 +162,7 @@ pub fn Objects.release(edit self, id: Id) {
 // A reference to this object has just been dropped. Returns the shortest delay of the secrets that
 // could have died with it, or none if none could.
 pub fn Objects.delay_at_risk(self, id: Id) -> Span? {
-  claim if @is_valid() and not @graph.is_held(id) {
+  claim if @is_valid() and not @graph.is_reachable(id) {
     every other: Id {
       if @graph.at(other).label is some(label) and (other == id or @graph.at(id).targets.size > 0) {
         result is some(delay) and delay <= label.delay
@@ -170,9 +170,30 @@ pub fn Objects.delay_at_risk(self, id: Id) -> Span? {
     }
   }
 
+  claim if @is_valid() and @graph.is_plainly_alive(id) { result is none }
+
+  if @is_near_a_handle(id) { return none }
+  if @table[id].slot_count == 0 { @label(id)?.delay } else { @secrets.shortest_delay }
+}
+
+// Whether a handle holds the object, or its latest referrer. The other referrers aren't tried,
+// since there may be any number of them, and this runs for every drop.
+fn Objects.is_near_a_handle(self, id: Id) -> Bool {
+  claim if @is_valid() and result { @graph.is_reachable(id) }
+  claim if @is_valid() and @graph.is_plainly_alive(id) { result }
+
   object = @table[id]
-  if object.handle_count > 0 { return none }
-  if object.slot_count == 0 { @label(id)?.delay } else { @secrets.shortest_delay }
+  if object.handle_count > 0 { return true }
+  proof @links.start_walk(id)
+  if object.first_referrer == no_link { return false }
+  owner = @links.get(object.first_referrer).owner
+  proof if @is_valid() {
+    @links.walk_on(object.first_referrer, id)
+    prove @graph.refers(owner, id)
+    if @graph.is_held(owner) { graph.target_is_reachable(@graph, owner, id) }
+  }
+
+  @table[owner].handle_count > 0
 }
 
 pub fn Objects.byte_count(self, id: Id) -> Size {

@@ -117,3 +117,24 @@ test "opening and reading forms runs no scrub, even if their secrets have no del
   heap.set(sessions, 0, none)
   expect heap.stats().scrubs == 1 and heap.count_copies(id_number) == forms - 1
 }
+
+test "a shared secret is zeroed with its last holder, whichever referred to it last" {
+  var heap = Collector(64, 64)
+  forms = [heap.allocate(0, slots: 1), heap.allocate(0, slots: 1)]
+  secret = heap.store(id_number, policy(0s))
+  for form in forms { heap.set(form, 0, secret) }
+  first = each(0, 1)
+  heap.release(forms[first])
+  heap.release(secret)
+  expect heap.count_copies(id_number) == 1
+  heap.release(forms[1 - first])
+  expect heap.count_copies(id_number) == 0
+}
+
+test "a secret that refers to itself doesn't count as its own holder" {
+  var heap = Collector(64, 64)
+  secret = heap.allocate(id_number.size, slots: 1, policy: policy(0s))
+  heap.write(secret, 0, id_number)
+  attach(edit heap, secret, 0, secret)
+  expect heap.count_copies(id_number) == 0
+}
