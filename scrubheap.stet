@@ -532,8 +532,13 @@ pub fn Collector.address(self, handle: Handle) -> Int fails Problem {
 // Reads any simulated address, as a memory dump would. It returns none past the end of memory.
 pub fn Collector.byte_at(self, address: Int) -> u8? { @objects.byte_at(address) }
 
-// Counts the places in simulated memory that hold these bytes, whether they're in use or not.
-pub fn Collector.count_copies(self, bytes: [u8]) -> Int { @objects.count_copies(bytes) }
+// Counts the copies of these bytes in simulated memory, whether they're in use or not. Copies don't
+// overlap or run from one half of a space into another, and there are none of no bytes.
+pub fn Collector.count_copies(self, bytes: [u8]) -> Int {
+  claim never allocates
+
+  @objects.count_copies(bytes)
+}
 
 fn Collector.find(self, handle: Handle) -> Id fails Problem {
   claim if @roots.get(handle) is some(id) {

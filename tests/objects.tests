@@ -60,3 +60,12 @@ test "a write stays inside its object" {
   heap.write(handle, 2, "xy")
   expect heap.bytes(handle) == "abxy".bytes
 }
+
+test "copies are counted without overlap, in all four halves" {
+  var heap = Collector(16, 8)
+  expect heap.count_copies([0]) == 48 and heap.count_copies([0; 8]) == 6
+  expect heap.count_copies([0; 17]) == 0 and heap.count_copies("") == 0
+  _ = heap.store("1212121212121212")
+  expect heap.count_copies("1212") == 4 and heap.count_copies("121") == 4
+  expect heap.count_copies("21") == 7
+}
