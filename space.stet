@@ -230,5 +230,16 @@ pub fn Space.byte_at(self, address: Int) -> u8? {
 
 // Searches both halves, including what isn't handed out.
 pub fn Space.count_copies(self, pattern: [u8]) -> Int {
-  @active.find_all_bytes(pattern).size + @spare.find_all_bytes(pattern).size
+  copies_in(@active, pattern) + copies_in(@spare, pattern)
+}
+
+fn copies_in(half: [u8], pattern: [u8]) -> Int {
+  if pattern.is_empty() { return 0 }
+  var count = 0, start = 0
+  while half[start..].find_bytes(pattern) is some(at) {
+    count += 1
+    start += at + pattern.size
+  }
+
+  count
 }
