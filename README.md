@@ -119,7 +119,8 @@ Proved, for every call that returns or is refused:
   still holds what was dropped, or if it still has referrers and a handle holds each.
 - **The audit** lists each secret that's reachable past its expected life once, and nothing else,
   with the most overdue first. Each path starts at a handle that's held, and leads to its secret.
-- **A handle** finds the same object until it's released, and never works again. One that has
+- **A handle** finds the same object until it's released, and never works again. A call that
+  returns one returns a new one, and no call keeps one of its own. One that has
   another collector's number is refused. The numbers are random, so two collectors share one with a
   chance of 1 in 2^63.
 - The object table, the links, the list of secrets, the handles and the memory all agree.

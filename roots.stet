@@ -53,6 +53,13 @@ pub spec fn keeps_handles(before: Roots, after: Roots, but: Handle?) -> Bool {
   }
 }
 
+// The given handle, if there is one, has just begun to work, and no other has.
+pub spec fn gives_only(before: Roots, after: Roots, given: Handle?) -> Bool {
+  every handle: Handle {
+    (before.get(handle) is none and after.get(handle) is not none) == (handle == given)
+  }
+}
+
 // An object is counted as held exactly if some handle finds it.
 pub proof fn counts_handles(roots: Roots, object: Id) {
   claim (roots.count_for(object) > 0) == any handle: Handle { roots.get(handle) == object }
@@ -74,7 +81,7 @@ pub fn Roots.has_issued(self, handle: Handle) -> Bool { handle.issuer == @issuer
 
 pub fn Roots.add(edit self, object: Id) -> Handle {
   claim @get(result) == object and (old self).get(result) is none and result.issuer == @issuer
-  claim keeps_handles(old self, self, but: none)
+  claim keeps_handles(old self, self, but: none) and gives_only(old self, self, result)
   claim every id: Id {
     @count_for(id) == (old self).count_for(id) + Int(id == object)
   }
@@ -101,6 +108,7 @@ pub fn Roots.get(self, handle: Handle) -> Id? {
 pub fn Roots.remove(edit self, handle: Handle) {
   require @get(handle) is not none
   claim @has_retired(handle) and keeps_handles(old self, self, but: handle)
+  claim gives_only(old self, self, none)
   claim every id: Id {
     @count_for(id) == (old self).count_for(id) - Int(id == (old self).get(handle))
   }
@@ -111,7 +119,7 @@ pub fn Roots.remove(edit self, handle: Handle) {
 
 pub fn Roots.name(edit self, handle: Handle, name: Str) {
   require @get(handle) is not none
-  claim keeps_handles(old self, self, but: none)
+  claim keeps_handles(old self, self, but: none) and gives_only(old self, self, none)
   claim every id: Id { @count_for(id) == (old self).count_for(id) }
 
   @entries[handle.index].name = name

@@ -12,7 +12,7 @@ import ./labels { covers, stricter }
 import ./objects {
   Id, Objects, flips_secrets, keeps_ordinary, keeps_secrets_in_place, leaves_no_secret_behind,
 }
-import ./roots { Roots, keeps_handles }
+import ./roots { Roots, gives_only, keeps_handles }
 import ./schedule { Schedule }
 import ./space { overwritten }
 
@@ -88,6 +88,13 @@ pub unique type Collector { objects: Objects, roots: Roots, schedule: Schedule }
   }
   // Only its own release stops a handle from finding its object, and nothing brings it back.
   claim every pub method except [release] { keeps_handles(old @roots, @roots, but: none) }
+  // Only the caller has handles. One that it wasn't given would keep a secret alive for ever.
+  claim every pub method except [allocate, store, duplicate, concat, slice, share, get] {
+    gives_only(old @roots, @roots, none)
+  }
+  claim every pub method {
+    if fails { gives_only(old @roots, @roots, none) }
+  }
   // The clock only moves when the caller moves it.
   claim every pub method except [advance] { @now() == (old self).now() }
 
@@ -111,6 +118,7 @@ pub fn Collector.allocate(edit self, size: Size, slots: Size = 0, policy: Policy
     fails Problem {
   spec label = policy.map(asked => asked.label_at((old self).now()))
 
+  claim if succeeds { gives_only(old @roots, @roots, result) }
   claim if succeeds {
     @node(result) == Node { ..blank(size, slots, label), handle_count: 1 }
   }
@@ -125,6 +133,7 @@ pub fn Collector.allocate(edit self, size: Size, slots: Size = 0, policy: Policy
 
 // Makes an object that holds these bytes. With a policy, it's sensitive.
 pub fn Collector.store(edit self, bytes: [u8], policy: Policy? = none) -> Handle fails Problem {
+  claim if succeeds { gives_only(old @roots, @roots, result) }
   claim if succeeds {
     @node(result).bytes == bytes
       and @node(result).label == policy.map(asked => asked.label_at(@now()))
@@ -156,6 +165,7 @@ pub fn Collector.label_of(self, handle: Handle) -> Label? fails Problem {
 
 // Returns a second handle to the same object, which has to be released too.
 pub fn Collector.share(edit self, handle: Handle) -> Handle fails Problem {
+  claim if succeeds { gives_only(old @roots, @roots, result) }
   claim if (old self).has(handle) {
     succeeds and @roots.get(result) == @roots.get(handle)
   } else {
@@ -225,6 +235,7 @@ pub fn Collector.write(edit self, handle: Handle, at: Int, bytes: [u8]) fails Pr
 
 // Makes an object with the same bytes, references and label. What it refers to isn't copied.
 pub fn Collector.duplicate(edit self, source: Handle) -> Handle fails Problem {
+  claim if succeeds { gives_only(old @roots, @roots, result) }
   claim if succeeds {
     @node(result).label == (old self).node(source).label
       and @node(result).bytes == (old self).node(source).bytes
@@ -242,6 +253,7 @@ pub fn Collector.duplicate(edit self, source: Handle) -> Handle fails Problem {
 pub fn Collector.concat(edit self, parts: [Handle]) -> Handle fails Problem {
   spec originals = parts.map(part => (old self).node(part))
 
+  claim if succeeds { gives_only(old @roots, @roots, result) }
   claim if succeeds {
     every part in parts { (old self).has(part) }
   }
@@ -337,6 +349,7 @@ fn strictest_label(all: Objects, sources: [Id]) -> Label? {
 pub fn Collector.slice(edit self, source: Handle, at: Int, size: Int) -> Handle fails Problem {
   spec original = (old self).node(source)
 
+  claim if succeeds { gives_only(old @roots, @roots, result) }
   claim if succeeds {
     (old self).has_range(source, at, size)
       and @node(result).label == original.label
@@ -392,6 +405,7 @@ pub fn Collector.slot_count(self, handle: Handle) -> Size fails Problem {
 // Returns a new handle to what a slot refers to, which has to be released, or none if it's empty.
 pub fn Collector.get(edit self, owner: Handle, slot: Int) -> Handle? fails Problem {
   claim succeeds == (old self).has_slot(owner, slot)
+  claim if succeeds { gives_only(old @roots, @roots, result) }
   claim if succeeds {
     target = (old self).node(owner).targets[slot]
     if result is some(handle) {
@@ -572,7 +586,7 @@ fn Collector.find_slot(self, handle: Handle, slot: Int) -> Id fails Problem {
 fn Collector.hold(edit self, id: Id) -> Handle {
   proved require @graph().is_reachable(id)
   claim @roots.get(result) == id and keeps_live((old self).graph(), @graph())
-  claim keeps_handles(old @roots, @roots, but: none)
+  claim keeps_handles(old @roots, @roots, but: none) and gives_only(old @roots, @roots, result)
 
   @objects.hold(id)
   proof graph.survivors((old self).graph(), @graph(), none)
@@ -592,6 +606,7 @@ fn Collector.scrub_if_due(edit self) {
 fn Collector.add(edit self, size: Int, slots: Int, label: Label?) -> (Id, Handle) fails Problem {
   claim keeps_live((old self).graph(), @graph())
   claim keeps_handles(old @roots, @roots, but: none) and @waits_or_scrubs(old self)
+  claim gives_only(old @roots, @roots, if succeeds { result.1 } else { none })
   claim every id: Id {
     if (old self).graph().is_reachable(id) { @graph().at(id) == (old self).graph().at(id) }
   }
