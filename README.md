@@ -113,8 +113,8 @@ Proved, for every call that returns or is refused:
 - **Nothing that's reachable is lost or changed.** A collection keeps exactly the reachable objects,
   with their bytes, references and labels. A scrub keeps those too, removes every dead secret, and
   neither moves an ordinary object nor writes to the ordinary space. `write`, `copy_bytes` and `set`
-  change only what they're asked to, a copy has its sources' bytes, and a refused call changes
-  nothing that's reachable.
+  change only what they're asked to, and a refused call changes nothing that's reachable. A copy is
+  a new object with its sources' bytes, and no call makes an object that it doesn't return.
 - **Scrubs aren't scheduled idly.** Only `release` and `set` set a deadline. They don't if a handle
   still holds what was dropped, or if it still has referrers and a handle holds each.
 - **The audit** lists each secret that's reachable past its expected life once, and nothing else,

@@ -218,11 +218,13 @@ pub proof fn survivors(before: Graph, after: Graph, dropped: Id?) {
   }
 }
 
-// Every object is as it was, unless it was dead and has gone.
+// The object is as it was, unless it was dead and has gone.
+pub spec fn is_same_or_collected(before: Graph, after: Graph, id: Id) -> Bool {
+  after.at(id) == before.at(id) or (after.at(id) == absent() and not before.is_reachable(id))
+}
+
 pub spec fn loses_only_dead(before: Graph, after: Graph) -> Bool {
-  every id: Id {
-    after.at(id) == before.at(id) or (after.at(id) == absent() and not before.is_reachable(id))
-  }
+  every id: Id { is_same_or_collected(before, after, id) }
 }
 
 pub proof fn dead_dont_matter(before: Graph, after: Graph) {

@@ -5,8 +5,8 @@ pub module
 import clock { random_id }
 import ./audit
 import ./graph {
-  Graph, Node, absent, blank, is_strictest, joined_bytes, joined_targets, keeps_labels, keeps_live,
-  loses_only_dead,
+  Graph, Node, absent, blank, is_same_or_collected, is_strictest, joined_bytes, joined_targets,
+  keeps_labels, keeps_live, loses_only_dead,
 }
 import ./labels { covers, stricter }
 import ./objects {
@@ -82,6 +82,21 @@ pub unique type Collector { objects: Objects, roots: Roots, schedule: Schedule }
   claim every pub method except [release, set, write, copy_bytes] {
     keeps_live((old self).graph(), @graph())
   }
+  // The calls that make or change an object say which. No other touches one that's reachable.
+  claim every pub method except [
+    allocate,
+    store,
+    duplicate,
+    concat,
+    slice,
+    label,
+    write,
+    copy_bytes,
+    set,
+    share,
+    get,
+    release,
+  ] { loses_only_dead((old self).graph(), @graph()) }
   // A call that's refused changes no object.
   claim every pub method {
     if fails { loses_only_dead((old self).graph(), @graph()) }
@@ -118,13 +133,9 @@ pub fn Collector.allocate(edit self, size: Size, slots: Size = 0, policy: Policy
     fails Problem {
   spec label = policy.map(asked => asked.label_at((old self).now()))
 
-  claim if succeeds { gives_only(old @roots, @roots, result) }
+  claim if succeeds { @makes_only(old self, result) }
   claim if succeeds {
     @node(result) == Node { ..blank(size, slots, label), handle_count: 1 }
-  }
-
-  claim if succeeds {
-    @roots.get(result) is some(id) and not (old self).graph().is_reachable(id)
   }
 
   (_, handle) = @add(size, slots, policy.map(asked => asked.label_at(@now())))
@@ -133,9 +144,10 @@ pub fn Collector.allocate(edit self, size: Size, slots: Size = 0, policy: Policy
 
 // Makes an object that holds these bytes. With a policy, it's sensitive.
 pub fn Collector.store(edit self, bytes: [u8], policy: Policy? = none) -> Handle fails Problem {
-  claim if succeeds { gives_only(old @roots, @roots, result) }
+  claim if succeeds { @makes_only(old self, result) }
   claim if succeeds {
     @node(result).bytes == bytes
+      and @node(result).targets.size == 0
       and @node(result).label == policy.map(asked => asked.label_at(@now()))
   }
 
@@ -165,9 +177,8 @@ pub fn Collector.label_of(self, handle: Handle) -> Label? fails Problem {
 
 // Returns a second handle to the same object, which has to be released too.
 pub fn Collector.share(edit self, handle: Handle) -> Handle fails Problem {
-  claim if succeeds { gives_only(old @roots, @roots, result) }
   claim if (old self).has(handle) {
-    succeeds and @roots.get(result) == @roots.get(handle)
+    succeeds and @roots.get(result) == @roots.get(handle) and @holds_again(old self, result)
   } else {
     fails
   }
@@ -235,7 +246,7 @@ pub fn Collector.write(edit self, handle: Handle, at: Int, bytes: [u8]) fails Pr
 
 // Makes an object with the same bytes, references and label. What it refers to isn't copied.
 pub fn Collector.duplicate(edit self, source: Handle) -> Handle fails Problem {
-  claim if succeeds { gives_only(old @roots, @roots, result) }
+  claim if succeeds { @makes_only(old self, result) }
   claim if succeeds {
     @node(result).label == (old self).node(source).label
       and @node(result).bytes == (old self).node(source).bytes
@@ -253,7 +264,7 @@ pub fn Collector.duplicate(edit self, source: Handle) -> Handle fails Problem {
 pub fn Collector.concat(edit self, parts: [Handle]) -> Handle fails Problem {
   spec originals = parts.map(part => (old self).node(part))
 
-  claim if succeeds { gives_only(old @roots, @roots, result) }
+  claim if succeeds { @makes_only(old self, result) }
   claim if succeeds {
     every part in parts { (old self).has(part) }
   }
@@ -349,11 +360,12 @@ fn strictest_label(all: Objects, sources: [Id]) -> Label? {
 pub fn Collector.slice(edit self, source: Handle, at: Int, size: Int) -> Handle fails Problem {
   spec original = (old self).node(source)
 
-  claim if succeeds { gives_only(old @roots, @roots, result) }
+  claim if succeeds { @makes_only(old self, result) }
   claim if succeeds {
     (old self).has_range(source, at, size)
       and @node(result).label == original.label
       and @node(result).bytes == original.bytes[at..at + size]
+      and @node(result).targets.size == 0
   }
 
   source_id = @find_range(source, at, size)
@@ -405,13 +417,12 @@ pub fn Collector.slot_count(self, handle: Handle) -> Size fails Problem {
 // Returns a new handle to what a slot refers to, which has to be released, or none if it's empty.
 pub fn Collector.get(edit self, owner: Handle, slot: Int) -> Handle? fails Problem {
   claim succeeds == (old self).has_slot(owner, slot)
-  claim if succeeds { gives_only(old @roots, @roots, result) }
   claim if succeeds {
     target = (old self).node(owner).targets[slot]
     if result is some(handle) {
-      @has(handle) and @roots.get(handle) == target
+      @roots.get(handle) == target and @holds_again(old self, handle)
     } else {
-      target is none
+      target is none and identical(self, old self)
     }
   }
 
@@ -586,7 +597,7 @@ fn Collector.find_slot(self, handle: Handle, slot: Int) -> Id fails Problem {
 fn Collector.hold(edit self, id: Id) -> Handle {
   proved require @graph().is_reachable(id)
   claim @roots.get(result) == id and keeps_live((old self).graph(), @graph())
-  claim keeps_handles(old @roots, @roots, but: none) and gives_only(old @roots, @roots, result)
+  claim keeps_handles(old @roots, @roots, but: none) and @holds_again(old self, result)
 
   @objects.hold(id)
   proof graph.survivors((old self).graph(), @graph(), none)
@@ -606,15 +617,13 @@ fn Collector.scrub_if_due(edit self) {
 fn Collector.add(edit self, size: Int, slots: Int, label: Label?) -> (Id, Handle) fails Problem {
   claim keeps_live((old self).graph(), @graph())
   claim keeps_handles(old @roots, @roots, but: none) and @waits_or_scrubs(old self)
-  claim gives_only(old @roots, @roots, if succeeds { result.1 } else { none })
-  claim every id: Id {
-    if (old self).graph().is_reachable(id) { @graph().at(id) == (old self).graph().at(id) }
+  claim if fails {
+    gives_only(old @roots, @roots, none) and loses_only_dead((old self).graph(), @graph())
   }
 
-  claim if fails { loses_only_dead((old self).graph(), @graph()) }
   claim if succeeds {
-    @roots.get(result.1) == result.0
-      and not (old self).graph().is_reachable(result.0)
+    @makes_only(old self, result.1)
+      and @roots.get(result.1) == result.0
       and @graph().at(result.0) == Node { ..blank(size, slots, label), handle_count: 1 }
   }
 

@@ -18,13 +18,26 @@ spec fn Collector.has_slot(self, handle: Handle, slot: Int) -> Bool {
   0 <= slot < @node(handle).targets.size
 }
 
-// Only that handle's object may have changed, among those that were reachable.
+// Apart from the handle's own, no object has been made or changed, though dead ones may have gone.
 spec fn Collector.changes_only(self, before: Collector, handle: Handle) -> Bool {
   every id: Id {
-    if before.graph().is_reachable(id) and id != before.roots.get(handle) {
-      @graph().at(id) == before.graph().at(id)
-    }
+    id == @roots.get(handle) or is_same_or_collected(before.graph(), @graph(), id)
   }
+}
+
+// The handle is the only one that's been given, and its object is the only one that's been made.
+spec fn Collector.makes_only(self, before: Collector, made: Handle) -> Bool {
+  gives_only(before.roots, @roots, made)
+    and @changes_only(before, made)
+    and @roots.get(made) is some(id)
+    and not before.graph().is_reachable(id)
+}
+
+// The handle is the only one that's been given, and no object has been made or changed.
+spec fn Collector.holds_again(self, before: Collector, given: Handle) -> Bool {
+  gives_only(before.roots, @roots, given)
+    and @roots.get(given) is some(id)
+    and @graph() == before.graph().with_more_handles(id, 1)
 }
 
 // If the handle's object has just become sensitive, its block in the ordinary space is all zeros.
