@@ -107,6 +107,8 @@ Proved, for every call that returns or is refused:
   all zeros. So is the old block of an ordinary object that `label` or `copy_bytes` makes sensitive,
   and all of a half that a collection leaves. The sensitive space has nothing but zeros outside the
   blocks of its secrets.
+- **A secret doesn't spill.** A call that makes, labels or writes the bytes of a secret puts nothing
+  but zeros in the ordinary space.
 - **Labels follow copies.** `duplicate` and `slice` give their source's label. `concat` gives the
   shortest delay and the earliest end among its parts, and `label` and `copy_bytes` give the
   stricter of the two labels. No call loosens the label of a reachable object.

@@ -61,6 +61,15 @@ proof fn valid_is_clean(all: Objects) {
   }
 }
 
+// Nothing has been put in the ordinary space. Each of its bytes is as it was, or zero.
+pub spec fn spills_nothing(before: Objects, after: Objects) -> Bool {
+  after.ordinary.is_flipped == before.ordinary.is_flipped
+    and after.ordinary.spare == before.ordinary.spare
+    and every at, byte in after.ordinary.active {
+      byte == 0 or before.ordinary.active.get(at) == byte
+    }
+}
+
 // Each secret is where it was, or else all of its old block is zero.
 pub spec fn leaves_no_secret_behind(before: Objects, after: Objects) -> Bool {
   opaque

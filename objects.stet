@@ -75,6 +75,7 @@ pub fn Objects.add(edit self, byte_count: Size, slot_count: Size, label: Label?)
   proved require @is_valid()
   claim @is_valid() and (old @graph).at(result) == absent()
   claim @graph == (old @graph).with_node(result, blank(byte_count, slot_count, label))
+  claim if label is not none { identical(@ordinary, old @ordinary) }
 
   id = @vacancies.pop() else u32(@table.size)
   proof @links.has_empty_list(id)
@@ -118,6 +119,7 @@ pub fn Objects.tighten(edit self, id: Id, label: Label) {
   proved require @is_valid() and @graph.at(id).is_present
   claim @is_valid() and @graph == (old @graph).with_node(id, tightened)
   claim if node.label is none { @has_wiped(old self, id) }
+  claim spills_nothing(old self, self)
 
   @graph = proof_only(@graph.with_node(id, tightened))
   object = @table[id]
@@ -225,6 +227,7 @@ pub fn Objects.write(edit self, id: Id, at: Size, bytes: [u8]) {
   require at + bytes.size <= @byte_count(id)
   proved require @is_valid() and @graph.at(id).is_present
   claim @is_valid() and @graph == (old @graph).with_bytes(id, at, bytes)
+  claim if @graph.at(id).label is not none { identical(@ordinary, old @ordinary) }
 
   proof bytes_are_apart_from_slots(@contents(id), @table[id], at, bytes)
   offset = @table[id].bytes_offset() + at
@@ -283,6 +286,7 @@ pub fn Objects.set_target(edit self, id: Id, slot: Size, target: Id?) {
   proved require @is_valid() and @graph.at(id).is_present
   proved require if target is some(to) { @graph.at(to).is_present }
   claim @is_valid() and @graph == (old @graph).with_target(id, slot, target)
+  claim if @graph.at(id).label is not none { identical(@ordinary, old @ordinary) }
 
   @unlink(id, slot)
   link = if target is some(to) {

@@ -11,6 +11,7 @@ import ./graph {
 import ./labels { covers, stricter }
 import ./objects {
   Id, Objects, flips_secrets, keeps_ordinary, keeps_secrets_in_place, leaves_no_secret_behind,
+  spills_nothing,
 }
 import ./roots { Roots, gives_only, keeps_handles }
 import ./schedule { Schedule }
@@ -133,7 +134,10 @@ pub fn Collector.allocate(edit self, size: Size, slots: Size = 0, policy: Policy
     fails Problem {
   spec label = policy.map(asked => asked.label_at((old self).now()))
 
-  claim if succeeds { @makes_only(old self, result) }
+  claim if succeeds {
+    @makes_only(old self, result) and @confines(old self, result)
+  }
+
   claim if succeeds {
     @node(result) == Node { ..blank(size, slots, label), handle_count: 1 }
   }
@@ -144,7 +148,10 @@ pub fn Collector.allocate(edit self, size: Size, slots: Size = 0, policy: Policy
 
 // Makes an object that holds these bytes. With a policy, it's sensitive.
 pub fn Collector.store(edit self, bytes: [u8], policy: Policy? = none) -> Handle fails Problem {
-  claim if succeeds { @makes_only(old self, result) }
+  claim if succeeds {
+    @makes_only(old self, result) and @confines(old self, result)
+  }
+
   claim if succeeds {
     @node(result).bytes == bytes
       and @node(result).targets.size == 0
@@ -164,6 +171,7 @@ pub fn Collector.label(edit self, handle: Handle, policy: Policy) fails Problem 
   }
 
   claim @changes_only(old self, handle) and @wipes_if_labeled(old self, handle)
+  claim @confines(old self, handle)
 
   @tighten(@find(handle), policy.label_at(@now()))
 }
@@ -236,6 +244,7 @@ pub fn Collector.expose(self, handle: Handle) -> [u8] fails Problem {
 
 pub fn Collector.write(edit self, handle: Handle, at: Int, bytes: [u8]) fails Problem {
   claim succeeds == (old self).has_range(handle, at, bytes.size)
+  claim @confines(old self, handle)
   claim if succeeds and (old @roots).get(handle) is some(id) {
     @graph() == (old self).graph().with_bytes(id, at, bytes)
   }
@@ -246,7 +255,10 @@ pub fn Collector.write(edit self, handle: Handle, at: Int, bytes: [u8]) fails Pr
 
 // Makes an object with the same bytes, references and label. What it refers to isn't copied.
 pub fn Collector.duplicate(edit self, source: Handle) -> Handle fails Problem {
-  claim if succeeds { @makes_only(old self, result) }
+  claim if succeeds {
+    @makes_only(old self, result) and @confines(old self, result)
+  }
+
   claim if succeeds {
     @node(result).label == (old self).node(source).label
       and @node(result).bytes == (old self).node(source).bytes
@@ -264,7 +276,10 @@ pub fn Collector.duplicate(edit self, source: Handle) -> Handle fails Problem {
 pub fn Collector.concat(edit self, parts: [Handle]) -> Handle fails Problem {
   spec originals = parts.map(part => (old self).node(part))
 
-  claim if succeeds { @makes_only(old self, result) }
+  claim if succeeds {
+    @makes_only(old self, result) and @confines(old self, result)
+  }
+
   claim if succeeds {
     every part in parts { (old self).has(part) }
   }
@@ -305,6 +320,7 @@ fn fill(edit all: Objects, whole: Id, sources: [Id]) {
   proved require start.at(whole).targets.size == joined_targets(nodes).size
   claim all.is_valid() and is_filling(start, all.graph, whole)
   claim keeps_secrets_in_place(old all, all)
+  claim if start.at(whole).label is not none { spills_nothing(old all, all) }
   claim all.graph.at(whole).bytes == joined_bytes(nodes)
   claim all.graph.at(whole).targets == joined_targets(nodes)
 
@@ -313,6 +329,7 @@ fn fill(edit all: Objects, whole: Id, sources: [Id]) {
     invariant all.is_valid()
       and is_filling(start, all.graph, whole)
       and keeps_secrets_in_place(old all, all)
+    invariant if start.at(whole).label is not none { spills_nothing(old all, all) }
     invariant 0 <= at <= all.graph.at(whole).bytes.size
       and 0 <= next_slot <= all.graph.at(whole).targets.size
     invariant all.graph.at(whole).bytes[..at] == joined_bytes(nodes[..done])
@@ -325,6 +342,7 @@ fn fill(edit all: Objects, whole: Id, sources: [Id]) {
       invariant all.is_valid()
         and is_filling(start, all.graph, whole)
         and keeps_secrets_in_place(old all, all)
+      invariant if start.at(whole).label is not none { spills_nothing(old all, all) }
       invariant all.graph.at(whole).bytes == bytes
         and 0 <= next_slot <= all.graph.at(whole).targets.size
       invariant all.graph.at(whole).targets[..next_slot]
@@ -360,7 +378,10 @@ fn strictest_label(all: Objects, sources: [Id]) -> Label? {
 pub fn Collector.slice(edit self, source: Handle, at: Int, size: Int) -> Handle fails Problem {
   spec original = (old self).node(source)
 
-  claim if succeeds { @makes_only(old self, result) }
+  claim if succeeds {
+    @makes_only(old self, result) and @confines(old self, result)
+  }
+
   claim if succeeds {
     (old self).has_range(source, at, size)
       and @node(result).label == original.label
@@ -399,6 +420,7 @@ pub fn Collector.copy_bytes(
   }
 
   claim @changes_only(old self, target) and @wipes_if_labeled(old self, target)
+  claim @confines(old self, target)
 
   source_id = @find_range(source, from, size)
   target_id = @find_range(target, to, size)
@@ -617,12 +639,14 @@ fn Collector.scrub_if_due(edit self) {
 fn Collector.add(edit self, size: Int, slots: Int, label: Label?) -> (Id, Handle) fails Problem {
   claim keeps_live((old self).graph(), @graph())
   claim keeps_handles(old @roots, @roots, but: none) and @waits_or_scrubs(old self)
+  claim if (old self).is_idle() { @is_idle() }
   claim if fails {
     gives_only(old @roots, @roots, none) and loses_only_dead((old self).graph(), @graph())
   }
 
   claim if succeeds {
     @makes_only(old self, result.1)
+      and @confines(old self, result.1)
       and @roots.get(result.1) == result.0
       and @graph().at(result.0) == Node { ..blank(size, slots, label), handle_count: 1 }
   }
@@ -639,7 +663,7 @@ fn Collector.tighten(edit self, id: Id, label: Label) fails Problem {
   proved require @graph().is_held(id)
   claim keeps_live((old self).graph(), @graph())
   claim if fails { loses_only_dead((old self).graph(), @graph()) }
-  claim @waits_or_scrubs(old self)
+  claim @waits_or_scrubs(old self) and spills_nothing(old @objects, @objects)
   claim if succeeds and (old self).graph().at(id).label is none {
     @objects.has_wiped(old @objects, id)
   }

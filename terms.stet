@@ -49,6 +49,11 @@ spec fn Collector.wipes_if_labeled(self, before: Collector, handle: Handle) -> B
   }
 }
 
+// If the handle's object is a secret, nothing has been put in the ordinary space.
+spec fn Collector.confines(self, before: Collector, handle: Handle) -> Bool {
+  if @node(handle).label is not none { spills_nothing(before.objects, @objects) }
+}
+
 spec fn is_in_time(schedule: Schedule, graph: Graph) -> Bool {
   every id: Id {
     if graph.is_dead_secret(id) and graph.at(id).label is some(label) {
