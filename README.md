@@ -117,6 +117,8 @@ Proved, for every call that returns or is refused:
   neither moves an ordinary object nor writes to the ordinary space. `write`, `copy_bytes` and `set`
   change only what they're asked to, and a refused call changes nothing that's reachable. A copy is
   a new object with its sources' bytes, and no call makes an object that it doesn't return.
+- **A space is full only if its reachable objects leave no room.** A call that makes or labels an
+  object succeeds otherwise, as long as its handles are held and its ranges are inside their objects.
 - **Scrubs aren't scheduled idly.** Only `release` and `set` set a deadline. They don't if a handle
   still holds what was dropped, or if it still has referrers and a handle holds each.
 - **The audit** lists each secret that's reachable past its expected life once, and nothing else,
@@ -131,11 +133,9 @@ Where the proofs stop:
 - They're about simulated memory, and not about the host's.
 - They don't rule out a panic, or a call that never ends. The indexes and sums that the compiler
   couldn't prove safe are checked at run time.
-- They don't say when a call may be refused for lack of room. So a call that makes or labels an
-  object is proved right if it succeeds, and that it succeeds is only tested.
+- They say when a call is refused, but not which `Problem` it gives.
 
 Only tested, by examples and against a plain model that checks a dump of memory after each call:
-- A space is full only if its live objects leave no room.
 - A scrub looks only at the secrets and the objects that lead to them.
 - Each of the audit's paths is a shortest one.
 

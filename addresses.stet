@@ -61,6 +61,26 @@ proof fn valid_is_clean(all: Objects) {
   }
 }
 
+pub spec fn Objects.capacity(self, is_sensitive: Bool) -> Int {
+  if is_sensitive { @sensitive.active.size } else { @ordinary.active.size }
+}
+
+// Every byte of the space that's been handed out is in the block of a reachable object.
+pub spec fn Objects.is_packed(self, is_sensitive: Bool) -> Bool {
+  space = if is_sensitive { @sensitive } else { @ordinary }
+  space.has_no_strays() and every id: Id {
+    if space.block(id) is not none {
+      @graph.is_reachable(id) and (@graph.at(id).label is not none) == is_sensitive
+    }
+  }
+}
+
+// The reachable objects leave too little of the space for one more like this.
+pub spec fn Objects.lacks_room(self, byte_count: Int, slot_count: Int, is_sensitive: Bool) -> Bool {
+  used = if is_sensitive { @sensitive.used } else { @ordinary.used }
+  @is_packed(is_sensitive) and used + block_size(byte_count, slot_count) > @capacity(is_sensitive)
+}
+
 // Nothing has been put in the ordinary space. Each of its bytes is as it was, or zero.
 pub spec fn spills_nothing(before: Objects, after: Objects) -> Bool {
   after.ordinary.is_flipped == before.ordinary.is_flipped

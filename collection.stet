@@ -25,7 +25,7 @@ pub fn Objects.collect(edit self) {
   claim @is_valid()
   claim is_vacated(old @ordinary, @ordinary) and is_vacated(old @sensitive, @sensitive)
 
-  claim flips_secrets(old self, self)
+  claim flips_secrets(old self, self) and @is_packed(false)
 
   // It keeps exactly the reachable objects, with their bytes, references and labels.
   claim every id: Id {
@@ -61,6 +61,7 @@ pub fn Objects.collect(edit self) {
   proof graph.reachable_is_closed(before)
   prove @memory_agrees()
   prove @graph.has_no_dangling()
+  proof graph.dead_dont_matter(before, @graph)
   @move_secrets()
 }
 
@@ -78,7 +79,7 @@ spec fn Objects.is_swept(self, id: Id, before: Graph) -> Bool {
       @table[id].is_at(@ordinary.kept_block(id))
         and @ordinary.kept_contents(id) == @ordinary.contents(id)
     } else {
-      @is_in_place(id)
+      @is_in_place(id) and @ordinary.kept_block(id) is none
     }
 }
 

@@ -43,6 +43,7 @@ pub type Objects {
 
 pub fn Objects.new(ordinary: Capacity, sensitive: Capacity) -> Objects {
   claim result.is_valid() and result.graph == empty_graph()
+  claim result.capacity(false) == ordinary and result.capacity(true) == sensitive
 
   Objects { ordinary: Space(ordinary), sensitive: Space(sensitive) }
 }
@@ -64,7 +65,13 @@ pub fn footprint(byte_count: Int, slot_count: Int) -> Int {
 
 fn Object.footprint(self) -> Int { footprint(@byte_count, @slot_count) }
 
-pub fn Objects.footprint(self, id: Id) -> Int { @table[id].footprint() }
+pub fn Objects.footprint(self, id: Id) -> Int {
+  claim if @is_valid() and @graph.at(id).is_present {
+    result == block_size(@graph.at(id).bytes.size, @graph.at(id).targets.size)
+  }
+
+  @table[id].footprint()
+}
 
 fn Object.slot_offset(self, slot: Size) -> Int { @offset + slot * slot_size }
 

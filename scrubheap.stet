@@ -118,6 +118,8 @@ pub unique type Collector { objects: Objects, roots: Roots, schedule: Schedule }
 pub fn Collector.new(ordinary_capacity: Capacity, sensitive_capacity: Capacity) -> Collector
     uses Random {
   claim result.next_deadline() is none
+  claim result.objects.capacity(is_sensitive: false) == ordinary_capacity
+  claim result.objects.capacity(is_sensitive: true) == sensitive_capacity
   claim every id: Id { result.graph().at(id) == absent() }
 
   Collector {
@@ -134,6 +136,7 @@ pub fn Collector.allocate(edit self, size: Size, slots: Size = 0, policy: Policy
     fails Problem {
   spec label = policy.map(asked => asked.label_at((old self).now()))
 
+  claim if fails { @objects.lacks_room(size, slots, policy is not none) }
   claim if succeeds {
     @makes_only(old self, result) and @confines(old self, result)
   }
@@ -148,6 +151,7 @@ pub fn Collector.allocate(edit self, size: Size, slots: Size = 0, policy: Policy
 
 // Makes an object that holds these bytes. With a policy, it's sensitive.
 pub fn Collector.store(edit self, bytes: [u8], policy: Policy? = none) -> Handle fails Problem {
+  claim if fails { @objects.lacks_room(bytes.size, 0, policy is not none) }
   claim if succeeds {
     @makes_only(old self, result) and @confines(old self, result)
   }
@@ -165,6 +169,7 @@ pub fn Collector.store(edit self, bytes: [u8], policy: Policy? = none) -> Handle
 
 // Makes an object sensitive. If it already is, it keeps the stricter delay and the earlier end.
 pub fn Collector.label(edit self, handle: Handle, policy: Policy) fails Problem {
+  claim if fails and (old self).has(handle) { @lacks_room_to_label((old self).node(handle)) }
   claim if succeeds {
     (old self).has(handle)
       and @node(handle).label == stricter((old self).node(handle).label, policy.label_at(@now()))
@@ -255,17 +260,18 @@ pub fn Collector.write(edit self, handle: Handle, at: Int, bytes: [u8]) fails Pr
 
 // Makes an object with the same bytes, references and label. What it refers to isn't copied.
 pub fn Collector.duplicate(edit self, source: Handle) -> Handle fails Problem {
+  spec original = (old self).node(source)
+
+  claim if fails and (old self).has(source) {
+    @objects.lacks_room(original.bytes.size, original.targets.size, original.label is not none)
+  }
+
   claim if succeeds {
     @makes_only(old self, result) and @confines(old self, result)
   }
 
   claim if succeeds {
-    @node(result).label == (old self).node(source).label
-      and @node(result).bytes == (old self).node(source).bytes
-  }
-
-  claim if succeeds {
-    (old self).has(source) and @node(result).targets == (old self).node(source).targets
+    (old self).has(source) and @node(result) == Node { ..original, handle_count: 1 }
   }
 
   @concat([source])
@@ -275,6 +281,14 @@ pub fn Collector.duplicate(edit self, source: Handle) -> Handle fails Problem {
 // labels.
 pub fn Collector.concat(edit self, parts: [Handle]) -> Handle fails Problem {
   spec originals = parts.map(part => (old self).node(part))
+
+  claim if fails and parts.all(part => (old self).has(part)) {
+    @objects.lacks_room(
+      joined_bytes(originals).size,
+      joined_targets(originals).size,
+      originals.any(original => original.label is not none),
+    )
+  }
 
   claim if succeeds {
     @makes_only(old self, result) and @confines(old self, result)
@@ -378,6 +392,10 @@ fn strictest_label(all: Objects, sources: [Id]) -> Label? {
 pub fn Collector.slice(edit self, source: Handle, at: Int, size: Int) -> Handle fails Problem {
   spec original = (old self).node(source)
 
+  claim if fails and (old self).has_range(source, at, size) {
+    @objects.lacks_room(size, 0, original.label is not none)
+  }
+
   claim if succeeds {
     @makes_only(old self, result) and @confines(old self, result)
   }
@@ -408,6 +426,12 @@ pub fn Collector.copy_bytes(
 ) fails Problem {
   spec original = (old self).node(source)
   spec before = (old self).node(target)
+
+  claim if fails
+      and (old self).has_range(source, from, size)
+      and (old self).has_range(target, to, size) {
+    original.label is not none and @lacks_room_to_label(before)
+  }
 
   claim if succeeds {
     (old self).has_range(source, from, size)
@@ -522,6 +546,7 @@ pub fn Collector.collect(edit self) {
   }
 
   claim @next_deadline() is none and flips_secrets(old @objects, @objects)
+  claim @objects.is_packed(is_sensitive: false)
 
   @objects.collect()
   proof graph.dead_dont_matter((old self).graph(), @graph())
@@ -536,7 +561,7 @@ pub fn Collector.scrub(edit self) {
   }
 
   claim @next_deadline() is none and flips_secrets(old @objects, @objects)
-  claim keeps_ordinary(old @objects, @objects)
+  claim keeps_ordinary(old @objects, @objects) and @objects.is_packed(is_sensitive: true)
 
   @objects.scrub()
   proof graph.dead_dont_matter((old self).graph(), @graph())
@@ -640,6 +665,7 @@ fn Collector.add(edit self, size: Int, slots: Int, label: Label?) -> (Id, Handle
   claim keeps_live((old self).graph(), @graph())
   claim keeps_handles(old @roots, @roots, but: none) and @waits_or_scrubs(old self)
   claim if (old self).is_idle() { @is_idle() }
+  claim if fails { @objects.lacks_room(size, slots, label is not none) }
   claim if fails {
     gives_only(old @roots, @roots, none) and loses_only_dead((old self).graph(), @graph())
   }
@@ -663,6 +689,7 @@ fn Collector.tighten(edit self, id: Id, label: Label) fails Problem {
   proved require @graph().is_held(id)
   claim keeps_live((old self).graph(), @graph())
   claim if fails { loses_only_dead((old self).graph(), @graph()) }
+  claim if fails { @lacks_room_to_label((old self).graph().at(id)) }
   claim @waits_or_scrubs(old self) and spills_nothing(old @objects, @objects)
   claim if succeeds and (old self).graph().at(id).label is none {
     @objects.has_wiped(old @objects, id)

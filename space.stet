@@ -108,7 +108,7 @@ pub spec fn differ_only_for(before: Space, after: Space, owner: Id) -> Bool {
 }
 
 pub fn Space.new(capacity: Capacity) -> Space {
-  claim result.has_no_strays()
+  claim result.has_no_strays() and result.active.size == capacity
   claim every id: Id { result.block(id) is none and result.kept_block(id) is none }
 
   Space { active: List.filled(capacity, u8(0)), spare: List.filled(capacity, u8(0)) }

@@ -54,6 +54,11 @@ spec fn Collector.confines(self, before: Collector, handle: Handle) -> Bool {
   if @node(handle).label is not none { spills_nothing(before.objects, @objects) }
 }
 
+// The object is ordinary, and wouldn't fit beside the reachable secrets.
+spec fn Collector.lacks_room_to_label(self, node: Node) -> Bool {
+  node.label is none and @objects.lacks_room(node.bytes.size, node.targets.size, is_sensitive: true)
+}
+
 spec fn is_in_time(schedule: Schedule, graph: Graph) -> Bool {
   every id: Id {
     if graph.is_dead_secret(id) and graph.at(id).label is some(label) {
