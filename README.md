@@ -122,7 +122,8 @@ Proved, for every call that returns or is refused:
 - **Scrubs aren't scheduled idly.** Only `release` and `set` set a deadline. They don't if a handle
   still holds what was dropped, or if it still has referrers and a handle holds each.
 - **The audit** lists each secret that's reachable past its expected life once, and nothing else,
-  with the most overdue first. Each path starts at a handle that's held, and leads to its secret.
+  with the most overdue first. Each finding has its secret's address and size, and a path that
+  starts at a handle that's held and leads to the secret.
 - **A handle** finds the same object until it's released, and never works again. A call that
   returns one returns a new one, and no call keeps one of its own. One that has
   another collector's number is refused. The numbers are random, so two collectors share one with a
@@ -139,7 +140,7 @@ Only tested, by examples and against a plain model that checks a dump of memory 
 - A scrub looks only at the secrets and the objects that lead to them.
 - Each of the audit's paths is a shortest one.
 
-Only tested by examples: a finding's address, size and text, that its path prefers a handle with a
+Only tested by examples: a finding's text, that its path prefers a handle with a
 name, and `count_copies`.
 
 The main claims are below `Collector` in scrubheap.stet, and on its methods. proved.stet has those

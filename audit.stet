@@ -20,6 +20,12 @@ pub type Finding {
 
 internal spec fn Finding.secret(self) -> Id { @trail.steps[@step].id }
 
+// It has its secret's size, and a dump of memory shows the secret's bytes at its address.
+internal spec fn Finding.locates_secret_in(self, objects: Objects) -> Bool {
+  bytes = objects.graph.at(@secret()).bytes
+  @size == bytes.size and objects.shows(@address, bytes)
+}
+
 // The path starts at one of the handles that the audit was given, and leads to the secret.
 internal spec fn Finding.is_held_by(self, path: HoldingPath) -> Bool {
   any holder in @trail.holders {
@@ -81,6 +87,7 @@ pub fn overdue_secrets(objects: Objects, take holders: List<Holder>, now: Span) 
   proved require objects.is_valid() and are_holders_of(holders, objects.graph)
   claim lists_overdue(result, objects.graph, now)
   claim every finding in result { finding.comes_from(objects.graph, holders) }
+  claim every finding in result { finding.locates_secret_in(objects) }
   claim every at in 1..result.size { result[at - 1].overdue_by >= result[at].overdue_by }
 
   spec given = holders
@@ -89,6 +96,7 @@ pub fn overdue_secrets(objects: Objects, take holders: List<Holder>, now: Span) 
   for position, step in trail.steps {
     invariant every finding in findings {
       finding.comes_from(objects.graph, given)
+        and finding.locates_secret_in(objects)
         and overdue_by(objects.graph, finding.secret(), now) == finding.overdue_by
     }
 

@@ -15,7 +15,8 @@ pub data Policy {
 pub data Label { delay: Span, expected_until: Span }
 
 pub fn Policy.label_at(self, now: Span) -> Label {
-  claim result.delay == @delay
+  // The collector's claims call this too, so they'd share a mistake that this one didn't rule out.
+  claim result.delay == @delay and result.expected_until == now + @expected_life
 
   Label { delay: @delay, expected_until: now + @expected_life }
 }

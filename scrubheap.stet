@@ -117,7 +117,7 @@ pub unique type Collector { objects: Objects, roots: Roots, schedule: Schedule }
 // A capacity is how many bytes of live objects fit. Twice as much memory is taken, at once.
 pub fn Collector.new(ordinary_capacity: Capacity, sensitive_capacity: Capacity) -> Collector
     uses Random {
-  claim result.next_deadline() is none
+  claim result.now() == 0s and result.next_deadline() is none
   claim result.objects.capacity(is_sensitive: false) == ordinary_capacity
   claim result.objects.capacity(is_sensitive: true) == sensitive_capacity
   claim every id: Id { result.graph().at(id) == absent() }
@@ -579,6 +579,7 @@ pub fn Collector.name(edit self, handle: Handle, name: Str) fails Problem {
 // Lists the secrets that are reachable past their expected life, with the most overdue first.
 pub fn Collector.audit(self) -> List<Finding> {
   claim audit.lists_overdue(result, @graph(), @now())
+  claim every finding in result { finding.locates_secret_in(@objects) }
   claim every at in 1..result.size { result[at - 1].overdue_by >= result[at].overdue_by }
 
   // Each path starts at a handle that's held, and really leads to its secret.
