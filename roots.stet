@@ -16,7 +16,7 @@ type Root { serial: Int, object: Id, name: Text = "" }
 const vacant = 0
 
 pub type Roots {
-  issuer: Int,
+  pub readonly issuer: Int,
   entries: List<Root> = [],
   vacancies: List<u32> = [],
   last_serial: Int = vacant,
@@ -72,7 +72,7 @@ pub proof fn counts_handles(roots: Roots, object: Id) {
 }
 
 pub fn Roots.new(issuer: Int) -> Roots {
-  claim every id: Id { result.count_for(id) == 0 }
+  claim result.issuer == issuer and every id: Id { result.count_for(id) == 0 }
 
   Roots { issuer }
 }

@@ -117,6 +117,7 @@ pub unique type Collector { objects: Objects, roots: Roots, schedule: Schedule }
 // A capacity is how many bytes of live objects fit. Twice as much memory is taken, at once.
 pub fn Collector.new(ordinary_capacity: Capacity, sensitive_capacity: Capacity) -> Collector
     uses Random {
+  claim random_id(Int.max_value()) returned result.roots.issuer
   claim result.now() == 0s and result.next_deadline() is none
   claim result.objects.capacity(is_sensitive: false) == ordinary_capacity
   claim result.objects.capacity(is_sensitive: true) == sensitive_capacity
