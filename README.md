@@ -138,10 +138,9 @@ Where the proofs stop:
 
 Only tested, by examples and against a plain model that checks a dump of memory after each call:
 - A scrub looks only at the secrets and the objects that lead to them.
-- Each of the audit's paths is a shortest one.
+- Each of the audit's paths is a shortest one, prefers a handle with a name, and gives that name.
 
-Only tested by examples: a finding's text, that its path prefers a handle with a
-name, and `count_copies`.
+Only tested by examples: a finding's text, `count_copies`, and which `Problem` a call gives.
 
 The main claims are below `Collector` in scrubheap.stet, and on its methods. proved.stet has those
 about any number of calls. They speak of the plain graph in graph.stet, which validity.stet and

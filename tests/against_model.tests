@@ -15,6 +15,7 @@ type Step =
   | label(u8, u8)
   | share(u8)
   | release(u8)
+  | name(u8)
   | set(u8, u8, u8)
   | clear(u8, u8)
   | get(u8, u8)
@@ -26,8 +27,14 @@ type Step =
   | collect
   | scrub
 
-// `handles` is in the order of the model's `held`.
-type Pair { heap: Collector, handles: List<Handle> = [], model: Model = Model {}, writes: Int = 0 }
+// `handles` and `names` are in the order of the model's `held`.
+type Pair {
+  heap: Collector,
+  handles: List<Handle> = [],
+  names: List<Text> = [],
+  model: Model = Model {},
+  writes: Int = 0,
+}
 
 fn policy_from(pick: u8) -> Policy {
   Policy { delay: [0s, 1s, 2s, 3s, 5s, 9s, 1m][pick % 7], expected_life: Int(pick % 11) * 1s }
@@ -46,6 +53,7 @@ fn Pair.thing(self, pick: u8) -> Thing { @model.things[@held(pick)] }
 
 fn Pair.hold(edit self, handle: Handle, thing: Int) {
   @handles.push(handle)
+  @names.push("")
   @model.held.push(thing)
 }
 
@@ -145,7 +153,12 @@ fn Pair.take_step(edit self, step: Step) {
     :release(pick) => {
       position = Int(pick) % @handles.size
       @heap.release(@handles.remove(position))
+      @names.remove(position)
       @model.held.remove(position)
+    }
+    :name(pick) => {
+      @heap.name(@handle(pick), "name {pick}")
+      @names[Int(pick) % @handles.size] = "name {pick}"
     }
     :set(owner, slot, target) => @set(owner, slot, target)
     :clear(owner, slot) => @set(owner, slot, none)
@@ -236,19 +249,33 @@ fn Pair.check_work(self, before: Stats) {
   expect after.objects_traced - before.objects_traced <= @model.count_leading_to_secrets()
 }
 
+// As the model's `distances`, but from the handles that have names.
+fn Pair.distances_from_names(self) -> List<Int?> {
+  var named = List<Int>()
+  for position, name in @names {
+    if not name.is_empty() { named.push(@model.held[position]) }
+  }
+
+  Model { ..@model, held: named }.distances()
+}
+
 fn Pair.check_audit(self) {
   var listed = Set<Int>()
   distances = @model.distances()
+  from_names = @distances_from_names()
   findings = @heap.audit()
   for finding in findings {
     path = finding.path()
-    var thing = @model.held[@handles.find(path.handle) else panic("a path starts at a handle")]
+    start = @handles.find(path.handle) else panic("a path starts at a handle")
+    var thing = @model.held[start]
     for slot in path.slots {
       thing = @model.things[thing].slots[slot] else panic("an empty slot")
     }
 
     expect @model.things[thing].overdue_by(@model.now) == finding.overdue_by
     expect distances[thing] == path.slots.size and not listed.has(thing)
+    expect path.name == @names[start]
+    expect path.name.is_empty() == (from_names[thing] != distances[thing])
     listed.add(thing)
   }
 
@@ -291,7 +318,7 @@ test "the collector agrees with the model" (steps: List<Step>) { compare(steps) 
 // Handles are released about as fast as they're made, so most objects are held through slots.
 fn random_step(edit rng: random.Rng) -> Step {
   (a, b, c) = (u8(rng.below(256)), u8(rng.below(256)), u8(rng.below(256)))
-  match rng.below(100) {
+  match rng.below(104) {
     0..=8 => :allocate(a, b)
     9..=15 => :allocate_secret(a, b, c)
     16..=17 => :write(a)
@@ -307,7 +334,8 @@ fn random_step(edit rng: random.Rng) -> Step {
     84..=85 => :copy_bytes(a, b, c)
     86..=97 => :advance(a)
     98 => :collect
-    else => :scrub
+    99 => :scrub
+    else => :name(a)
   }
 }
 
