@@ -193,12 +193,10 @@ fn Objects.is_near_a_handle(self, id: Id) -> Bool {
 
   object = @table[id]
   if object.handle_count > 0 { return true }
-  proof @links.start_walk(id)
   if object.first_referrer == no_link { return false }
   owner = @links.get(object.first_referrer).owner
   proof if @is_valid() {
     @links.walk_on(object.first_referrer, id)
-    prove @graph.refers(owner, id)
     if @graph.is_held(owner) { graph.target_is_reachable(@graph, owner, id) }
   }
 

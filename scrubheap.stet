@@ -345,21 +345,16 @@ fn fill(edit all: Objects, whole: Id, sources: [Id]) {
       and is_filling(start, all.graph, whole)
       and keeps_secrets_in_place(old all, all)
     invariant if start.at(whole).label is not none { spills_nothing(old all, all) }
-    invariant 0 <= at <= all.graph.at(whole).bytes.size
-      and 0 <= next_slot <= all.graph.at(whole).targets.size
     invariant all.graph.at(whole).bytes[..at] == joined_bytes(nodes[..done])
     invariant all.graph.at(whole).targets[..next_slot] == joined_targets(nodes[..done])
 
     all.copy_bytes(source, 0, whole, at, all.byte_count(source))
     at += all.byte_count(source)
-    spec bytes = all.graph.at(whole).bytes
     for slot in 0..all.slot_count(source) {
       invariant all.is_valid()
         and is_filling(start, all.graph, whole)
         and keeps_secrets_in_place(old all, all)
       invariant if start.at(whole).label is not none { spills_nothing(old all, all) }
-      invariant all.graph.at(whole).bytes == bytes
-        and 0 <= next_slot <= all.graph.at(whole).targets.size
       invariant all.graph.at(whole).targets[..next_slot]
         == joined_targets(nodes[..done]) + start.at(source).targets[..slot]
 
