@@ -8,6 +8,18 @@
 - SPEC.md doesn't say how a collector knows its own handles. Here each draws a random number, so a
   program that imports the package has to grant it `Random`. The other way is to have the caller
   give each collector a number, but then the same number twice would expose a secret again.
+- SPEC.md doesn't say whether labeling an object reaches the copies that were made of it earlier.
+  Here it doesn't: they stay ordinary, and a dead one has no deadline, so it lasts until the next
+  full collection. The other way is to record where every ordinary object's bytes came from.
+- SPEC.md doesn't say what a deadline may cost. Here a scrub moves every live secret, so closing n
+  forms whose secrets have no delay takes time in proportion to n². The other way is to zero a dead
+  secret where it lies, and to search only from the reference that was dropped.
+- SPEC.md doesn't say what becomes of secrets when their collector is dropped. Here they stay in the
+  host's freed memory, unless the program says `must wipe memory`. The other way is for a collector
+  to zero its sensitive space as it's dropped.
+- SPEC.md doesn't say where the clock ends. Here it stops where a Duration does, after about 36,000
+  years, which one `advance` by "forever" reaches. From then on, a secret is zeroed as soon as it
+  dies, and one that's labeled never becomes overdue. The other way is to refuse such an `advance`.
 
 ## Rules that must always hold
 1. After a move, no byte of a sensitive object remains at its old address.
@@ -25,7 +37,6 @@
 - Another collector's handle is refused as `:foreign_handle`, whether or not it's been released.
 - A delay counts from the moment that the secret becomes unreachable. It may be zeroed sooner.
 - An expected life counts from when the label is given, and a secret is overdue only after it ends.
-- Labeling an object doesn't reach the copies that were made of it earlier.
 - `copy_bytes` labels its whole target, even if it copies no bytes. Overwriting a secret doesn't make
   it ordinary again.
 - `duplicate` and `concat` share what their sources' slots refer to. A `slice` has no slots.
@@ -33,5 +44,4 @@
   into the ordinary space.
 - The audit lists the most overdue first, and each secret once. Among the shortest paths, it prefers
   one from a handle that has a name.
-- The clock starts at zero, and stops where a Duration does, after about 36,000 years. From then on,
-  a secret is zeroed as soon as it dies, and one that's labeled never becomes overdue.
+- The clock starts at zero.

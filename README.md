@@ -62,8 +62,9 @@ A call that's refused fails with a `Problem`, and changes no object. A negative 
 negative capacity or size for something new, is the caller's bug, and panics.
 
 A capacity is under 4 GiB, and a space takes twice its capacity. An object uses its bytes plus four
-for each slot, rounded up to a multiple of eight, and at least eight. Outside the spaces, each object
-also takes about 32 bytes of tables, and each reference 16.
+for each slot, rounded up to a multiple of eight, and at least eight. Outside the spaces, each
+object also takes about 32 bytes of tables, and each reference 16. A call that doesn't fit collects
+first, even if it's then refused, so a space that's nearly full of live objects is slow.
 
 The promises are about simulated memory. The bytes that you pass to `store`, and any copy that you
 make from `expose`, are yours to wipe, and have no label if you store them again. Put
@@ -107,8 +108,8 @@ Proved, for every call that returns or is refused:
   all zeros. So is the old block of an ordinary object that `label` or `copy_bytes` makes sensitive,
   and all of a half that a collection leaves. The sensitive space has nothing but zeros outside the
   blocks of its secrets.
-- **A secret doesn't spill.** A call that makes, labels or writes the bytes of a secret puts nothing
-  but zeros in the ordinary space.
+- **A secret doesn't spill.** A call that succeeds in making a secret, labeling one or writing its
+  bytes puts nothing but zeros in the ordinary space.
 - **Labels follow copies.** `duplicate` and `slice` give their source's label. `concat` gives the
   shortest delay and the earliest end among its parts, and `label` and `copy_bytes` give the
   stricter of the two labels. No call loosens the label of a reachable object.
@@ -122,12 +123,11 @@ Proved, for every call that returns or is refused:
 - **Scrubs aren't scheduled idly.** Only `release` and `set` set a deadline. They don't if a handle
   still holds what was dropped, or if it still has referrers and a handle holds each.
 - **The audit** lists each secret that's reachable past its expected life once, and nothing else,
-  with the most overdue first. Each finding has its secret's address and size, and a path that
-  starts at a handle that's held and leads to the secret.
-- **A handle** finds the same object until it's released, and never works again. A call that
-  returns one returns a new one, and no call keeps one of its own. One that has
-  another collector's number is refused. The numbers are random, so two collectors share one with a
-  chance of 1 in 2^63.
+  with the most overdue first. Each finding has its secret's size, an address where memory has its
+  bytes, and a path that starts at a handle that's held and leads to the secret.
+- **A handle** finds the same object until it's released, and never works again. A call that returns
+  one returns a new one, and no call keeps one of its own. One that has another collector's number
+  is refused. The numbers are random, so two collectors share one with a chance of 1 in 2^63.
 - The object table, the links, the list of secrets, the handles and the memory all agree.
 
 Where the proofs stop:
@@ -140,7 +140,8 @@ Only tested, by examples and against a plain model that checks a dump of memory 
 - A scrub looks only at the secrets and the objects that lead to them.
 - Each of the audit's paths is a shortest one, prefers a handle with a name, and gives that name.
 
-Only tested by examples: a finding's text, `count_copies`, and which `Problem` a call gives.
+Only tested by examples: that a drop is free when a handle holds just the latest of several
+referrers, a finding's text, `count_copies`, and which `Problem` a call gives.
 
 The main claims are below `Collector` in scrubheap.stet, and on its methods. proved.stet has those
 about any number of calls. They speak of the plain graph in graph.stet, which validity.stet and

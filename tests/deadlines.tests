@@ -138,3 +138,17 @@ test "a secret that refers to itself doesn't count as its own holder" {
   attach(edit heap, secret, 0, secret)
   expect heap.count_copies(id_number) == 0
 }
+
+test "giving a shared secret to one more form runs no scrub" {
+  var heap = Collector(64, 64)
+  sessions = heap.allocate(0, slots: 2)
+  secret = heap.store(id_number, policy(0s))
+  handles = [heap.share(secret), secret]
+  for session, handle in handles {
+    form = heap.allocate(0, slots: 1)
+    attach(edit heap, form, 0, handle)
+    attach(edit heap, sessions, session, form)
+  }
+
+  expect heap.stats().scrubs == 0 and heap.count_copies(id_number) == 1
+}
