@@ -66,6 +66,10 @@ for each slot, rounded up to a multiple of eight, and at least eight. Outside th
 object also takes about 32 bytes of tables, and each reference 16. A call that doesn't fit collects
 first, even if it's then refused, so a space that's nearly full of live objects is slow.
 
+The clock stops where a Duration does, after about 36,000 years, which one `advance` by "forever"
+reaches. From then on, a secret is zeroed as soon as it dies, and one that's labeled never becomes
+overdue.
+
 The promises are about simulated memory. The bytes that you pass to `store`, and any copy that you
 make from `expose`, are yours to wipe, and have no label if you store them again. Put
 `must wipe memory` in your main file, as above, so that those are zeroed when they're freed, and so
