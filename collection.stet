@@ -217,6 +217,7 @@ fn Objects.remove(edit self, id: Id) {
     @unlink(id, slot)
   }
 
+  @subjects.forget(id)
   @table[id].home = :vacant
   @vacancies.push(id)
   @graph = proof_only(@graph.with_node(id, absent()))

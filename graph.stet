@@ -1,6 +1,6 @@
 // The heap as its caller thinks of it, with no addresses, links or marks. It's only for proofs.
 // validity.stet says how the real tables and memory agree with it.
-import ./labels { Label, covers }
+import ./labels { Label, Subject, covers }
 import ./objects { Id }
 import ./space { overwritten }
 
@@ -9,12 +9,14 @@ pub spec data Node {
   is_present: Bool,
   handle_count: Int,
   label: Label?,
+  // In the order that they came, with any repeats.
+  subjects: List<Subject>,
   bytes: List<u8>,
   targets: List<Id?>,
 }
 
 pub spec fn absent() -> Node {
-  Node { is_present: false, handle_count: 0, label: none, bytes: [], targets: [] }
+  Node { is_present: false, handle_count: 0, label: none, subjects: [], bytes: [], targets: [] }
 }
 
 // An object with bytes that are zero, and empty slots.
@@ -23,6 +25,7 @@ pub spec fn blank(byte_count: Int, slot_count: Int, label: Label?) -> Node {
     is_present: true,
     handle_count: 0,
     label,
+    subjects: [],
     bytes: repeated_byte(0, byte_count),
     targets: empty_slots(slot_count),
   }
@@ -68,6 +71,10 @@ pub spec fn Graph.with_more_handles(self, id: Id, count: Int) -> Graph {
 
 pub spec fn Graph.with_bytes(self, id: Id, at: Int, part: [u8]) -> Graph {
   @with_node(id, Node { ..@at(id), bytes: overwritten(@at(id).bytes, at, part) })
+}
+
+pub spec fn Graph.with_more_subjects(self, id: Id, subjects: [Subject]) -> Graph {
+  @with_node(id, Node { ..@at(id), subjects: @at(id).subjects + subjects })
 }
 
 pub spec fn Graph.with_target(self, id: Id, slot: Int, target: Id?) -> Graph {
@@ -262,6 +269,8 @@ pub spec fn Graph.nodes_at(self, ids: [Id]) -> [Node] { ids.map(id => @at(id)) }
 pub spec fn joined_bytes(nodes: [Node]) -> [u8] { nodes.flat_map(node => node.bytes) }
 
 pub spec fn joined_targets(nodes: [Node]) -> [Id?] { nodes.flat_map(node => node.targets) }
+
+pub spec fn joined_subjects(nodes: [Node]) -> [Subject] { nodes.flat_map(node => node.subjects) }
 
 pub proof fn joined_sizes(graph: Graph, ids: [Id]) {
   claim joined_bytes(graph.nodes_at(ids)).size == ids.sum(id => graph.at(id).bytes.size)

@@ -3,12 +3,17 @@
 // A length of time, or a time counted from when the collector was made.
 pub type Span = Duration where it >= 0s
 
+// Whom a secret is about, such as a case number. It isn't itself secret.
+pub type Subject = Int
+
 // What the caller asks for a secret.
 pub data Policy {
   // How long its bytes may stay in memory once it's dead.
   delay: Span,
   // How long it should stay reachable. After that, the audit lists it.
   expected_life: Span,
+  // The object carries this subject, and so does whatever is copied from it.
+  subject: Subject? = none,
 }
 
 // What a sensitive object carries. It has an end in place of a life, so a copy gets no extra time.

@@ -1,10 +1,11 @@
 // The objects, and the simulated memory that they live in. An object is known by its place in a
 // table, so moving it changes one offset and none of the references to it.
 import ./graph { Graph, Node, absent, blank, empty_graph, loses_only_dead }
-import ./labels { Label, Span, covers, stricter }
+import ./labels { Label, Span, Subject, covers, stricter }
 import ./links { LinkId, Links, differ_only_at, no_link }
 import ./secrets { Secrets }
 import ./space { Block, Capacity, Space, overwritten }
+import ./subjects { Subjects }
 
 part addresses, collection, scrub, validity
 
@@ -34,6 +35,7 @@ pub type Objects {
   vacancies: List<Id> = [],
   links: Links = Links(),
   secrets: Secrets = Secrets(),
+  subjects: Subjects = Subjects(),
   ordinary: Space,
   sensitive: Space,
   pub readonly stats: Stats = Stats {},
@@ -149,6 +151,17 @@ pub fn Objects.tighten(edit self, id: Id, label: Label) {
   prove @graph.has_no_dangling()
 }
 
+// The object's subjects, in rising order.
+pub fn Objects.subjects_of(self, id: Id) -> List<Subject> { @subjects.of(id) }
+
+pub fn Objects.add_subject(edit self, id: Id, subject: Subject) {
+  proved require @is_valid() and @graph.at(id).label is not none
+  claim @is_valid() and @graph == (old @graph).with_more_subjects(id, [subject])
+
+  @subjects.add(id, subject)
+  @graph = proof_only(@graph.with_more_subjects(id, [subject]))
+}
+
 // Every id is less than this.
 pub fn Objects.id_limit(self) -> Size { @table.size }
 
@@ -244,13 +257,15 @@ pub fn Objects.write(edit self, id: Id, at: Size, bytes: [u8]) {
 // Copies straight from one block to the other, so that no buffer is left with the bytes.
 pub fn Objects.copy_bytes(edit self, source: Id, from: Size, target: Id, to: Size, size: Size) {
   spec part = (old @graph).at(source).bytes[from..from + size]
+  spec passed = (old @graph).at(source).subjects
 
   require from + size <= @byte_count(source), to + size <= @byte_count(target)
 
-  // Every copy comes through here, so none can lose its label.
+  // Every copy comes through here, so none can lose its label or its subjects.
   require covers(@label(target), @label(source))
   proved require @is_valid() and @graph.at(source).is_present and @graph.at(target).is_present
-  claim @is_valid() and @graph == (old @graph).with_bytes(target, to, part)
+  claim @is_valid()
+  claim @graph == (old @graph).with_bytes(target, to, part).with_more_subjects(target, passed)
   claim if @graph.at(target).label is not none { identical(@ordinary, old @ordinary) }
 
   proof {
@@ -269,7 +284,8 @@ pub fn Objects.copy_bytes(edit self, source: Id, from: Size, target: Id, to: Siz
     @space_of(target).copy_within(target, start, offset, size)
   }
 
-  @graph = proof_only(@graph.with_bytes(target, to, part))
+  @subjects.pass_on(source, target)
+  @graph = proof_only(@graph.with_bytes(target, to, part).with_more_subjects(target, passed))
   prove @memory_agrees()
 }
 

@@ -5,8 +5,8 @@ pub module
 import clock { random_id }
 import ./audit
 import ./graph {
-  Graph, Node, absent, blank, is_same_or_collected, is_strictest, joined_bytes, joined_targets,
-  keeps_labels, keeps_live, loses_only_dead,
+  Graph, Node, absent, blank, is_same_or_collected, is_strictest, joined_bytes, joined_subjects,
+  joined_targets, keeps_labels, keeps_live, loses_only_dead,
 }
 import ./labels { covers, stricter }
 import ./objects {
@@ -27,6 +27,7 @@ pub type Label = labels.Label
 pub type Policy = labels.Policy
 pub type Span = labels.Span
 pub type Stats = objects.Stats
+pub type Subject = labels.Subject
 
 // A call that fails changes no object, though it may have collected.
 pub type Problem =
@@ -143,10 +144,12 @@ pub fn Collector.allocate(edit self, size: Size, slots: Size = 0, policy: Policy
   }
 
   claim if succeeds {
-    @node(result) == Node { ..blank(size, slots, label), handle_count: 1 }
+    @node(result)
+      == Node { ..blank(size, slots, label), handle_count: 1, subjects: subjects_named_by(policy) }
   }
 
-  (_, handle) = @add(size, slots, policy.map(asked => asked.label_at(@now())))
+  (id, handle) = @add(size, slots, policy.map(asked => asked.label_at(@now())))
+  if policy?.subject is some(subject) { @objects.add_subject(id, subject) }
   handle
 }
 
@@ -161,6 +164,7 @@ pub fn Collector.store(edit self, bytes: [u8], policy: Policy? = none) -> Handle
     @node(result).bytes == bytes
       and @node(result).targets.size == 0
       and @node(result).label == policy.map(asked => asked.label_at(@now()))
+      and @node(result).subjects == subjects_named_by(policy)
   }
 
   handle = @allocate(bytes.size, policy: policy)
@@ -168,18 +172,22 @@ pub fn Collector.store(edit self, bytes: [u8], policy: Policy? = none) -> Handle
   handle
 }
 
-// Makes an object sensitive. If it already is, it keeps the stricter delay and the earlier end.
+// Makes an object sensitive. If it already is, it keeps the stricter delay and the earlier end,
+// and the subjects that it had. The policy's subject is added to those.
 pub fn Collector.label(edit self, handle: Handle, policy: Policy) fails Problem {
   claim if fails and (old self).has(handle) { @lacks_room_to_label((old self).node(handle)) }
   claim if succeeds {
     (old self).has(handle)
       and @node(handle).label == stricter((old self).node(handle).label, policy.label_at(@now()))
+      and @node(handle).subjects == (old self).node(handle).subjects + subjects_named_by(policy)
   }
 
   claim @changes_only(old self, handle) and @wipes_if_labeled(old self, handle)
   claim @confines(old self, handle)
 
-  @tighten(@find(handle), policy.label_at(@now()))
+  id = @find(handle)
+  @tighten(id, policy.label_at(@now()))
+  if policy.subject is some(subject) { @objects.add_subject(id, subject) }
 }
 
 // Returns none for an ordinary object.
@@ -187,6 +195,11 @@ pub fn Collector.label_of(self, handle: Handle) -> Label? fails Problem {
   claim if @has(handle) { succeeds and result == @node(handle).label } else { fails }
 
   @objects.label(@find(handle))
+}
+
+// The subjects that an object carries, in rising order, each once.
+pub fn Collector.subjects_of(self, handle: Handle) -> List<Subject> fails Problem {
+  @objects.subjects_of(@find(handle))
 }
 
 // Returns a second handle to the same object, which has to be released too.
@@ -259,7 +272,8 @@ pub fn Collector.write(edit self, handle: Handle, at: Int, bytes: [u8]) fails Pr
   proof graph.survivors((old self).graph(), @graph(), none)
 }
 
-// Makes an object with the same bytes, references and label. What it refers to isn't copied.
+// Makes an object with the same bytes, references, label and subjects. What it refers to isn't
+// copied.
 pub fn Collector.duplicate(edit self, source: Handle) -> Handle fails Problem {
   spec original = (old self).node(source)
 
@@ -278,8 +292,8 @@ pub fn Collector.duplicate(edit self, source: Handle) -> Handle fails Problem {
   @concat([source])
 }
 
-// Makes an object with the bytes of all the parts, their references, and the strictest of their
-// labels.
+// Makes an object with the bytes of all the parts, their references, their subjects, and the
+// strictest of their labels.
 pub fn Collector.concat(edit self, parts: [Handle]) -> Handle fails Problem {
   spec originals = parts.map(part => (old self).node(part))
 
@@ -302,6 +316,7 @@ pub fn Collector.concat(edit self, parts: [Handle]) -> Handle fails Problem {
   claim if succeeds { is_strictest(@node(result).label, originals) }
   claim if succeeds { @node(result).bytes == joined_bytes(originals) }
   claim if succeeds { @node(result).targets == joined_targets(originals) }
+  claim if succeeds { @node(result).subjects == joined_subjects(originals) }
 
   // No part's bytes may linger for longer because they've been copied.
   claim every original in originals {
@@ -324,7 +339,8 @@ pub fn Collector.concat(edit self, parts: [Handle]) -> Handle fails Problem {
   handle
 }
 
-// Copies the sources' bytes and references, in order, into an object that has just room for them.
+// Copies the sources' bytes, references and subjects, in order, into an object that has just room
+// for them.
 fn fill(edit all: Objects, whole: Id, sources: [Id]) {
   spec start = old all.graph
   spec nodes = start.nodes_at(sources)
@@ -338,6 +354,7 @@ fn fill(edit all: Objects, whole: Id, sources: [Id]) {
   claim if start.at(whole).label is not none { spills_nothing(old all, all) }
   claim all.graph.at(whole).bytes == joined_bytes(nodes)
   claim all.graph.at(whole).targets == joined_targets(nodes)
+  claim all.graph.at(whole).subjects == start.at(whole).subjects + joined_subjects(nodes)
 
   var at = 0, next_slot = 0
   for done, source in sources {
@@ -364,10 +381,10 @@ fn fill(edit all: Objects, whole: Id, sources: [Id]) {
   }
 }
 
-// Only the bytes and the slots of the one object have been overwritten.
+// Only the bytes, the slots and the subjects of the one object have changed.
 spec fn is_filling(before: Graph, after: Graph, whole: Id) -> Bool {
   (was, node) = (before.at(whole), after.at(whole))
-  node == Node { ..was, bytes: node.bytes, targets: node.targets }
+  node == Node { ..was, bytes: node.bytes, targets: node.targets, subjects: node.subjects }
     and node.bytes.size == was.bytes.size
     and node.targets.size == was.targets.size
     and every id: Id { id == whole or after.at(id) == before.at(id) }
@@ -384,7 +401,7 @@ fn strictest_label(all: Objects, sources: [Id]) -> Label? {
   strictest
 }
 
-// Makes an object with `size` of the source's bytes, from `at` on, and with its label.
+// Makes an object with `size` of the source's bytes, from `at` on, and with its label and subjects.
 pub fn Collector.slice(edit self, source: Handle, at: Int, size: Int) -> Handle fails Problem {
   spec original = (old self).node(source)
 
@@ -399,6 +416,7 @@ pub fn Collector.slice(edit self, source: Handle, at: Int, size: Int) -> Handle 
   claim if succeeds {
     (old self).has_range(source, at, size)
       and @node(result).label == original.label
+      and @node(result).subjects == original.subjects
       and @node(result).bytes == original.bytes[at..at + size]
       and @node(result).targets.size == 0
   }
@@ -411,7 +429,8 @@ pub fn Collector.slice(edit self, source: Handle, at: Int, size: Int) -> Handle 
   handle
 }
 
-// Copies bytes into an object that already exists, which takes the stricter of the two labels.
+// Copies bytes into an object that already exists, which takes the stricter of the two labels, and
+// gains the source's subjects.
 pub fn Collector.copy_bytes(
   edit self,
   source: Handle,
@@ -435,6 +454,7 @@ pub fn Collector.copy_bytes(
       and @node(target) == Node {
         ..before,
         label: stricter(before.label, original.label),
+        subjects: before.subjects + original.subjects,
         bytes: overwritten(before.bytes, to, original.bytes[from..from + size]),
       }
   }

@@ -59,6 +59,10 @@ spec fn Collector.lacks_room_to_label(self, node: Node) -> Bool {
   node.label is none and @objects.lacks_room(node.bytes.size, node.targets.size, is_sensitive: true)
 }
 
+spec fn subjects_named_by(policy: Policy?) -> [Subject] {
+  if policy?.subject is some(subject) { [subject] } else { [] }
+}
+
 spec fn is_in_time(schedule: Schedule, graph: Graph) -> Bool {
   every id: Id {
     if graph.is_dead_secret(id) and graph.at(id).label is some(label) {

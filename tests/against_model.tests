@@ -36,13 +36,23 @@ type Pair {
   writes: Int = 0,
 }
 
+const subjects = [7, -3, 0, 1 << 40]
+
 fn policy_from(pick: u8) -> Policy {
-  Policy { delay: [0s, 1s, 2s, 3s, 5s, 9s, 1m][pick % 7], expected_life: Int(pick % 11) * 1s }
+  Policy {
+    delay: [0s, 1s, 2s, 3s, 5s, 9s, 1m][pick % 7],
+    expected_life: Int(pick % 11) * 1s,
+    subject: subjects.get(pick % 6),
+  }
 }
 
 fn Pair.limits_from(self, pick: u8) -> Limits {
   policy = policy_from(pick)
-  Limits { delay: policy.delay, expected_until: @model.now + policy.expected_life }
+  Limits {
+    delay: policy.delay,
+    expected_until: @model.now + policy.expected_life,
+    subjects: if policy.subject is some(subject) { [subject] } else { [] },
+  }
 }
 
 fn Pair.held(self, pick: u8) -> Int { @model.held[Int(pick) % @handles.size] }
@@ -217,6 +227,7 @@ fn Pair.check_objects(self) {
     expect @heap.expose(handle) == thing.bytes and @heap.slot_count(handle) == thing.slots.size
     expect label?.delay == thing.limits?.delay
     expect label?.expected_until == thing.limits?.expected_until
+    expect @heap.subjects_of(handle) == thing.subjects()
   }
 }
 

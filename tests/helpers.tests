@@ -6,6 +6,10 @@ pub fn policy(delay: Duration, expected_life: Duration = 1h) -> Policy {
   Policy { delay, expected_life }
 }
 
+pub fn about(subject: Int, delay: Duration = 2s, expected_life: Duration = 1m) -> Policy {
+  Policy { delay, expected_life, subject }
+}
+
 pub fn is_zeroed(heap: Collector, address: Int, size: Int) -> Bool {
   List.filled_by(size, at => heap.byte_at(address + at)).all(byte => byte == 0)
 }

@@ -1,7 +1,7 @@
 // A plain version of the heap, written from the spec. It never moves or frees an object, and works
 // out what's reachable after every step, so it knows the moment at which each one dies.
 
-pub data Limits { delay: Duration, expected_until: Duration }
+pub data Limits { delay: Duration, expected_until: Duration, subjects: List<Int> = [] }
 
 pub data Thing {
   bytes: List<u8>,
@@ -18,6 +18,7 @@ pub fn strictest(all: [Limits?]) -> Limits? {
   Limits {
     delay: try given.map(limits => limits.delay).min(),
     expected_until: try given.map(limits => limits.expected_until).min(),
+    subjects: Set.of(given.flat_map(limits => limits.subjects)).keys().sorted(),
   }
 }
 
@@ -57,6 +58,8 @@ pub fn Model.count_leading_to_secrets(self) -> Int {
     leads = wider
   }
 }
+
+pub fn Thing.subjects(self) -> List<Int> { @limits?.subjects else [] }
 
 // As README.md gives it.
 pub fn Thing.footprint(self) -> Int { max(8, (@bytes.size + 4 * @slots.size + 7) / 8 * 8) }
