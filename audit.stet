@@ -1,6 +1,6 @@
 // Finds the secrets that have outlived their expected life, and what holds each.
 import ./graph { Graph, closed_has_reachable, reachable_is_closed }
-import ./labels { Span }
+import ./labels { Span, Subject }
 import ./objects { Id, Objects }
 import ./roots { Handle, Holder }
 
@@ -13,6 +13,8 @@ pub type Finding {
   pub readonly address: Int,
   pub readonly size: Size,
   pub readonly overdue_by: Duration,
+  // In rising order.
+  pub readonly subjects: List<Subject>,
   step: Size,
   trail: Frozen<Trail>,
 }
@@ -115,6 +117,7 @@ pub fn overdue_secrets(objects: Objects, take holders: List<Holder>, now: Span) 
       address: objects.address(step.id),
       size: objects.byte_count(step.id),
       overdue_by: now - label.expected_until,
+      subjects: objects.subjects_of(step.id),
       step: position,
       trail,
     })
@@ -220,6 +223,10 @@ pub HoldingPath is Shown {
 
 pub Finding is Shown {
   fn text(self) -> Text {
-    "{@path()} holds a secret of {@size.with_noun("byte", "bytes")}, {@overdue_by} overdue"
+    size = @size.with_noun("byte", "bytes")
+    text = "{@path()} holds a secret of {size}, {@overdue_by} overdue"
+    if @subjects.is_empty() { return text }
+    noun = if @subjects.size == 1 { "subject" } else { "subjects" }
+    "{text} ({noun} {@subjects.map(subject => "{subject}").join(", ")})"
   }
 }

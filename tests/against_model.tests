@@ -284,6 +284,7 @@ fn Pair.check_audit(self) {
     }
 
     expect @model.things[thing].overdue_by(@model.now) == finding.overdue_by
+    expect @model.things[thing].subjects() == finding.subjects
     expect distances[thing] == path.slots.size and not listed.has(thing)
     expect path.name == @names[start]
     expect path.name.is_empty() == (from_names[thing] != distances[thing])

@@ -1,5 +1,5 @@
 import scrubheap { Collector }
-import ./helpers { attach, id_number, policy }
+import ./helpers { about, attach, id_number, policy }
 
 fn report(heap: Collector) -> List<Text> { heap.audit().map(finding => "{finding}") }
 
@@ -50,6 +50,18 @@ test "each secret is listed once, by a shortest path, with the most overdue firs
     "cache[2] holds a secret of 9 bytes, 9s overdue",
     "cache[0] holds a secret of 1 byte, 1s overdue",
   ]
+}
+
+test "a finding gives its secret's subjects" {
+  var heap = Collector(64, 64)
+  secret = heap.store(id_number, about(9))
+  heap.name(secret, "number")
+  heap.advance(90s)
+  expect report(heap) == ["number holds a secret of 9 bytes, 30s overdue (subject 9)"]
+
+  heap.label(secret, about(7))
+  expect report(heap) == ["number holds a secret of 9 bytes, 30s overdue (subjects 7, 9)"]
+  expect heap.audit()[0].subjects == [7, 9]
 }
 
 test "a long list of overdue secrets is audited without writing out every path" {
