@@ -4,6 +4,8 @@ import ./labels { Span, Subject }
 import ./objects { Id, Objects }
 import ./roots { Handle, Holder }
 
+part listing
+
 // Starting from `handle`, each of the `slots` in turn leads to the next object, and the last to the
 // secret. There are none if the handle is the secret's own. `name` is empty if the handle has none.
 pub data HoldingPath { handle: Handle, name: Text, slots: List<Int> }
@@ -28,11 +30,8 @@ internal spec fn Finding.locates_secret_in(self, objects: Objects) -> Bool {
   @size == bytes.size and objects.shows(@address, bytes)
 }
 
-// The path starts at one of the handles that the audit was given, and leads to the secret.
 internal spec fn Finding.is_held_by(self, path: HoldingPath) -> Bool {
-  any holder in @trail.holders {
-    holder.handle == path.handle and @trail.graph.follow(holder.object, path.slots) == @secret()
-  }
+  @trail.leads_by(path, @secret())
 }
 
 internal spec fn Finding.comes_from(self, graph: Graph, holders: [Holder]) -> Bool {
@@ -43,6 +42,13 @@ internal spec fn Finding.comes_from(self, graph: Graph, holders: [Holder]) -> Bo
 // long list would take quadratic space if each were written out.
 type Trail { holders: List<Holder>, steps: List<Step>, graph: ProofOnly<Graph> }
   claim every step in @steps { is_real(step, @steps, @holders, @graph) }
+
+// The path starts at one of the handles that the trail was given, and leads to the object.
+spec fn Trail.leads_by(self, path: HoldingPath, id: Id) -> Bool {
+  any holder in @holders {
+    holder.handle == path.handle and @graph.follow(holder.object, path.slots) == id
+  }
+}
 
 spec fn is_real(step: Step, steps: [Step], holders: [Holder], graph: Graph) -> Bool {
   match step.origin {
@@ -193,18 +199,25 @@ spec fn has_seen_targets(is_seen: [Bool], id: Id, graph: Graph) -> Bool {
 pub fn Finding.path(self) -> HoldingPath {
   claim @is_held_by(result)
 
-  var slots = List<Int>(), step = @step
-  loop {
-    invariant step < @trail.steps.size
-      and @trail.graph.follow(@trail.steps[step].id, slots.reversed()) == @secret()
+  @trail.path_to(@step)
+}
 
-    match @trail.steps[step].origin {
+fn Trail.path_to(self, end: Size) -> HoldingPath {
+  proved require end < @steps.size
+  claim @leads_by(result, @steps[end].id)
+
+  var slots = List<Int>(), step = end
+  loop {
+    invariant step < @steps.size
+      and @graph.follow(@steps[step].id, slots.reversed()) == @steps[end].id
+
+    match @steps[step].origin {
       :slot_of(owner, slot) => {
         slots.push(slot)
         step = owner
       }
       :holder(position) => {
-        holder = @trail.holders[position]
+        holder = @holders[position]
         slots.reverse()
         return HoldingPath { handle: holder.handle, name: holder.name, slots }
       }

@@ -154,6 +154,8 @@ pub fn Objects.tighten(edit self, id: Id, label: Label) {
 // The object's subjects, in rising order.
 pub fn Objects.subjects_of(self, id: Id) -> List<Subject> { @subjects.of(id) }
 
+pub fn Objects.carries(self, id: Id, subject: Subject) -> Bool { @subjects.carries(id, subject) }
+
 pub fn Objects.add_subject(edit self, id: Id, subject: Subject) {
   proved require @is_valid() and @graph.at(id).label is not none
   claim @is_valid() and @graph == (old @graph).with_more_subjects(id, [subject])

@@ -20,6 +20,7 @@ import ./space { overwritten }
 part terms
 
 pub type Capacity = space.Capacity
+pub type Entry = audit.Entry
 pub type Finding = audit.Finding
 pub type Handle = roots.Handle
 pub type HoldingPath = audit.HoldingPath
@@ -607,6 +608,11 @@ pub fn Collector.audit(self) -> List<Finding> {
   }
 
   audit.overdue_secrets(@objects, @roots.holders(), @now())
+}
+
+// Lists the reachable objects that carry a subject, overdue or not, with the earliest end first.
+pub fn Collector.listing(self, subject: Subject) -> List<Entry> {
+  audit.entries_for(@objects, @roots.holders(), subject)
 }
 
 pub fn Collector.stats(self) -> Stats { @objects.stats }

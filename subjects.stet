@@ -5,7 +5,7 @@ import ./objects { Id }
 
 pub type Subjects { by_object: Map<Id, Set<Subject>>, by_subject: Map<Subject, Set<Id>> }
 
-pub spec fn Subjects.carries(self, id: Id, subject: Subject) -> Bool {
+pub fn Subjects.carries(self, id: Id, subject: Subject) -> Bool {
   @by_object.get(id) is some(own) and own.has(subject)
 }
 

@@ -1,6 +1,6 @@
 // Runs the same calls on a collector and on the plain model, and compares them after each one.
 import random
-import scrubheap { Collector, Handle, Policy, Problem, Stats }
+import scrubheap { Collector, Handle, HoldingPath, Policy, Problem, Stats }
 import ./model { Limits, Model, Thing, strictest }
 
 // This is small enough that spaces often fill, and that every byte of a slot is below 128. All the
@@ -270,29 +270,49 @@ fn Pair.distances_from_names(self) -> List<Int?> {
   Model { ..@model, held: named }.distances()
 }
 
-fn Pair.check_audit(self) {
+// Returns the thing that a path leads to. It has to be a shortest one, with a name if any has.
+fn Pair.follow(self, path: HoldingPath, distances: [Int?], from_names: [Int?]) -> Int {
+  start = @handles.find(path.handle) else panic("a path starts at a handle")
+  var thing = @model.held[start]
+  for slot in path.slots {
+    thing = @model.things[thing].slots[slot] else panic("an empty slot")
+  }
+
+  expect distances[thing] == path.slots.size and path.name == @names[start]
+  expect path.name.is_empty() == (from_names[thing] != distances[thing])
+  thing
+}
+
+fn Pair.check_audit(self, distances: [Int?], from_names: [Int?]) {
   var listed = Set<Int>()
-  distances = @model.distances()
-  from_names = @distances_from_names()
   findings = @heap.audit()
   for finding in findings {
-    path = finding.path()
-    start = @handles.find(path.handle) else panic("a path starts at a handle")
-    var thing = @model.held[start]
-    for slot in path.slots {
-      thing = @model.things[thing].slots[slot] else panic("an empty slot")
-    }
-
+    thing = @follow(finding.path(), distances, from_names)
     expect @model.things[thing].overdue_by(@model.now) == finding.overdue_by
-    expect @model.things[thing].subjects() == finding.subjects
-    expect distances[thing] == path.slots.size and not listed.has(thing)
-    expect path.name == @names[start]
-    expect path.name.is_empty() == (from_names[thing] != distances[thing])
+    expect @model.things[thing].subjects() == finding.subjects and not listed.has(thing)
     listed.add(thing)
   }
 
   expect listed.size == @model.things.count(thing => thing.overdue_by(@model.now) is not none)
   expect findings.is_sorted_by(finding => -finding.overdue_by)
+}
+
+fn Pair.check_listing(self, subject: Int, distances: [Int?], from_names: [Int?]) {
+  var listed = Set<Int>()
+  entries = @heap.listing(subject)
+  for entry in entries {
+    number = @follow(entry.path(), distances, from_names)
+    thing = @model.things[number]
+    expect entry.subjects == thing.subjects() and entry.subjects.has(subject)
+    expect entry.expected_until == thing.limits?.expected_until and not listed.has(number)
+    expect List.filled_by(entry.size, at => @heap.byte_at(entry.address + at))
+      == thing.bytes.map(byte => some(byte))
+    listed.add(number)
+  }
+
+  expect listed.size
+    == @model.things.count(thing => thing.died_at is none and thing.subjects().has(subject))
+  expect entries.is_sorted_by(entry => entry.expected_until)
 }
 
 // Takes a handle to everything that's reachable. It's left to the end, as it keeps it all alive.
@@ -318,7 +338,9 @@ fn compare(steps: [Step]) {
     pair.check_objects()
     pair.check_memory(is_sensitive: false)
     pair.check_memory(is_sensitive: true)
-    pair.check_audit()
+    (distances, from_names) = (pair.model.distances(), pair.distances_from_names())
+    pair.check_audit(distances, from_names)
+    for subject in subjects { pair.check_listing(subject, distances, from_names) }
   }
 
   pair.hold_everything()

@@ -1,5 +1,5 @@
 import scrubheap { Collector }
-import ./helpers { about, id_number, policy }
+import ./helpers { about, attach, id_number, policy }
 
 test "a copy carries the subjects of all that it was made from, in rising order, each once" {
   var heap = Collector(64, 128)
@@ -44,4 +44,24 @@ test "a subject doesn't follow a reference, or pass to an object that takes a de
     later = heap.store("later", policy(1s))
     expect heap.subjects_of(later).is_empty()
   }
+}
+
+test "a listing has each reachable object of the subject once, overdue or not, earliest end first" {
+  var heap = Collector(64, 64)
+  case = heap.allocate(0, slots: 3)
+  heap.name(case, "case")
+  later = heap.store("later", about(7, expected_life: 5m))
+  heap.label(later, about(2, expected_life: 1h))
+  heap.set(case, 0, later)
+  attach(edit heap, case, 1, later)
+  attach(edit heap, case, 2, heap.store(id_number, about(7)))
+  _ = heap.store("another's", about(8))
+  heap.release(heap.store("dead", about(7, delay: 1h)))
+  heap.advance(each(0s, 2m))
+
+  entries = heap.listing(7)
+  expect entries.map(entry => "{entry.path()}") == ["case[2]", "case[0]"]
+  expect entries.map(entry => (entry.size, entry.expected_until)) == [(9, 1m), (5, 5m)]
+  expect entries[0].subjects == [7] and entries[1].subjects == [2, 7]
+  expect heap.byte_at(entries[0].address) == 'Q' and heap.listing(6).is_empty()
 }
