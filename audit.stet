@@ -69,10 +69,10 @@ spec fn are_holders_of(holders: [Holder], graph: Graph) -> Bool {
   }
 }
 
-// How far a reachable secret is past its expected life, if it is.
+// How far a reachable secret is past its expected life, if it is. An erased one never is.
 spec fn overdue_by(graph: Graph, id: Id, now: Span) -> Duration? {
   label = graph.at(id).label else return none
-  if graph.is_reachable(id) and now > label.expected_until {
+  if graph.is_reachable(id) and not graph.at(id).is_erased and now > label.expected_until {
     now - label.expected_until
   } else {
     none
@@ -118,7 +118,7 @@ pub fn overdue_secrets(objects: Objects, take holders: List<Holder>, now: Span) 
     }
 
     label = objects.label(step.id) else continue
-    if now <= label.expected_until { continue }
+    if now <= label.expected_until or objects.is_erased(step.id) { continue }
     findings.push(Finding {
       address: objects.address(step.id),
       size: objects.byte_count(step.id),

@@ -11,12 +11,21 @@ pub spec data Node {
   label: Label?,
   // In the order that they came, with any repeats.
   subjects: List<Subject>,
+  is_erased: Bool,
   bytes: List<u8>,
   targets: List<Id?>,
 }
 
 pub spec fn absent() -> Node {
-  Node { is_present: false, handle_count: 0, label: none, subjects: [], bytes: [], targets: [] }
+  Node {
+    is_present: false,
+    handle_count: 0,
+    label: none,
+    subjects: [],
+    is_erased: false,
+    bytes: [],
+    targets: [],
+  }
 }
 
 // An object with bytes that are zero, and empty slots.
@@ -26,9 +35,15 @@ pub spec fn blank(byte_count: Int, slot_count: Int, label: Label?) -> Node {
     handle_count: 0,
     label,
     subjects: [],
+    is_erased: false,
     bytes: repeated_byte(0, byte_count),
     targets: empty_slots(slot_count),
   }
+}
+
+// What erasing makes of an object.
+pub spec fn Node.erased(self) -> Node {
+  Node { ..self, subjects: [], is_erased: true, bytes: repeated_byte(0, @bytes.size) }
 }
 
 spec fn empty_slots(count: Int) -> List<Id?> {
@@ -261,6 +276,14 @@ pub spec fn keeps_labels(before: Graph, after: Graph) -> Bool {
     if before.is_reachable(id) and after.is_reachable(id) {
       covers(after.at(id).label, before.at(id).label)
     }
+  }
+}
+
+// Every object that carried the subject, dead or alive, has been erased, and no other has changed.
+pub spec fn erases(before: Graph, after: Graph, subject: Subject) -> Bool {
+  every id: Id {
+    node = before.at(id)
+    after.at(id) == if node.subjects.has(subject) { node.erased() } else { node }
   }
 }
 

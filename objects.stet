@@ -1,13 +1,13 @@
 // The objects, and the simulated memory that they live in. An object is known by its place in a
 // table, so moving it changes one offset and none of the references to it.
-import ./graph { Graph, Node, absent, blank, empty_graph, loses_only_dead }
+import ./graph { Graph, Node, absent, blank, empty_graph, erases, loses_only_dead }
 import ./labels { Label, Span, Subject, covers, stricter }
 import ./links { LinkId, Links, differ_only_at, no_link }
 import ./secrets { Secrets }
 import ./space { Block, Capacity, Space, overwritten }
 import ./subjects { Subjects }
 
-part addresses, collection, scrub, validity
+part addresses, collection, erasure, scrub, validity
 
 // Each object takes at least `alignment` bytes of a space, so there are too few to overflow this.
 pub type Id = u32

@@ -1,6 +1,6 @@
 // Laws about any number of calls. This file is only here for its proofs, and users can't import it.
 import ./objects { Id }
-import ./scrubheap { Collector, Handle, Policy, Span }
+import ./scrubheap { Collector, Handle, Policy, Span, Subject }
 
 // Every call that can change a collector.
 pub type Call =
@@ -20,6 +20,7 @@ pub type Call =
   | advance(Span)
   | collect
   | scrub
+  | erase(Subject)
 
 // Take a secret at any moment when it's dead, such as just after the call that killed it. Whatever
 // the caller does next, the clock can't move on by its delay until there's been a moment when its
@@ -80,5 +81,6 @@ fn make(edit heap: Collector, call: Call) {
     :advance(elapsed) => heap.advance(elapsed)
     :collect => heap.collect()
     :scrub => heap.scrub()
+    :erase(subject) => _ = heap.erase(subject)
   }
 }

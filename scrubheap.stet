@@ -5,8 +5,8 @@ pub module
 import clock { random_id }
 import ./audit
 import ./graph {
-  Graph, Node, absent, blank, is_same_or_collected, is_strictest, joined_bytes, joined_subjects,
-  joined_targets, keeps_labels, keeps_live, loses_only_dead,
+  Graph, Node, absent, blank, erases, is_same_or_collected, is_strictest, joined_bytes,
+  joined_subjects, joined_targets, keeps_labels, keeps_live, loses_only_dead,
 }
 import ./labels { covers, stricter }
 import ./objects {
@@ -38,6 +38,7 @@ pub type Problem =
   | sensitive
   | ordinary_space_full
   | sensitive_space_full
+  | erased
 
 Problem is Shown {
   fn text(self) -> Text {
@@ -48,6 +49,7 @@ Problem is Shown {
       :sensitive => "the object is sensitive, so only `expose` gives its bytes"
       :ordinary_space_full => "the live ordinary objects don't fit in ordinary_capacity"
       :sensitive_space_full => "the live secrets don't fit in sensitive_capacity"
+      :erased => "the object has been erased"
     }
   }
 }
@@ -81,8 +83,8 @@ pub unique type Collector { objects: Objects, roots: Roots, schedule: Schedule }
   }
   // No call loosens the label of an object that's reachable.
   claim every pub method { keeps_labels((old self).graph(), @graph()) }
-  // Only these four calls can lose an object that's reachable, or change its bytes or references.
-  claim every pub method except [release, set, write, copy_bytes] {
+  // Only these five calls can lose an object that's reachable, or change its bytes or references.
+  claim every pub method except [release, set, write, copy_bytes, erase] {
     keeps_live((old self).graph(), @graph())
   }
   // The calls that make or change an object say which. No other touches one that's reachable.
@@ -99,6 +101,7 @@ pub unique type Collector { objects: Objects, roots: Roots, schedule: Schedule }
     share,
     get,
     release,
+    erase,
   ] { loses_only_dead((old self).graph(), @graph()) }
   // A call that's refused changes no object.
   claim every pub method {
@@ -176,9 +179,9 @@ pub fn Collector.store(edit self, bytes: [u8], policy: Policy? = none) -> Handle
 // Makes an object sensitive. If it already is, it keeps the stricter delay and the earlier end,
 // and the subjects that it had. The policy's subject is added to those.
 pub fn Collector.label(edit self, handle: Handle, policy: Policy) fails Problem {
-  claim if fails and (old self).has(handle) { @lacks_room_to_label((old self).node(handle)) }
+  claim if fails and (old self).has_intact(handle) { @lacks_room_to_label((old self).node(handle)) }
   claim if succeeds {
-    (old self).has(handle)
+    (old self).has_intact(handle)
       and @node(handle).label == stricter((old self).node(handle).label, policy.label_at(@now()))
       and @node(handle).subjects == (old self).node(handle).subjects + subjects_named_by(policy)
   }
@@ -186,7 +189,7 @@ pub fn Collector.label(edit self, handle: Handle, policy: Policy) fails Problem 
   claim @changes_only(old self, handle) and @wipes_if_labeled(old self, handle)
   claim @confines(old self, handle)
 
-  id = @find(handle)
+  id = @find_intact(handle)
   @tighten(id, policy.label_at(@now()))
   if policy.subject is some(subject) { @objects.add_subject(id, subject) }
 }
@@ -250,16 +253,17 @@ pub fn Collector.bytes(self, handle: Handle) -> [u8] fails Problem {
     fails
   }
 
-  id = @find(handle)
+  id = @find_intact(handle)
   if @objects.label(id) is not none { fail :sensitive }
   @objects.bytes(id)
 }
 
-// Lends any object's bytes. A copy that's made from them has no label, and is yours to wipe.
+// Lends the bytes of any object that hasn't been erased. A copy that's made from them has no label,
+// and is yours to wipe.
 pub fn Collector.expose(self, handle: Handle) -> [u8] fails Problem {
-  claim if @has(handle) { succeeds and result == @node(handle).bytes } else { fails }
+  claim if @has_intact(handle) { succeeds and result == @node(handle).bytes } else { fails }
 
-  @objects.bytes(@find(handle))
+  @objects.bytes(@find_intact(handle))
 }
 
 pub fn Collector.write(edit self, handle: Handle, at: Int, bytes: [u8]) fails Problem {
@@ -278,7 +282,7 @@ pub fn Collector.write(edit self, handle: Handle, at: Int, bytes: [u8]) fails Pr
 pub fn Collector.duplicate(edit self, source: Handle) -> Handle fails Problem {
   spec original = (old self).node(source)
 
-  claim if fails and (old self).has(source) {
+  claim if fails and (old self).has_intact(source) {
     @objects.lacks_room(original.bytes.size, original.targets.size, original.label is not none)
   }
 
@@ -287,7 +291,7 @@ pub fn Collector.duplicate(edit self, source: Handle) -> Handle fails Problem {
   }
 
   claim if succeeds {
-    (old self).has(source) and @node(result) == Node { ..original, handle_count: 1 }
+    (old self).has_intact(source) and @node(result) == Node { ..original, handle_count: 1 }
   }
 
   @concat([source])
@@ -298,7 +302,7 @@ pub fn Collector.duplicate(edit self, source: Handle) -> Handle fails Problem {
 pub fn Collector.concat(edit self, parts: [Handle]) -> Handle fails Problem {
   spec originals = parts.map(part => (old self).node(part))
 
-  claim if fails and parts.all(part => (old self).has(part)) {
+  claim if fails and parts.all(part => (old self).has_intact(part)) {
     @objects.lacks_room(
       joined_bytes(originals).size,
       joined_targets(originals).size,
@@ -311,7 +315,7 @@ pub fn Collector.concat(edit self, parts: [Handle]) -> Handle fails Problem {
   }
 
   claim if succeeds {
-    every part in parts { (old self).has(part) }
+    every part in parts { (old self).has_intact(part) }
   }
 
   claim if succeeds { is_strictest(@node(result).label, originals) }
@@ -326,7 +330,7 @@ pub fn Collector.concat(edit self, parts: [Handle]) -> Handle fails Problem {
     }
   }
 
-  sources = parts.map(handle => @find(handle))
+  sources = parts.map(handle => @find_intact(handle))
   size = sources.sum(source => Int(@objects.byte_count(source)))
   slots = sources.sum(source => Int(@objects.slot_count(source)))
   prove @graph().nodes_at(sources) == originals
@@ -463,6 +467,10 @@ pub fn Collector.copy_bytes(
   claim @changes_only(old self, target) and @wipes_if_labeled(old self, target)
   claim @confines(old self, target)
 
+  // An erased target is refused as that even if the source's range is wrong too.
+  _ = @find(source)
+  if @roots.get(target) is some(id) and @objects.is_erased(id) { fail :erased }
+
   source_id = @find_range(source, from, size)
   target_id = @find_range(target, to, size)
   if @objects.label(source_id) is some(label) { @tighten(target_id, label) }
@@ -594,6 +602,7 @@ pub fn Collector.name(edit self, handle: Handle, name: Str) fails Problem {
 }
 
 // Lists the secrets that are reachable past their expected life, with the most overdue first.
+// It leaves out those that have been erased.
 pub fn Collector.audit(self) -> List<Finding> {
   claim audit.lists_overdue(result, @graph(), @now())
   claim every finding in result { finding.locates_secret_in(@objects) }
@@ -613,6 +622,20 @@ pub fn Collector.audit(self) -> List<Finding> {
 // Lists the reachable objects that carry a subject, overdue or not, with the earliest end first.
 pub fn Collector.listing(self, subject: Subject) -> List<Entry> {
   audit.entries_for(@objects, @roots.holders(), subject)
+}
+
+// Zeroes the bytes of every object that carries a subject, dead or alive, and returns how many
+// there were. Each keeps its handles, size, label and slots, but its bytes can never be used again.
+pub fn Collector.erase(edit self, subject: Subject) -> Size {
+  claim erases((old self).graph(), @graph(), subject)
+
+  @objects.erase_subject(subject)
+}
+
+pub fn Collector.is_erased(self, handle: Handle) -> Bool fails Problem {
+  claim if @has(handle) { succeeds and result == @node(handle).is_erased } else { fails }
+
+  @objects.is_erased(@find(handle))
 }
 
 pub fn Collector.stats(self) -> Stats { @objects.stats }
@@ -650,9 +673,17 @@ fn Collector.find(self, handle: Handle) -> Id fails Problem {
   @roots.get(handle) else fail :released
 }
 
+// Finds an object that hasn't been erased. Every call that uses an object's bytes comes through
+// here.
+fn Collector.find_intact(self, handle: Handle) -> Id fails Problem {
+  id = @find(handle)
+  if @objects.is_erased(id) { fail :erased }
+  id
+}
+
 // Finds an object that has `size` bytes from `at` on.
 fn Collector.find_range(self, handle: Handle, at: Int, size: Int) -> Id fails Problem {
-  id = @find(handle)
+  id = @find_intact(handle)
   if at < 0 or size < 0 or at > @objects.byte_count(id) - size { fail :out_of_range }
   id
 }

@@ -2,7 +2,7 @@
 import ./labels { Label, Span, stricter }
 import ./objects { Id }
 
-pub data Secret { id: Id, label: Label }
+pub data Secret { id: Id, label: Label, is_erased: Bool = false }
 
 pub type Secrets {
   pub readonly entries: List<Secret> = [],
@@ -26,6 +26,8 @@ pub fn Secrets.tighten(edit self, position: u32, label: Label) {
   @entries[position].label = stricter(@entries[position].label, label) else never
   @shortest_delay = shorter(@shortest_delay, label.delay)
 }
+
+pub fn Secrets.mark_erased(edit self, position: u32) { @entries[position].is_erased = true }
 
 pub fn Secrets.retain(edit self, is_kept: fn(Id) -> Bool) {
   @entries.retain(secret => is_kept(secret.id))

@@ -160,6 +160,14 @@ pub fn Space.copy_within(edit self, _owner: Id, from: Size, to: Size, size: Size
   @active.copy_items(from, to, size)
 }
 
+pub fn Space.write_zeros(edit self, _owner: Id, offset: Size, size: Size) {
+  require offset + size <= @used
+  proved require @block(_owner) is some(block) and block.includes(offset, size)
+  claim is_written(old self, self, _owner, offset, repeated_byte(0, size))
+
+  @active[offset..offset + size].fill(0)
+}
+
 // Zeroes a block whose object has moved to another space.
 pub fn Space.erase(edit self, _owner: Id, offset: Size, size: Size) {
   require offset + size <= @used

@@ -19,6 +19,11 @@ pub fn Subjects.of(self, id: Id) -> List<Subject> {
   rising
 }
 
+// The objects that carry a subject, each once.
+pub fn Subjects.carriers(self, subject: Subject) -> List<Id> {
+  @by_subject.get(subject)?.keys() else []
+}
+
 pub fn Subjects.add(edit self, id: Id, subject: Subject) {
   @by_object.get_or_insert(id, Set()).add(subject)
   @by_subject.get_or_insert(subject, Set()).add(id)

@@ -10,8 +10,12 @@ spec fn Collector.node(self, handle: Handle) -> Node {
   if @roots.get(handle) is some(id) { @graph().at(id) } else { absent() }
 }
 
+spec fn Collector.has_intact(self, handle: Handle) -> Bool {
+  @has(handle) and not @node(handle).is_erased
+}
+
 spec fn Collector.has_range(self, handle: Handle, at: Int, size: Int) -> Bool {
-  @has(handle) and 0 <= at <= at + size <= @node(handle).bytes.size
+  @has_intact(handle) and 0 <= at <= at + size <= @node(handle).bytes.size
 }
 
 spec fn Collector.has_slot(self, handle: Handle, slot: Int) -> Bool {

@@ -21,6 +21,7 @@ test "every call refuses another collector's handle, and changes nothing" {
   expect heap.label(foreign, policy(5s)) fails :foreign_handle
   expect heap.label_of(foreign) fails :foreign_handle
   expect heap.subjects_of(foreign) fails :foreign_handle
+  expect heap.is_erased(foreign) fails :foreign_handle
   expect heap.share(foreign) fails :foreign_handle
   expect heap.release(foreign) fails :foreign_handle
   expect heap.name(foreign, "name") fails :foreign_handle

@@ -1,0 +1,28 @@
+// Erasing, which zeroes a subject's objects where they lie, and leaves the references as they are.
+part of objects
+
+pub fn Objects.is_erased(self, id: Id) -> Bool {
+  @table[id].home is :sensitive(position) and @secrets.entries[position].is_erased
+}
+
+// Erases every object that carries the subject, dead or alive, and returns how many there were.
+pub fn Objects.erase_subject(edit self, subject: Subject) -> Size {
+  proved require @is_valid()
+  claim @is_valid() and erases(old @graph, @graph, subject)
+
+  carriers = @subjects.carriers(subject)
+  for id in carriers { @erase(id) }
+  carriers.size
+}
+
+fn Objects.erase(edit self, id: Id) {
+  proved require @is_valid() and @graph.at(id).label is not none
+  claim @is_valid() and @graph == (old @graph).with_node(id, (old @graph).at(id).erased())
+
+  object = @table[id]
+  :sensitive(position) = object.home else panic("only a secret carries a subject")
+  @sensitive.write_zeros(id, object.bytes_offset(), object.byte_count)
+  @secrets.mark_erased(position)
+  @subjects.forget(id)
+  @graph = proof_only(@graph.with_node(id, @graph.at(id).erased()))
+}
