@@ -26,6 +26,7 @@ type Step =
   | advance(u8)
   | collect
   | scrub
+  | erase(u8)
 
 // `handles` and `names` are in the order of the model's `held`.
 type Pair {
@@ -139,14 +140,50 @@ fn Pair.get(edit self, owner: Handle, thing: Int, slot: Int) {
   if found is some(handle) and expected is some(target) { @hold(handle, target) }
 }
 
+fn Pair.erase(edit self, subject: Int) {
+  addresses = @handles.map(handle => @heap.address(handle))
+  schedule = (@heap.now(), @heap.next_deadline())
+  stats = @heap.stats()
+  expect @heap.erase(subject) == @model.erase(subject)
+  expect @handles.map(handle => @heap.address(handle)) == addresses
+  expect (@heap.now(), @heap.next_deadline()) == schedule and @heap.stats() == stats
+}
+
+fn Pair.has_erased(self, picks: [u8]) -> Bool { picks.any(pick => @thing(pick).is_erased) }
+
+// If the step uses an erased object's bytes, expects it to be refused, and returns true.
+fn Pair.is_refused_as_erased(edit self, step: Step) -> Bool {
+  match step {
+    :write(pick) if @has_erased([pick]) => expect @heap.write(@handle(pick), 0, "x") fails :erased
+    :label(pick, policy) if @has_erased([pick]) => {
+      expect @heap.label(@handle(pick), policy_from(policy)) fails :erased
+    }
+    :duplicate(pick) if @has_erased([pick]) => expect @heap.duplicate(@handle(pick)) fails :erased
+    :concat(first, second) if @has_erased([first, second]) => {
+      expect @heap.concat([@handle(first), @handle(second)]) fails :erased
+    }
+    :slice(pick, at, size) if @has_erased([pick]) => {
+      expect @heap.slice(@handle(pick), at, size) fails :erased
+    }
+    :copy_bytes(source, target, size) if @has_erased([source, target]) => {
+      expect @heap.copy_bytes(@handle(source), 0, @handle(target), 0, size) fails :erased
+    }
+    else => return false
+  }
+
+  true
+}
+
 fn Pair.take_step(edit self, step: Step) {
   // A pick has to be able to name any handle.
   if @handles.size > 255 { return }
   if @handles.is_empty()
-      and step is not (:allocate(_, _) | :allocate_secret(_, _, _) | :advance(_)) {
+      and step is not (:allocate(_, _) | :allocate_secret(_, _, _) | :advance(_) | :erase(_)) {
     return
   }
 
+  if @is_refused_as_erased(step) { return }
+  before = @heap.stats()
   match step {
     :allocate(size, slots) => @allocate(size % 10, slots % 4, none)
     :allocate_secret(size, slots, policy) => @allocate(size % 10, slots % 3, policy)
@@ -215,16 +252,26 @@ fn Pair.take_step(edit self, step: Step) {
     }
     :collect => @heap.collect()
     :scrub => @heap.scrub()
+    :erase(pick) => @erase(subjects[pick % 4])
   }
 
   @model.record_deaths()
+  after = @heap.stats()
+  if after.scrubs + after.collections > before.scrubs + before.collections { @model.record_sweep() }
 }
 
 fn Pair.check_objects(self) {
   for position, handle in @handles {
     thing = @model.things[@model.held[position]]
     label = @heap.label_of(handle)
-    expect @heap.expose(handle) == thing.bytes and @heap.slot_count(handle) == thing.slots.size
+    if thing.is_erased {
+      expect @heap.expose(handle) fails :erased
+    } else {
+      expect @heap.expose(handle) == thing.bytes
+    }
+
+    expect @heap.is_erased(handle) == thing.is_erased and @heap.size(handle) == thing.bytes.size
+    expect @heap.slot_count(handle) == thing.slots.size
     expect label?.delay == thing.limits?.delay
     expect label?.expected_until == thing.limits?.expected_until
     expect @heap.subjects_of(handle) == thing.subjects()
@@ -232,7 +279,8 @@ fn Pair.check_objects(self) {
 }
 
 // Every byte in a space has to be accounted for by an object that may still be there. So this
-// notices a copy that a move left behind, a secret in the wrong space, and one that's zeroed late.
+// notices a copy that a move left behind, a secret in the wrong space, one that's zeroed late, and
+// one that erasing missed.
 fn Pair.check_memory(self, is_sensitive: Bool) {
   var allowed = [0; 256]
   for thing in @model.things {
@@ -352,7 +400,7 @@ test "the collector agrees with the model" (steps: List<Step>) { compare(steps) 
 // Handles are released about as fast as they're made, so most objects are held through slots.
 fn random_step(edit rng: random.Rng) -> Step {
   (a, b, c) = (u8(rng.below(256)), u8(rng.below(256)), u8(rng.below(256)))
-  match rng.below(104) {
+  match rng.below(107) {
     0..=8 => :allocate(a, b)
     9..=15 => :allocate_secret(a, b, c)
     16..=17 => :write(a)
@@ -369,6 +417,7 @@ fn random_step(edit rng: random.Rng) -> Step {
     86..=97 => :advance(a)
     98 => :collect
     99 => :scrub
+    100..=102 => :erase(a)
     else => :name(a)
   }
 }

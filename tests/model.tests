@@ -8,6 +8,9 @@ pub data Thing {
   slots: List<Int?> = [],
   limits: Limits? = none,
   died_at: Duration? = none,
+  is_erased: Bool = false,
+  // A scrub or a collection has run since it died.
+  is_swept: Bool = false,
 }
 
 // `held` has the thing that each of the caller's handles refers to.
@@ -46,6 +49,24 @@ pub fn Model.record_deaths(edit self) {
   }
 }
 
+pub fn Model.record_sweep(edit self) {
+  for edit thing in @things { thing.is_swept = thing.died_at is not none }
+}
+
+// Returns how many things it erased, leaving out those that were gone already.
+pub fn Model.erase(edit self, subject: Int) -> Int {
+  var count = 0
+  for edit thing in @things {
+    if not thing.subjects().has(subject) { continue }
+    if not thing.is_swept { count += 1 }
+    thing.bytes.fill(0)
+    thing.limits = thing.limits.map(limits => Limits { ..limits, subjects: [] })
+    thing.is_erased = true
+  }
+
+  count
+}
+
 // How many things, dead or alive, are secrets or have a way to one through their slots.
 pub fn Model.count_leading_to_secrets(self) -> Int {
   var leads = @things.map(thing => thing.limits is not none)
@@ -77,6 +98,7 @@ pub fn Thing.may_be_in_memory(self, now: Duration) -> Bool {
 }
 
 pub fn Thing.overdue_by(self, now: Duration) -> Duration? {
+  if @is_erased { return none }
   limits = try @limits
   if @died_at is none and now > limits.expected_until { now - limits.expected_until } else { none }
 }
