@@ -75,7 +75,68 @@ fn leak() {
   check_copies(heap, 0)
 }
 
+fn about(subject: Int) -> Policy { Policy { ..identity, subject } }
+
+// Erasing a subject costs only its own objects, however many other secrets there are.
+fn forget_people() {
+  people = 100_000
+  var heap = Collector(0, 32 << 20)
+  timed("storing a million secrets, each for its own subject", () => {
+    for subject in 0..million { _ = heap.store("kept", about(subject)) }
+  })
+
+  for subject in million..million + people {
+    secret = heap.store(id_number, about(subject))
+    for _ in 0..2 { _ = heap.duplicate(secret) }
+  }
+
+  timed("a listing beside them", () => {
+    if heap.listing(million).size != 3 { panic("the listing is wrong") }
+  })
+
+  stats = heap.stats()
+  start = Clock.monotonic()
+  for subject in million..million + people {
+    if heap.erase(subject) != 3 { panic("erasing {subject} didn't take three objects") }
+  }
+
+  elapsed = Clock.monotonic() - start
+  Console.print("erasing {people} subjects of three objects each: {elapsed}")
+  if elapsed > 1s { panic("erasing took over a second") }
+  if heap.stats() != stats { panic("erasing scrubbed or collected") }
+  if heap.count_copies("kept") != million { panic("erasing took another subject's secret") }
+  check_copies(heap, 0)
+}
+
+// The two extremes: one object with a million subjects, and one subject with a million objects.
+fn reuse_a_buffer() {
+  var heap = Collector(0, 32 << 20)
+  buffer = heap.store(id_number, identity)
+  timed("giving one buffer a million subjects", () => {
+    for subject in reverse 0..million { heap.label(buffer, about(subject)) }
+  })
+
+  if heap.subjects_of(heap.duplicate(buffer)).size != million { panic("a subject was lost") }
+  timed("erasing it and its duplicate", () => {
+    if heap.erase(0) != 2 or heap.erase(1) != 0 { panic("erasing miscounted") }
+  })
+
+  secret = heap.store(id_number, about(0))
+  for _ in 1..million { _ = heap.duplicate(secret) }
+  timed("listing a million objects of one subject", () => {
+    if heap.listing(0).size != million { panic("the listing missed some") }
+  })
+
+  timed("erasing them", () => {
+    if heap.erase(0) != million { panic("erasing missed some") }
+  })
+
+  check_copies(heap, 0)
+}
+
 fn main() {
   portal()
   leak()
+  forget_people()
+  reuse_a_buffer()
 }
