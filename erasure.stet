@@ -2,6 +2,8 @@
 part of objects
 
 pub fn Objects.is_erased(self, id: Id) -> Bool {
+  claim if @is_valid() { result == @graph.at(id).is_erased }
+
   @table[id].home is :sensitive(position) and @secrets.entries[position].is_erased
 }
 
@@ -9,16 +11,34 @@ pub fn Objects.is_erased(self, id: Id) -> Bool {
 pub fn Objects.erase_subject(edit self, subject: Subject) -> Size {
   proved require @is_valid()
   claim @is_valid() and erases(old @graph, @graph, subject)
+  claim identical(@ordinary, old @ordinary)
 
   carriers = @subjects.carriers(subject)
-  for id in carriers { @erase(id) }
+  for done, id in carriers {
+    invariant @is_valid() and keeps_secrets_in_place(old self, self)
+    invariant identical(@ordinary, old @ordinary)
+    invariant every other: Id {
+      node = (old @graph).at(other)
+      @graph.at(other) == if carriers[..done].has(other) { node.erased() } else { node }
+    }
+
+    @erase(id)
+  }
+
   carriers.size
 }
 
 fn Objects.erase(edit self, id: Id) {
   proved require @is_valid() and @graph.at(id).label is not none
   claim @is_valid() and @graph == (old @graph).with_node(id, (old @graph).at(id).erased())
+  claim keeps_secrets_in_place(old self, self) and identical(@ordinary, old @ordinary)
 
+  proof bytes_are_apart_from_slots(
+    @contents(id),
+    @table[id],
+    0,
+    repeated_byte(0, @table[id].byte_count),
+  )
   object = @table[id]
   :sensitive(position) = object.home else panic("only a secret carries a subject")
   @sensitive.write_zeros(id, object.bytes_offset(), object.byte_count)

@@ -5,7 +5,7 @@ import ./labels { Label, Span, Subject, covers, stricter }
 import ./links { LinkId, Links, differ_only_at, no_link }
 import ./secrets { Secrets }
 import ./space { Block, Capacity, Space, overwritten }
-import ./subjects { Subjects }
+import ./subjects { Subjects, is_in_order_of }
 
 part addresses, collection, erasure, scrub, validity
 
@@ -152,9 +152,18 @@ pub fn Objects.tighten(edit self, id: Id, label: Label) {
 }
 
 // The object's subjects, in rising order.
-pub fn Objects.subjects_of(self, id: Id) -> List<Subject> { @subjects.of(id) }
+pub fn Objects.subjects_of(self, id: Id) -> List<Subject> {
+  claim if @is_valid() { is_in_order_of(result, @graph.at(id).subjects) }
 
-pub fn Objects.carries(self, id: Id, subject: Subject) -> Bool { @subjects.carries(id, subject) }
+  @subjects.of(id)
+}
+
+pub fn Objects.carries(self, id: Id, subject: Subject) -> Bool {
+  claim if @is_valid() { result == @graph.at(id).subjects.has(subject) }
+  claim if @is_valid() and result { @graph.at(id).label is not none }
+
+  @subjects.carries(id, subject)
+}
 
 pub fn Objects.add_subject(edit self, id: Id, subject: Subject) {
   proved require @is_valid() and @graph.at(id).label is not none

@@ -16,6 +16,7 @@ import ./objects {
 import ./roots { Roots, gives_only, keeps_handles }
 import ./schedule { Schedule }
 import ./space { overwritten }
+import ./subjects { is_in_order_of }
 
 part terms
 
@@ -153,7 +154,9 @@ pub fn Collector.allocate(edit self, size: Size, slots: Size = 0, policy: Policy
   }
 
   (id, handle) = @add(size, slots, policy.map(asked => asked.label_at(@now())))
+  spec start = @graph()
   if policy?.subject is some(subject) { @objects.add_subject(id, subject) }
+  proof graph.survivors(start, @graph(), none)
   handle
 }
 
@@ -191,7 +194,9 @@ pub fn Collector.label(edit self, handle: Handle, policy: Policy) fails Problem 
 
   id = @find_intact(handle)
   @tighten(id, policy.label_at(@now()))
+  spec start = @graph()
   if policy.subject is some(subject) { @objects.add_subject(id, subject) }
+  proof graph.survivors(start, @graph(), none)
 }
 
 // Returns none for an ordinary object.
@@ -203,6 +208,12 @@ pub fn Collector.label_of(self, handle: Handle) -> Label? fails Problem {
 
 // The subjects that an object carries, in rising order, each once.
 pub fn Collector.subjects_of(self, handle: Handle) -> List<Subject> fails Problem {
+  claim if @has(handle) {
+    succeeds and is_in_order_of(result, @node(handle).subjects)
+  } else {
+    fails
+  }
+
   @objects.subjects_of(@find(handle))
 }
 
@@ -629,7 +640,9 @@ pub fn Collector.listing(self, subject: Subject) -> List<Entry> {
 pub fn Collector.erase(edit self, subject: Subject) -> Size {
   claim erases((old self).graph(), @graph(), subject)
 
-  @objects.erase_subject(subject)
+  count = @objects.erase_subject(subject)
+  proof graph.survivors((old self).graph(), @graph(), none)
+  count
 }
 
 pub fn Collector.is_erased(self, handle: Handle) -> Bool fails Problem {

@@ -1,5 +1,5 @@
-// What it means for the object table, the links, the list of secrets and the memory to agree. Each
-// is tied to the graph, so that other claims can be about the graph alone.
+// What it means for the object table, the links, the list of secrets, the subjects and the memory
+// to agree. Each is tied to the graph, so that other claims can be about the graph alone.
 part of objects
 
 // This holds between any two of the collector's calls.
@@ -29,7 +29,7 @@ pub spec fn Objects.is_valid(self) -> Bool {
 
 // This much holds even while dead objects are being removed.
 spec fn Objects.is_readable(self) -> Bool {
-  @table_agrees() and @links_agree() and @secrets_agree() and @memory_agrees()
+  @table_agrees() and @links_agree() and @secrets_agree() and @subjects_agree() and @memory_agrees()
 }
 
 spec fn Objects.is_in_use(self, id: Id) -> Bool {
@@ -47,6 +47,7 @@ spec fn Objects.table_agrees(self) -> Bool {
           and node.bytes.size == object.byte_count
           and node.targets.size == object.slot_count
           and (node.label is none) == (object.home is :ordinary)
+          and (node.label is not none or (node.subjects.size == 0 and not node.is_erased))
       } else {
         node == absent() and (id >= @table.size or @table[id].handle_count == 0)
       }
@@ -77,6 +78,7 @@ spec fn Objects.secrets_agree(self) -> Bool {
       position < @secrets.entries.size
         and @secrets.entries[position].id == id
         and @graph.at(id).label == @secrets.entries[position].label
+        and @graph.at(id).is_erased == @secrets.entries[position].is_erased
     }
   })
     and every position, secret in @secrets.entries {
@@ -84,6 +86,14 @@ spec fn Objects.secrets_agree(self) -> Bool {
         and (@table[secret.id].home is :vacant
           or (@table[secret.id].home is :sensitive(own) and own == position))
     }
+}
+
+spec fn Objects.subjects_agree(self) -> Bool {
+  every id: Id {
+    every subject: Subject {
+      @subjects.carries(id, subject) == @graph.at(id).subjects.has(subject)
+    }
+  }
 }
 
 spec fn Objects.memory_agrees(self) -> Bool {
