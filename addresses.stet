@@ -30,6 +30,12 @@ pub spec fn Objects.has_wiped(self, before: Objects, id: Id) -> Bool {
   }
 }
 
+// Every address that had one of the object's bytes now holds zero. Its slots may be as they were.
+pub spec fn Objects.has_wiped_bytes(self, before: Objects, id: Id) -> Bool {
+  node = before.graph.at(id)
+  @shows(before.start_of(id) + node.targets.size * slot_size, repeated_byte(0, node.bytes.size))
+}
+
 // In the sensitive space, all that isn't zero belongs to a secret that's still in the table. So one
 // that has left the table has been zeroed.
 pub spec fn Objects.is_clean(self) -> Bool {

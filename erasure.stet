@@ -11,12 +11,18 @@ pub fn Objects.is_erased(self, id: Id) -> Bool {
 pub fn Objects.erase_subject(edit self, subject: Subject) -> Size {
   proved require @is_valid()
   claim @is_valid() and erases(old @graph, @graph, subject)
-  claim identical(@ordinary, old @ordinary)
+  claim (old @graph).has_carrier_count(subject, result) and keeps_ordinary(old self, self)
+  claim every id: Id {
+    if (old @graph).at(id).subjects.has(subject) { @has_wiped_bytes(old self, id) }
+  } by {
+    @sensitive.locate(id)
+  }
 
   carriers = @subjects.carriers(subject)
+  prove @graph.are_carriers(carriers, subject)
   for done, id in carriers {
     invariant @is_valid() and keeps_secrets_in_place(old self, self)
-    invariant identical(@ordinary, old @ordinary)
+    invariant keeps_ordinary(old self, self)
     invariant every other: Id {
       node = (old @graph).at(other)
       @graph.at(other) == if carriers[..done].has(other) { node.erased() } else { node }
@@ -31,7 +37,7 @@ pub fn Objects.erase_subject(edit self, subject: Subject) -> Size {
 fn Objects.erase(edit self, id: Id) {
   proved require @is_valid() and @graph.at(id).label is not none
   claim @is_valid() and @graph == (old @graph).with_node(id, (old @graph).at(id).erased())
-  claim keeps_secrets_in_place(old self, self) and identical(@ordinary, old @ordinary)
+  claim keeps_secrets_in_place(old self, self) and keeps_ordinary(old self, self)
 
   proof bytes_are_apart_from_slots(
     @contents(id),

@@ -279,6 +279,39 @@ pub spec fn keeps_labels(before: Graph, after: Graph) -> Bool {
   }
 }
 
+// What was reachable, if it's still in memory, has every subject that it had. It's erased only if
+// it was already.
+pub spec fn keeps_subjects(before: Graph, after: Graph) -> Bool {
+  every id: Id {
+    (was, node) = (before.at(id), after.at(id))
+    if before.is_reachable(id) and node.is_present {
+      node.is_erased == was.is_erased
+        and every subject in was.subjects { node.subjects.has(subject) }
+    }
+  }
+}
+
+// No erased object has a subject, or a byte that isn't zero.
+pub spec fn Graph.has_only_blank_erased(self) -> Bool {
+  every id: Id {
+    node = @at(id)
+    if node.is_erased {
+      node.subjects.size == 0 and every byte in node.bytes { byte == 0 }
+    }
+  }
+}
+
+// The list has each object that carries the subject once, dead or alive, and no other.
+pub spec fn Graph.are_carriers(self, ids: List<Id>, subject: Subject) -> Bool {
+  every id: Id {
+    ids.count(listed => listed == id) == Int(@at(id).subjects.has(subject))
+  }
+}
+
+pub spec fn Graph.has_carrier_count(self, subject: Subject, count: Int) -> Bool {
+  any ids: List<Id> { @are_carriers(ids, subject) and ids.size == count }
+}
+
 // Every object that carried the subject, dead or alive, has been erased, and no other has changed.
 pub spec fn erases(before: Graph, after: Graph, subject: Subject) -> Bool {
   every id: Id {

@@ -6,7 +6,7 @@ import clock { random_id }
 import ./audit
 import ./graph {
   Graph, Node, absent, blank, erases, is_same_or_collected, is_strictest, joined_bytes,
-  joined_subjects, joined_targets, keeps_labels, keeps_live, loses_only_dead,
+  joined_subjects, joined_targets, keeps_labels, keeps_live, keeps_subjects, loses_only_dead,
 }
 import ./labels { covers, stricter }
 import ./objects {
@@ -84,6 +84,9 @@ pub unique type Collector { objects: Objects, roots: Roots, schedule: Schedule }
   }
   // No call loosens the label of an object that's reachable.
   claim every pub method { keeps_labels((old self).graph(), @graph()) }
+  // An object only loses a subject by being erased, and one that's erased is so for good.
+  claim every pub method except [erase] { keeps_subjects((old self).graph(), @graph()) }
+  claim @graph().has_only_blank_erased()
   // Only these five calls can lose an object that's reachable, or change its bytes or references.
   claim every pub method except [release, set, write, copy_bytes, erase] {
     keeps_live((old self).graph(), @graph())
@@ -638,10 +641,20 @@ pub fn Collector.listing(self, subject: Subject) -> List<Entry> {
 // Zeroes the bytes of every object that carries a subject, dead or alive, and returns how many
 // there were. Each keeps its handles, size, label and slots, but its bytes can never be used again.
 pub fn Collector.erase(edit self, subject: Subject) -> Size {
-  claim erases((old self).graph(), @graph(), subject)
+  spec before = (old self).graph()
+
+  claim erases(before, @graph(), subject) and before.has_carrier_count(subject, result)
+  claim every id: Id {
+    if before.at(id).subjects.has(subject) { @objects.has_wiped_bytes(old @objects, id) }
+  }
+
+  // Nothing moves, and no reference changes.
+  claim keeps_secrets_in_place(old @objects, @objects) and keeps_ordinary(old @objects, @objects)
+  claim every id: Id { @graph().at(id).targets == before.at(id).targets }
+  claim @next_deadline() == (old self).next_deadline()
 
   count = @objects.erase_subject(subject)
-  proof graph.survivors((old self).graph(), @graph(), none)
+  proof graph.survivors(before, @graph(), none)
   count
 }
 

@@ -35,6 +35,7 @@ spec fn Collector.makes_only(self, before: Collector, made: Handle) -> Bool {
     and @changes_only(before, made)
     and @roots.get(made) is some(id)
     and not before.graph().is_reachable(id)
+    and not @graph().at(id).is_erased
 }
 
 // The handle is the only one that's been given, and no object has been made or changed.
