@@ -3,6 +3,7 @@ import ./graph { Graph, closed_has_reachable, reachable_is_closed }
 import ./labels { Span, Subject }
 import ./objects { Id, Objects }
 import ./roots { Handle, Holder }
+import ./subjects { is_in_order_of }
 
 part listing
 
@@ -24,10 +25,13 @@ pub type Finding {
 
 internal spec fn Finding.secret(self) -> Id { @trail.steps[@step].id }
 
-// It has its secret's size, and a dump of memory shows the secret's bytes at its address.
+// It has its secret's size and subjects, and a dump of memory shows the secret's bytes at its
+// address.
 internal spec fn Finding.locates_secret_in(self, objects: Objects) -> Bool {
-  bytes = objects.graph.at(@secret()).bytes
-  @size == bytes.size and objects.shows(@address, bytes)
+  node = objects.graph.at(@secret())
+  @size == node.bytes.size
+    and objects.shows(@address, node.bytes)
+    and is_in_order_of(@subjects, node.subjects)
 }
 
 internal spec fn Finding.is_held_by(self, path: HoldingPath) -> Bool {

@@ -13,16 +13,65 @@ pub type Entry {
 }
   claim @step < @trail.steps.size
 
+internal spec fn Entry.object(self) -> Id { @trail.steps[@step].id }
+
+// It has its object's size, subjects and end, and a dump of memory shows the bytes at its address.
+internal spec fn Entry.describes_object_in(self, objects: Objects) -> Bool {
+  node = objects.graph.at(@object())
+  @size == node.bytes.size
+    and objects.shows(@address, node.bytes)
+    and is_in_order_of(@subjects, node.subjects)
+    and node.label?.expected_until == @expected_until
+}
+
+internal spec fn Entry.is_held_by(self, path: HoldingPath) -> Bool {
+  @trail.leads_by(path, @object())
+}
+
+internal spec fn Entry.comes_from(self, graph: Graph, holders: [Holder]) -> Bool {
+  @trail.graph == graph and @trail.holders == holders
+}
+
+// There's one entry for each reachable object that carries the subject, and no other.
+pub spec fn lists_carriers(entries: [Entry], graph: Graph, subject: Subject) -> Bool {
+  every id: Id {
+    entries.count(entry => entry.object() == id)
+      == Int(graph.is_reachable(id) and graph.at(id).subjects.has(subject))
+  }
+}
+
 // A shortest path that held the object at the time of the listing. There may be others.
-pub fn Entry.path(self) -> HoldingPath { @trail.path_to(@step) }
+pub fn Entry.path(self) -> HoldingPath {
+  claim @is_held_by(result)
+
+  @trail.path_to(@step)
+}
 
 // Returns the entries with the earliest end first.
 pub fn entries_for(objects: Objects, take holders: List<Holder>, subject: Subject) -> List<Entry> {
   proved require objects.is_valid() and are_holders_of(holders, objects.graph)
+  claim lists_carriers(result, objects.graph, subject)
+  claim every entry in result { entry.comes_from(objects.graph, holders) }
+  claim every entry in result { entry.describes_object_in(objects) }
+  claim every at in 1..result.size { result[at - 1].expected_until <= result[at].expected_until }
 
+  spec given = holders
   trail = Frozen.of(explore(objects, holders))
   var entries = List<Entry>()
   for position, step in trail.steps {
+    invariant every entry in entries {
+      entry.comes_from(objects.graph, given) and entry.describes_object_in(objects)
+    }
+
+    invariant every id: Id {
+      entries.count(entry => entry.object() == id)
+        == if objects.graph.at(id).subjects.has(subject) {
+          times_in(trail.steps[..position], id)
+        } else {
+          0
+        }
+    }
+
     if not objects.carries(step.id, subject) { continue }
     label = objects.label(step.id) else panic("only a secret carries a subject")
     entries.push(Entry {

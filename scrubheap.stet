@@ -635,6 +635,18 @@ pub fn Collector.audit(self) -> List<Finding> {
 
 // Lists the reachable objects that carry a subject, overdue or not, with the earliest end first.
 pub fn Collector.listing(self, subject: Subject) -> List<Entry> {
+  claim audit.lists_carriers(result, @graph(), subject)
+  claim every entry in result { entry.describes_object_in(@objects) }
+  claim every at in 1..result.size { result[at - 1].expected_until <= result[at].expected_until }
+
+  // Each path starts at a handle that's held, and really leads to its object.
+  claim every entry in result {
+    if entry.path() returns path {
+      @roots.get(path.handle) is some(start)
+        and @graph().follow(start, path.slots) == entry.object()
+    }
+  }
+
   audit.entries_for(@objects, @roots.holders(), subject)
 }
 
