@@ -36,12 +36,7 @@ None.
 - The audit lists the most overdue first, and each secret once. Among the shortest paths, it prefers
   one from a handle that has a name.
 - The clock starts at zero.
-- A subject is any Int, even a negative one. An object's subjects are given in rising order.
-- A listing has each reachable object that carries the subject once, with the earliest end first. Its
-  paths are chosen as the audit's are.
-- Erasing counts the dead objects that no scrub or collection has zeroed yet. It's never refused,
-  moves nothing, leaves the clock and the next deadline alone, and costs only what it erases.
-- An erased object stays erased, and carries no subjects. It keeps its handles, size, label and slots.
+- A subject may be negative. A listing's paths are chosen as the audit's are.
 - A call that would use an erased object's bytes, or label it, is refused as `:erased`. That comes
   before `:sensitive`, `:out_of_range` and a full space, even if the range is another object's. If
   the call also has a handle that doesn't work, whichever comes first in its arguments decides.

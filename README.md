@@ -2,7 +2,8 @@
 
 A moving collector over simulated memory, for data that mustn't linger. It zeroes every copy that a
 move leaves behind, zeroes a dead secret by its deadline, and lists the secrets that are still
-reachable past their expected life, with the path that holds each.
+reachable past their expected life, with the path that holds each. One call erases all that's held
+about a person, whatever still holds it.
 
 Add it to a program with `stet add PATH/TO/THIS/FOLDER local/scrubheap`, and write
 `may use Random` below its entry in package.stet. Each collector draws one random number, by which it
@@ -43,7 +44,8 @@ An object has bytes, and slots that refer to other objects. It's alive while a h
 `:foreign_handle`.
 
 A `Policy` makes an object sensitive. `delay` is how long its bytes may stay once it's dead, and
-`expected_life` is how long it may stay reachable before the audit lists it.
+`expected_life` is how long it may stay reachable before the audit lists it. It may also name a
+`subject`, which is any Int that you choose, such as a case number.
 
 | To | Call |
 |-|-|
@@ -52,10 +54,11 @@ A `Policy` makes an object sensitive. `delay` is how long its bytes may stay onc
 | Manage handles | `share(handle)`, `release(handle)`, `name(handle, name)` |
 | Use its bytes | `size`, `write(handle, at, bytes)`, `bytes`, which refuses a secret, and `expose`, which doesn't |
 | Use its slots | `slot_count`, `get(owner, slot)`, `set(owner, slot, target)` |
-| Copy, with the label | `duplicate(source)`, `slice(source, at, size)`, `concat(parts)`, `copy_bytes(source, from, target, to, size)` |
+| Copy, with the label and subjects | `duplicate(source)`, `slice(source, at, size)`, `concat(parts)`, `copy_bytes(source, from, target, to, size)` |
 | Keep time | `advance(elapsed)`, `now()`, and `next_deadline()` to set a timer by |
 | Collect at once | `collect()` for everything, `scrub()` for the secrets |
 | Find leaks | `audit()`, and each finding's `path()` |
+| Find and erase a subject's objects | `listing(subject)`, `erase(subject)`, `subjects_of(handle)`, `is_erased(handle)` |
 | Look at memory | `address(handle)`, `byte_at(address)`, `count_copies(bytes)`, `stats()` |
 
 A call that's refused fails with a `Problem`, and changes no object. A negative duration, or a
@@ -75,6 +78,62 @@ make from `expose`, are yours to wipe, and have no label if you store them again
 `must wipe memory` in your main file, as above, so that those are zeroed when they're freed, and so
 is a collector that's dropped with secrets in it.
 
+## Erasing a subject
+
+Here a number is left in a cache, and copied into a log line. The audit says whose it is, and
+`erase` wipes both, though they're still held.
+
+```stet
+import local/scrubheap { Collector, Policy }
+
+must wipe memory
+
+fn main() {
+  var heap = Collector(ordinary_capacity: 1 << 20, sensitive_capacity: 1 << 16)
+  cache = heap.allocate(0, slots: 1)
+  heap.name(cache, "cache")
+
+  number = heap.store("QQ123456C", Policy { delay: 2s, expected_life: 1m, subject: 7 })
+  heap.set(cache, 0, number)
+  line = heap.duplicate(number)
+  heap.name(line, "log line")
+  heap.release(number)
+
+  heap.advance(2m)
+  for finding in heap.audit() {
+    // log line holds a secret of 9 bytes, 60s overdue (subject 7)
+    // cache[0] holds a secret of 9 bytes, 60s overdue (subject 7)
+    Console.print("{finding}")
+  }
+
+  Console.print("{heap.listing(7).size} listed")  // 2 listed
+  Console.print("{heap.erase(7)} erased")  // 2 erased
+  Console.print("{heap.count_copies("QQ123456C")} copies")  // 0 copies
+}
+```
+
+A subject follows bytes as a label does, and an object may carry any number of them. It isn't itself
+secret, so don't use an identity number as one.
+
+**A buffer that's reused for several people gathers all their subjects, and passes them on.**
+Overwriting it removes none. So erasing any one of those people erases the buffer, and all that was
+copied from it since their turn, even if that has only someone else's bytes. Each copy also costs
+time and memory for every subject that it takes. Use a new buffer for each person.
+
+`listing` shows what erasing would take: the reachable objects that carry the subject, overdue or
+not, with the earliest end first. Each `Entry` has an `address`, a `size`, all its `subjects`, its
+`expected_until` and a `path()`, and none of the bytes. Like an audit, it traces the whole heap.
+
+`erase` zeroes the bytes of every object that carries the subject, and returns how many there were.
+That includes dead ones that haven't been zeroed yet, and those that carry other subjects too. It
+doesn't follow references. It's never refused, moves nothing, and leaves the clock and the next
+deadline alone. Its cost is that of the objects that it erases. The subject may be used again.
+
+An erased object is erased for good. It keeps its handles, size, label and slots, and takes its room
+until it dies. Its slots can still be read and set, and keep their targets alive. It carries no
+subjects, and is in no audit or listing. Any call that would read, write or copy its bytes, or label
+it, is refused with `:erased`.
+
 ## How it works
 
 Ordinary objects and secrets each have a space of two halves. A collection copies the survivors to
@@ -91,6 +150,10 @@ So it's free to put an object in a slot and release it, or to `get` one from its
 release it before the owner. Other drops make a short delay costly: while a secret with no delay is
 in memory, each may run a scrub, so closing 20,000 such forms one by one takes about 6 s.
 
+A table gives each object's subjects, and another each subject's objects, so erasing searches for
+nothing. They take about 270 bytes for a secret with a subject of its own, and none for one with no
+subject.
+
 bench/main.stet took about this long on one core:
 
 | Work | Time |
@@ -99,6 +162,8 @@ bench/main.stet took about this long on one core:
 | A scrub of 10,000 secrets, beside a million ordinary objects | 1 to 4 ms |
 | A full collection of that heap | 50 to 85 ms |
 | A scrub or an audit of a million secrets in one list | 70 to 150 ms |
+| Erasing 100,000 subjects of three objects each, beside a million other secrets | 30 ms |
+| A listing in that heap | 170 ms |
 
 ## What's proved, and what isn't
 
@@ -117,22 +182,37 @@ Proved, for every call that returns or is refused:
 - **Labels follow copies.** `duplicate` and `slice` give their source's label. `concat` gives the
   shortest delay and the earliest end among its parts, and `label` and `copy_bytes` give the
   stricter of the two labels. No call loosens the label of a reachable object.
-- **Nothing that's reachable is lost or changed.** A collection keeps exactly the reachable objects,
-  with their bytes, references and labels. A scrub keeps those too, removes every dead secret, and
-  neither moves an ordinary object nor writes to the ordinary space. `write`, `copy_bytes` and `set`
-  change only what they're asked to, and a refused call changes nothing that's reachable. A copy is
-  a new object with its sources' bytes, and no call makes an object that it doesn't return.
+- **Subjects follow copies.** A new object has just its policy's subject, or just those of its
+  sources. `label` adds the policy's, and `copy_bytes` the source's. Only `erase` takes one away from
+  an object that's in memory. `subjects_of` gives them in rising order, each once.
+- **Erasing takes all of a subject's objects, and no others.** Each that carries it, dead or alive,
+  has zeros at the addresses of its bytes, and the result is how many there were. No other object
+  changes, and nor does any reference, the clock or the next deadline. Nothing moves.
+- **An erased object stays erased,** with no subjects, and bytes that are zero. Every call that would
+  read, write or copy its bytes, or label it, is refused. Only `erase` makes an object erased.
+- **Nothing that's reachable is lost, or changed unasked.** A collection keeps exactly the reachable
+  objects, with their bytes, references, labels and subjects. A scrub keeps those too, removes every
+  dead secret, and neither moves an ordinary object nor writes to the ordinary space. `write`,
+  `copy_bytes` and `set` change only what they're asked to, and a refused call changes nothing that's
+  reachable. A copy is a new object with its sources' bytes, and no call makes an object that it
+  doesn't return.
 - **A space is full only if its reachable objects leave no room.** A call that makes or labels an
-  object succeeds otherwise, as long as its handles are held and its ranges are inside their objects.
+  object succeeds otherwise, as long as its handles are held, their objects aren't erased, and its
+  ranges are inside them.
 - **Scrubs aren't scheduled idly.** Only `release` and `set` set a deadline. They don't if a handle
   still holds what was dropped, or if it still has referrers and a handle holds each.
-- **The audit** lists each secret that's reachable past its expected life once, and nothing else,
-  with the most overdue first. Each finding has its secret's size, an address where memory has its
-  bytes, and a path that starts at a handle that's held and leads to the secret.
+- **The audit** lists each secret that's reachable past its expected life and isn't erased, once, and
+  nothing else, with the most overdue first. Each finding has its secret's size and subjects, an
+  address where memory has its bytes, and a path that starts at a handle that's held and leads to
+  the secret.
+- **A listing** has each reachable object that carries the subject once, and nothing else, with the
+  earliest end first. Each entry has its object's end, and a size, subjects, address and path as a
+  finding does.
 - **A handle** finds the same object until it's released, and never works again. A call that returns
   one returns a new one, and no call keeps one of its own. One that has another collector's number
   is refused. The numbers are random, so two collectors share one with a chance of 1 in 2^63.
-- The object table, the links, the list of secrets, the handles and the memory all agree.
+- The object table, the links, the list of secrets, the subjects, the handles and the memory all
+  agree.
 
 Where the proofs stop:
 - They're about simulated memory, and not about the host's.
@@ -142,10 +222,13 @@ Where the proofs stop:
 
 Only tested, by examples and against a plain model that checks a dump of memory after each call:
 - A scrub looks only at the secrets and the objects that lead to them.
-- Each of the audit's paths is a shortest one, prefers a handle with a name, and gives that name.
+- Each path in an audit or a listing is a shortest one, prefers a handle with a name, and gives that
+  name.
+- Erasing runs no scrub or collection.
 
 Only tested by examples: that a drop is free when a handle holds just the latest of several
-referrers, a finding's text, `count_copies`, and which `Problem` a call gives.
+referrers, a finding's text, `count_copies`, and which `Problem` a call gives. What erasing costs is
+only timed, by bench/main.stet.
 
 The main claims are below `Collector` in scrubheap.stet, and on its methods. proved.stet has those
 about any number of calls. They speak of the plain graph in graph.stet, which validity.stet and

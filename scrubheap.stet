@@ -57,7 +57,7 @@ Problem is Shown {
 
 // It's unique, since a copy of a collector would be a copy of all its secrets.
 pub unique type Collector { objects: Objects, roots: Roots, schedule: Schedule }
-  // The object table, the links, the list of secrets, the memory and the handles all agree.
+  // The object table, the links, the secrets, the subjects, the memory and the handles all agree.
   claim @objects.is_valid()
   claim every id: Id { @graph().at(id).handle_count == @roots.count_for(id) }
   // The sensitive space has nothing but the secrets in the table, and zeros.
