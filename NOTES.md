@@ -24,8 +24,8 @@ None.
 - A delay counts from the moment that the secret becomes unreachable. It may be zeroed sooner.
 - An expected life counts from when the label is given, and a secret is overdue only after it ends.
 - A copy of a secret doesn't start a new expected life.
-- A label or a subject follows bytes, and not references. An ordinary form may refer to a secret, and
-  a sensitive form may refer to an ordinary object.
+- A label or a subject follows bytes, and not references. An ordinary form may refer to a secret,
+  and a sensitive form may refer to an ordinary object.
 - Labeling an object doesn't reach the copies that were made of it earlier. They get neither its
   label nor its subject, so an ordinary one that's dead lasts until the next full collection.
 - `copy_bytes` gives its whole target the source's label and subjects, even if it copies no bytes.

@@ -183,26 +183,26 @@ Proved, for every call that returns or is refused:
   shortest delay and the earliest end among its parts, and `label` and `copy_bytes` give the
   stricter of the two labels. No call loosens the label of a reachable object.
 - **Subjects follow copies.** A new object has just its policy's subject, or just those of its
-  sources. `label` adds the policy's, and `copy_bytes` the source's. Only `erase` takes one away from
-  an object that's in memory. `subjects_of` gives them in rising order, each once.
+  sources. `label` adds the policy's, and `copy_bytes` the source's. Only `erase` takes one away
+  from an object that's in memory. `subjects_of` gives them in rising order, each once.
 - **Erasing takes all of a subject's objects, and no others.** Each that carries it, dead or alive,
   has zeros at the addresses of its bytes, and the result is how many there were. No other object
   changes, and nor does any reference, the clock or the next deadline. Nothing moves.
-- **An erased object stays erased,** with no subjects, and bytes that are zero. Every call that would
-  read, write or copy its bytes, or label it, is refused. Only `erase` makes an object erased.
+- **An erased object stays erased,** with no subjects, and bytes that are zero. Every call that
+  would read, write or copy its bytes, or label it, is refused. Only `erase` makes an object erased.
 - **Nothing that's reachable is lost, or changed unasked.** A collection keeps exactly the reachable
   objects, with their bytes, references, labels and subjects. A scrub keeps those too, removes every
   dead secret, and neither moves an ordinary object nor writes to the ordinary space. `write`,
-  `copy_bytes` and `set` change only what they're asked to, and a refused call changes nothing that's
-  reachable. A copy is a new object with its sources' bytes, and no call makes an object that it
-  doesn't return.
+  `copy_bytes` and `set` change only what they're asked to, and a refused call changes nothing
+  that's reachable. A copy is a new object with its sources' bytes, and no call makes an object that
+  it doesn't return.
 - **A space is full only if its reachable objects leave no room.** A call that makes or labels an
   object succeeds otherwise, as long as its handles are held, their objects aren't erased, and its
   ranges are inside them.
 - **Scrubs aren't scheduled idly.** Only `release` and `set` set a deadline. They don't if a handle
   still holds what was dropped, or if it still has referrers and a handle holds each.
-- **The audit** lists each secret that's reachable past its expected life and isn't erased, once, and
-  nothing else, with the most overdue first. Each finding has its secret's size and subjects, an
+- **The audit** lists each secret that's reachable past its expected life and isn't erased, once,
+  and nothing else, with the most overdue first. Each finding has its secret's size and subjects, an
   address where memory has its bytes, and a path that starts at a handle that's held and leads to
   the secret.
 - **A listing** has each reachable object that carries the subject once, and nothing else, with the
