@@ -106,6 +106,7 @@ pub fn overdue_secrets(objects: Objects, take holders: List<Holder>, now: Span) 
   trail = Frozen.of(explore(objects, holders))
   var findings = List<Finding>()
   for position, step in trail.steps {
+    // Each finding so far is true, and each overdue secret that's been passed has one.
     invariant every finding in findings {
       finding.comes_from(objects.graph, given)
         and finding.locates_secret_in(objects)

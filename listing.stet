@@ -59,6 +59,7 @@ pub fn entries_for(objects: Objects, take holders: List<Holder>, subject: Subjec
   trail = Frozen.of(explore(objects, holders))
   var entries = List<Entry>()
   for position, step in trail.steps {
+    // Each entry so far is true, and each of the subject's objects that's been passed has one.
     invariant every entry in entries {
       entry.comes_from(objects.graph, given) and entry.describes_object_in(objects)
     }

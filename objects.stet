@@ -279,13 +279,7 @@ pub fn Objects.copy_bytes(edit self, source: Id, from: Size, target: Id, to: Siz
   claim @graph == (old @graph).with_bytes(target, to, part).with_more_subjects(target, passed)
   claim if @graph.at(target).label is not none { identical(@ordinary, old @ordinary) }
 
-  proof {
-    unfold @is_valid()
-    @ordinary.locate(source)
-    @sensitive.locate(source)
-    bytes_are_apart_from_slots(@contents(target), @table[target], to, part)
-  }
-
+  proof bytes_are_apart_from_slots(@contents(target), @table[target], to, part)
   start = @table[source].bytes_offset() + from
   offset = @table[target].bytes_offset() + to
   prove part == @space_of(source).active[start..start + size]
@@ -333,7 +327,6 @@ pub fn Objects.set_target(edit self, id: Id, slot: Size, target: Id?) {
   @graph = proof_only(@graph.with_target(id, slot, target))
   prove @table_agrees()
   prove @links_agree()
-  prove @secrets_agree()
   prove @memory_agrees()
   prove @graph.has_no_dangling()
 }

@@ -390,7 +390,6 @@ fn fill(edit all: Objects, whole: Id, sources: [Id]) {
       invariant all.is_valid()
         and is_filling(start, all.graph, whole)
         and keeps_secrets_in_place(old all, all)
-      invariant if start.at(whole).label is not none { spills_nothing(old all, all) }
       invariant all.graph.at(whole).targets[..next_slot]
         == joined_targets(nodes[..done]) + start.at(source).targets[..slot]
 
@@ -489,7 +488,15 @@ pub fn Collector.copy_bytes(
   target_id = @find_range(target, to, size)
   if @objects.label(source_id) is some(label) { @tighten(target_id, label) }
   spec start = @graph()
+  spec labeled = @objects
   @objects.copy_bytes(source_id, from, target_id, to, size)
+
+  // Copying into a secret leaves the ordinary space alone, so a block that was wiped there stays
+  // so.
+  proof if before.label is none and original.label is not none {
+    objects.stays_wiped(old @objects, labeled, @objects, target_id)
+  }
+
   proof graph.survivors(start, @graph(), none)
 }
 
