@@ -1,7 +1,11 @@
 # Notes
 
 ## Open questions
-None.
+- Should an entry or a finding give a handle to a secret that's dead, but hasn't been scrubbed yet?
+  It was asked to work "for as long as the collector still has the object". But that handle would
+  keep a dead secret past its delay, with all that it refers to, against rule 2. So rule 2 wins: the
+  call scrubs the secret at once, and is refused as `:gone`. Allowing it would need an exception to
+  rule 2, and to SPEC.md.
 
 ## Rules that must always hold
 1. After a move, no byte of a sensitive object remains at its old address.
@@ -18,6 +22,10 @@ None.
    copied, joined or moved.
 9. Erasing changes no object that doesn't carry that subject, and no reference.
 10. An object never loses a subject, except by being erased.
+11. A handle from an entry or a finding is to the object that was found, and never to another, even
+    one that has since taken its address.
+12. Asking for that handle changes no reachable object's bytes, references, label or subjects,
+    whether it's refused or not.
 
 ## Other rules
 - Another collector's handle is refused as `:foreign_handle`, whether or not it's been released.
@@ -40,3 +48,8 @@ None.
 - A call that would use an erased object's bytes, or label it, is refused as `:erased`. That comes
   before `:sensitive`, `:out_of_range` and a full space, even if the range is another object's. If
   the call also has a handle that doesn't work, whichever comes first in its arguments decides.
+- An entry or a finding gives a handle for just as long as its object is reachable, erased or not.
+  Keeping one doesn't keep the object alive.
+- Asking for that handle may run the pending scrub early, which moves the secrets and clears the
+  deadline. It doesn't if the object has been removed, or a handle holds it or its latest referrer.
+- Another collector's entry or finding is refused as `:foreign_handle`, even if its object is gone.
