@@ -11,6 +11,13 @@ part listing
 // secret. There are none if the handle is the secret's own. `name` is empty if the handle has none.
 pub data HoldingPath { handle: Handle, name: Text, slots: List<Int> }
 
+// Says which secret was found, without keeping it alive. `issuer` is its collector's number.
+pub data Identity { issuer: Int, id: Id, serial: Int }
+
+fn identify(objects: Objects, id: Id, issuer: Int) -> Identity {
+  Identity { issuer, id, serial: objects.serial(id) else panic("only secrets are listed") }
+}
+
 // A secret that's still reachable. This has none of its bytes, so it's safe to log.
 pub type Finding {
   pub readonly address: Int,

@@ -8,6 +8,7 @@ pub type Entry {
   // All of them, in rising order.
   pub readonly subjects: List<Subject>,
   pub readonly expected_until: Span,
+  internal readonly identity: Identity,
   step: Size,
   trail: Frozen<Trail>,
 }
@@ -48,7 +49,12 @@ pub fn Entry.path(self) -> HoldingPath {
 }
 
 // Returns the entries with the earliest end first.
-pub fn entries_for(objects: Objects, take holders: List<Holder>, subject: Subject) -> List<Entry> {
+pub fn entries_for(
+  objects: Objects,
+  issuer: Int,
+  take holders: List<Holder>,
+  subject: Subject,
+) -> List<Entry> {
   proved require objects.is_valid() and are_holders_of(holders, objects.graph)
   claim lists_carriers(result, objects.graph, subject)
   claim every entry in result { entry.comes_from(objects.graph, holders) }
@@ -80,6 +86,7 @@ pub fn entries_for(objects: Objects, take holders: List<Holder>, subject: Subjec
       size: objects.byte_count(step.id),
       subjects: objects.subjects_of(step.id),
       expected_until: label.expected_until,
+      identity: identify(objects, step.id, issuer),
       step: position,
       trail,
     })

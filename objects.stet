@@ -119,6 +119,15 @@ pub fn Objects.label(self, id: Id) -> Label? {
   if @table[id].home is :sensitive(position) { @secrets.entries[position].label } else { none }
 }
 
+// The number that tells a secret from every other that has had its id. It's none for any other id.
+pub fn Objects.serial(self, id: Id) -> Int? {
+  if @table.get(id)?.home is some(:sensitive(position)) {
+    @secrets.entries[position].serial
+  } else {
+    none
+  }
+}
+
 // Makes an object at least as sensitive as the label says. If it was ordinary, it moves to the
 // sensitive space, which has to have room.
 pub fn Objects.tighten(edit self, id: Id, label: Label) {
@@ -211,7 +220,7 @@ pub fn Objects.delay_at_risk(self, id: Id) -> Span? {
 
 // Whether a handle holds the object, or its latest referrer. The other referrers aren't tried,
 // since there may be any number of them, and this runs for every drop.
-fn Objects.is_near_a_handle(self, id: Id) -> Bool {
+pub fn Objects.is_near_a_handle(self, id: Id) -> Bool {
   claim if @is_valid() and result { @graph.is_reachable(id) }
   claim if @is_valid() and @graph.is_plainly_alive(id) { result }
 

@@ -3,7 +3,7 @@
 pub module
 
 import clock { random_id }
-import ./audit
+import ./audit { Identity }
 import ./graph {
   Graph, Node, absent, blank, erases, is_same_or_collected, is_strictest, joined_bytes,
   joined_subjects, joined_targets, keeps_labels, keeps_live, keeps_subjects, loses_only_dead,
@@ -40,6 +40,7 @@ pub type Problem =
   | ordinary_space_full
   | sensitive_space_full
   | erased
+  | gone
 
 Problem is Shown {
   fn text(self) -> Text {
@@ -51,6 +52,7 @@ Problem is Shown {
       :ordinary_space_full => "the live ordinary objects don't fit in ordinary_capacity"
       :sensitive_space_full => "the live secrets don't fit in sensitive_capacity"
       :erased => "the object has been erased"
+      :gone => "the object is gone"
     }
   }
 }
@@ -104,6 +106,7 @@ pub unique type Collector { objects: Objects, roots: Roots, schedule: Schedule }
     set,
     share,
     get,
+    handle_from_entry,
     release,
     erase,
   ] { loses_only_dead((old self).graph(), @graph()) }
@@ -114,9 +117,16 @@ pub unique type Collector { objects: Objects, roots: Roots, schedule: Schedule }
   // Only its own release stops a handle from finding its object, and nothing brings it back.
   claim every pub method except [release] { keeps_handles(old @roots, @roots, but: none) }
   // Only the caller has handles. One that it wasn't given would keep a secret alive for ever.
-  claim every pub method except [allocate, store, duplicate, concat, slice, share, get] {
-    gives_only(old @roots, @roots, none)
-  }
+  claim every pub method except [
+    allocate,
+    store,
+    duplicate,
+    concat,
+    slice,
+    share,
+    get,
+    handle_from_entry,
+  ] { gives_only(old @roots, @roots, none) }
   claim every pub method {
     if fails { gives_only(old @roots, @roots, none) }
   }
@@ -654,7 +664,14 @@ pub fn Collector.listing(self, subject: Subject) -> List<Entry> {
     }
   }
 
-  audit.entries_for(@objects, @roots.holders(), subject)
+  audit.entries_for(@objects, @roots.issuer, @roots.holders(), subject)
+}
+
+// Returns a new handle to the object that a listing found, which has to be released. It's refused
+// as `:gone` once the object is dead. This may scrub, and do so again after each `release`, so take
+// all of a listing's handles before releasing any.
+pub fn Collector.handle_from_entry(edit self, entry: Entry) -> Handle fails Problem {
+  @hold_found(entry.identity)
 }
 
 // Zeroes the bytes of every object that carries a subject, dead or alive, and returns how many
@@ -748,6 +765,20 @@ fn Collector.hold(edit self, id: Id) -> Handle {
   @objects.hold(id)
   proof graph.survivors((old self).graph(), @graph(), none)
   @roots.add(id)
+}
+
+fn Collector.hold_found(edit self, found: Identity) -> Handle fails Problem {
+  if found.issuer != @roots.issuer { fail :foreign_handle }
+  if @objects.serial(found.id) != found.serial { fail :gone }
+
+  // A handle to a dead secret would keep it past its delay. One can only be dead while there's a
+  // deadline, so that scrub is run now to find out, and the calls that follow need none.
+  if @next_deadline() is not none and not @objects.is_near_a_handle(found.id) {
+    @scrub()
+    if @objects.serial(found.id) is none { fail :gone }
+  }
+
+  @hold(found.id)
 }
 
 // Has to follow each drop of a reference, since that's the only way for a secret to die.

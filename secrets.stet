@@ -2,11 +2,13 @@
 import ./labels { Label, Span, stricter }
 import ./objects { Id }
 
-pub data Secret { id: Id, label: Label, is_erased: Bool = false }
+// An id goes to another object once its own has been removed, but a serial number is never reused.
+pub data Secret { id: Id, serial: Int, label: Label, is_erased: Bool = false }
 
 pub type Secrets {
   pub readonly entries: List<Secret> = [],
   pub readonly shortest_delay: Span? = none,
+  pub readonly last_serial: Int = 0,
 }
   // Deadlines are set by this delay, so no secret may need a shorter one.
   claim every secret in @entries {
@@ -17,7 +19,8 @@ pub fn Secrets.new() -> Secrets { Secrets {} }
 
 // Returns the secret's position, which lasts until the next `retain`.
 pub fn Secrets.add(edit self, id: Id, label: Label) -> u32 {
-  @entries.push(Secret { id, label })
+  @last_serial += 1
+  @entries.push(Secret { id, serial: @last_serial, label })
   @shortest_delay = shorter(@shortest_delay, label.delay)
   u32(@entries.size - 1)
 }

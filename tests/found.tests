@@ -1,0 +1,123 @@
+// Taking a handle to what a listing or an audit found.
+import scrubheap { Collector, Handle }
+import ./helpers { about, attach }
+
+// Only its slot 0 holds "AAAA", a secret for subject 7.
+fn make_cache(edit heap: Collector) -> Handle {
+  cache = heap.allocate(0, slots: 2)
+  heap.name(cache, "cache")
+  attach(edit heap, cache, 0, heap.store("AAAA", about(7)))
+  cache
+}
+
+// Returns the head of a list in which each link holds a secret for subject 7, the last made first.
+fn make_list(edit heap: Collector, length: Int) -> Handle {
+  var head = heap.allocate(0, slots: 2)
+  for number in 0..length {
+    link = heap.allocate(0, slots: 2)
+    attach(edit heap, link, 0, heap.store("secret {number}", about(7)))
+    attach(edit heap, link, 1, head)
+    head = link
+  }
+
+  head
+}
+
+test "an entry gives its own object, whatever has become of its path" {
+  var heap = Collector(64, 64)
+  cache = make_cache(edit heap)
+  entry = heap.listing(7)[0]
+  attach(edit heap, cache, 1, try heap.get(cache, 0))
+  attach(edit heap, cache, 0, heap.store("BBBB", about(9)))
+  _ = heap.share(cache)
+  heap.release(cache)
+  heap.collect()
+
+  handle = heap.handle_from_entry(entry)
+  expect heap.expose(handle) == "AAAA".bytes
+}
+
+test "an entry whose object has been removed is gone, though another has taken its place" {
+  var heap = Collector(64, 64)
+  cache = make_cache(edit heap)
+  entry = heap.listing(7)[0]
+  heap.set(cache, 0, none)
+  heap.advance(2s)
+  expect heap.handle_from_entry(entry) fails :gone
+
+  attach(edit heap, cache, 0, heap.store("CCCC", about(7)))
+  heap.scrub()
+  expect heap.handle_from_entry(entry) fails :gone
+
+  newer = heap.listing(7)[0]
+  handle = heap.handle_from_entry(newer)
+  expect newer.address == entry.address and heap.expose(handle) == "CCCC".bytes
+}
+
+test "an ordinary object that takes a removed one's place isn't given, even once it's labeled" {
+  var heap = Collector(64, 64)
+  secret = heap.store("AAAA", about(7))
+  entry = heap.listing(7)[0]
+  heap.release(secret)
+  heap.collect()
+
+  later = heap.store("AAAA")
+  expect heap.handle_from_entry(entry) fails :gone
+  heap.label(later, about(7))
+  expect heap.handle_from_entry(entry) fails :gone
+}
+
+test "an entry gives an object that's been erased since, which is still erased" {
+  var heap = Collector(64, 64)
+  _ = make_cache(edit heap)
+  entry = heap.listing(7)[0]
+  expect heap.erase(7) == 1
+
+  handle = heap.handle_from_entry(entry)
+  expect heap.size(handle) == 4 and heap.is_erased(handle)
+  expect heap.expose(handle) fails :erased
+}
+
+test "another collector's entry is refused as its handles are" {
+  var first = Collector(64, 64), second = Collector(64, 64)
+  _ = make_cache(edit first)
+  if each(true, false) { _ = make_cache(edit second) }
+  expect second.handle_from_entry(first.listing(7)[0]) fails :foreign_handle
+}
+
+test "an entry doesn't bring back a dead secret that's waiting for its scrub" {
+  var heap = Collector(64, 64)
+  cache = make_cache(edit heap)
+  entry = heap.listing(7)[0]
+  if each(true, false) { heap.set(cache, 0, none) } else { heap.release(cache) }
+  heap.advance(each(0s, 1s))
+  expect heap.count_copies("AAAA") == 1
+
+  expect heap.handle_from_entry(entry) fails :gone
+  expect heap.count_copies("AAAA") == 0
+}
+
+test "a whole listing's handles cost one scrub at most, however long the paths are" {
+  var heap = Collector(1 << 12, 1 << 12)
+  _ = make_list(edit heap, 100)
+  has_deadline = each(true, false)
+  if has_deadline { heap.release(heap.store("dead", about(8))) }
+
+  handles = heap.listing(7).map(entry => heap.handle_from_entry(entry))
+  expect heap.stats().scrubs == Int(has_deadline) and handles.size == 100
+  for at, handle in handles { expect heap.expose(handle) == "secret {99 - at}".bytes }
+}
+
+test "asking doesn't scrub for an object that's plainly alive, or was removed earlier" {
+  var heap = Collector(64, 64)
+  _ = make_cache(edit heap)
+  secret = heap.store("BBBB", about(9))
+  (alive, removed) = (heap.listing(7)[0], heap.listing(9)[0])
+  heap.release(secret)
+  heap.scrub()
+  heap.release(heap.store("dead", about(8)))
+
+  heap.release(heap.handle_from_entry(alive))
+  expect heap.handle_from_entry(removed) fails :gone
+  expect heap.stats().scrubs == 1 and heap.next_deadline() == 2s
+}
