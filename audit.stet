@@ -25,6 +25,7 @@ pub type Finding {
   pub readonly overdue_by: Duration,
   // In rising order.
   pub readonly subjects: List<Subject>,
+  internal readonly identity: Identity,
   step: Size,
   trail: Frozen<Trail>,
 }
@@ -102,7 +103,12 @@ pub spec fn lists_overdue(findings: [Finding], graph: Graph, now: Span) -> Bool 
 }
 
 // Returns the findings with the most overdue first.
-pub fn overdue_secrets(objects: Objects, take holders: List<Holder>, now: Span) -> List<Finding> {
+pub fn overdue_secrets(
+  objects: Objects,
+  issuer: Int,
+  take holders: List<Holder>,
+  now: Span,
+) -> List<Finding> {
   proved require objects.is_valid() and are_holders_of(holders, objects.graph)
   claim lists_overdue(result, objects.graph, now)
   claim every finding in result { finding.comes_from(objects.graph, holders) }
@@ -136,6 +142,7 @@ pub fn overdue_secrets(objects: Objects, take holders: List<Holder>, now: Span) 
       size: objects.byte_count(step.id),
       overdue_by: now - label.expected_until,
       subjects: objects.subjects_of(step.id),
+      identity: identify(objects, step.id, issuer),
       step: position,
       trail,
     })

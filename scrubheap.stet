@@ -107,6 +107,7 @@ pub unique type Collector { objects: Objects, roots: Roots, schedule: Schedule }
     share,
     get,
     handle_from_entry,
+    handle_from_finding,
     release,
     erase,
   ] { loses_only_dead((old self).graph(), @graph()) }
@@ -126,6 +127,7 @@ pub unique type Collector { objects: Objects, roots: Roots, schedule: Schedule }
     share,
     get,
     handle_from_entry,
+    handle_from_finding,
   ] { gives_only(old @roots, @roots, none) }
   claim every pub method {
     if fails { gives_only(old @roots, @roots, none) }
@@ -647,7 +649,13 @@ pub fn Collector.audit(self) -> List<Finding> {
     }
   }
 
-  audit.overdue_secrets(@objects, @roots.holders(), @now())
+  audit.overdue_secrets(@objects, @roots.issuer, @roots.holders(), @now())
+}
+
+// Returns a new handle to the secret that an audit found, as `handle_from_entry` does for a
+// listing.
+pub fn Collector.handle_from_finding(edit self, finding: Finding) -> Handle fails Problem {
+  @hold_found(finding.identity)
 }
 
 // Lists the reachable objects that carry a subject, overdue or not, with the earliest end first.

@@ -1,6 +1,6 @@
 // Taking a handle to what a listing or an audit found.
-import scrubheap { Collector, Handle }
-import ./helpers { about, attach }
+import scrubheap { Collector, Handle, HoldingPath }
+import ./helpers { about, attach, policy }
 
 // Only its slot 0 holds "AAAA", a secret for subject 7.
 fn make_cache(edit heap: Collector) -> Handle {
@@ -21,6 +21,52 @@ fn make_list(edit heap: Collector, length: Int) -> Handle {
   }
 
   head
+}
+
+test "a finding and an entry each give a handle of its own to the same secret" {
+  var heap = Collector(64, 64)
+  _ = make_cache(edit heap)
+  heap.advance(2m)
+  handles = [heap.handle_from_finding(heap.audit()[0]), heap.handle_from_entry(heap.listing(7)[0])]
+  for handle in handles {
+    expect heap.expose(handle) == "AAAA".bytes and heap.subjects_of(handle) == [7]
+  }
+
+  expect heap.address(handles[0]) == heap.address(handles[1])
+  heap.release(handles[0])
+  expect heap.expose(handles[0]) fails :released
+  expect heap.expose(handles[1]) == "AAAA".bytes
+}
+
+test "the handle has no name and keeps its object alive, and an entry or a finding doesn't" {
+  var heap = Collector(64, 64)
+  cache = make_cache(edit heap)
+  entry = heap.listing(7)[0]
+  handle = heap.handle_from_entry(entry)
+  heap.release(cache)
+  heap.advance(1h)
+  heap.collect()
+  expect heap.expose(handle) == "AAAA".bytes
+
+  findings = heap.audit()
+  expect findings.map(finding => finding.path()) == [HoldingPath { handle, name: "", slots: [] }]
+  heap.release(handle)
+  heap.advance(2s)
+  expect heap.count_copies("AAAA") == 0
+  expect heap.handle_from_entry(entry) fails :gone
+  expect heap.handle_from_finding(findings[0]) fails :gone
+}
+
+test "a finding for a secret with no subject gives a new handle each time" {
+  var heap = Collector(64, 64)
+  secret = heap.store("AAAA", policy(2s, 0s))
+  heap.advance(1s)
+  finding = heap.audit()[0]
+  (first, second) = (heap.handle_from_finding(finding), heap.handle_from_finding(finding))
+  heap.release(secret)
+  heap.release(first)
+  heap.scrub()
+  expect first != second and heap.expose(second) == "AAAA".bytes
 }
 
 test "an entry gives its own object, whatever has become of its path" {
@@ -78,11 +124,13 @@ test "an entry gives an object that's been erased since, which is still erased" 
   expect heap.expose(handle) fails :erased
 }
 
-test "another collector's entry is refused as its handles are" {
+test "another collector's entry or finding is refused as its handles are" {
   var first = Collector(64, 64), second = Collector(64, 64)
   _ = make_cache(edit first)
   if each(true, false) { _ = make_cache(edit second) }
+  first.advance(2m)
   expect second.handle_from_entry(first.listing(7)[0]) fails :foreign_handle
+  expect second.handle_from_finding(first.audit()[0]) fails :foreign_handle
 }
 
 test "an entry doesn't bring back a dead secret that's waiting for its scrub" {
@@ -95,6 +143,19 @@ test "an entry doesn't bring back a dead secret that's waiting for its scrub" {
 
   expect heap.handle_from_entry(entry) fails :gone
   expect heap.count_copies("AAAA") == 0
+}
+
+test "a finding doesn't bring back a dead cycle, or the secret that hangs from it" {
+  var heap = Collector(64, 64)
+  form = heap.allocate(0, slots: 2, policy: about(7))
+  heap.set(form, 0, form)
+  attach(edit heap, form, 1, heap.store("BBBB", about(9, expected_life: 1h)))
+  heap.advance(2m)
+  finding = heap.audit()[0]
+  heap.release(form)
+
+  expect heap.handle_from_finding(finding) fails :gone
+  expect heap.count_copies("BBBB") == 0
 }
 
 test "a whole listing's handles cost one scrub at most, however long the paths are" {
