@@ -1,6 +1,6 @@
 // Runs the same calls on a collector and on the plain model, and compares them after each one.
 import random
-import scrubheap { Collector, Handle, HoldingPath, Policy, Problem, Stats }
+import scrubheap { Collector, Entry, Finding, Handle, HoldingPath, Policy, Problem, Stats }
 import ./model { Limits, Model, Thing, strictest }
 
 // This is small enough that spaces often fill, and that every byte of a slot is below 128. All the
@@ -27,12 +27,18 @@ type Step =
   | collect
   | scrub
   | erase(u8)
+  | keep(u8)
+  | ask(u8)
 
-// `handles` and `names` are in the order of the model's `held`.
+type Found = entry(Entry) | finding(Finding)
+
+// `handles` and `names` are in the order of the model's `held`. `kept` has old entries and
+// findings, each with the thing that its path led to at the time.
 type Pair {
   heap: Collector,
   handles: List<Handle> = [],
   names: List<Text> = [],
+  kept: List<(Found, Int)> = [],
   model: Model = Model {},
   writes: Int = 0,
 }
@@ -149,6 +155,38 @@ fn Pair.erase(edit self, subject: Int) {
   expect (@heap.now(), @heap.next_deadline()) == schedule and @heap.stats() == stats
 }
 
+// Keeps a subject's listing, and the audit.
+fn Pair.keep(edit self, subject: Int) {
+  (distances, from_names) = (@model.distances(), @distances_from_names())
+  for entry in @heap.listing(subject) {
+    @kept.push((:entry(entry), @follow(entry.path(), distances, from_names)))
+  }
+
+  for finding in @heap.audit() {
+    @kept.push((:finding(finding), @follow(finding.path(), distances, from_names)))
+  }
+}
+
+fn Found.handle_in(self, edit heap: Collector) -> Handle {
+  match self {
+    :entry(entry) => heap.handle_from_entry(entry)
+    :finding(finding) => heap.handle_from_finding(finding)
+  }
+}
+
+// What was found gives a new handle to the same thing, unless that has died.
+fn Pair.ask(edit self, position: Int) {
+  (found, thing) = @kept[position]
+  if @model.things[thing].died_at is not none {
+    expect found.handle_in(edit @heap) fails :gone
+    return
+  }
+
+  handle = found.handle_in(edit @heap)
+  expect not @handles.has(handle)
+  @hold(handle, thing)
+}
+
 fn Pair.has_erased(self, picks: [u8]) -> Bool { picks.any(pick => @thing(pick).is_erased) }
 
 // If the step uses an erased object's bytes, expects it to be refused, and returns true.
@@ -178,7 +216,11 @@ fn Pair.take_step(edit self, step: Step) {
   // A pick has to be able to name any handle.
   if @handles.size > 255 { return }
   if @handles.is_empty()
-      and step is not (:allocate(_, _) | :allocate_secret(_, _, _) | :advance(_) | :erase(_)) {
+      and step is not (:allocate(_, _)
+        | :allocate_secret(_, _, _)
+        | :advance(_)
+        | :erase(_)
+        | :ask(_)) {
     return
   }
 
@@ -253,6 +295,9 @@ fn Pair.take_step(edit self, step: Step) {
     :collect => @heap.collect()
     :scrub => @heap.scrub()
     :erase(pick) => @erase(subjects[pick % 4])
+    :keep(pick) => @keep(subjects[pick % 4])
+    // This counts back from the latest, whose things may have only just died.
+    :ask(pick) => if not @kept.is_empty() { @ask(@kept.size - 1 - Int(pick) % @kept.size) }
   }
 
   @model.record_deaths()
@@ -391,6 +436,7 @@ fn compare(steps: [Step]) {
     for subject in subjects { pair.check_listing(subject, distances, from_names) }
   }
 
+  for position in 0..pair.kept.size { pair.ask(position) }
   pair.hold_everything()
   pair.check_objects()
 }
@@ -400,7 +446,7 @@ test "the collector agrees with the model" (steps: List<Step>) { compare(steps) 
 // Handles are released about as fast as they're made, so most objects are held through slots.
 fn random_step(edit rng: random.Rng) -> Step {
   (a, b, c) = (u8(rng.below(256)), u8(rng.below(256)), u8(rng.below(256)))
-  match rng.below(107) {
+  match rng.below(117) {
     0..=8 => :allocate(a, b)
     9..=15 => :allocate_secret(a, b, c)
     16..=17 => :write(a)
@@ -418,6 +464,8 @@ fn random_step(edit rng: random.Rng) -> Step {
     98 => :collect
     99 => :scrub
     100..=102 => :erase(a)
+    103..=106 => :keep(a)
+    107..=112 => :ask(a % 8)
     else => :name(a)
   }
 }
