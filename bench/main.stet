@@ -134,9 +134,39 @@ fn reuse_a_buffer() {
   check_copies(heap, 0)
 }
 
+// Reads all that's held about one person from a list of ordinary links, and returns how long it
+// took. A dead secret is waiting for its scrub, so not everything in memory is alive.
+fn read_a_long_list(length: Int) -> Duration {
+  var heap = Collector(16 << 20, 32 << 20)
+  var head = heap.allocate(0, slots: 2)
+  attach(edit heap, head, 0, heap.store(id_number, about(7)))
+  for _ in 1..length {
+    link = heap.allocate(0, slots: 2)
+    attach(edit heap, link, 0, heap.store(id_number, about(7)))
+    attach(edit heap, link, 1, head)
+    head = link
+  }
+
+  heap.release(heap.store("dead", about(8)))
+  start = Clock.monotonic()
+  entries = heap.listing(7)
+  listed = Clock.monotonic()
+  handles = entries.map(entry => heap.handle_from_entry(entry))
+  taken = Clock.monotonic()
+  if handles.count(handle => heap.expose(handle) == id_number.bytes) != length {
+    panic("a secret wasn't read")
+  }
+
+  Console.print("listing {length} secrets in one list: {listed - start}")
+  Console.print("taking a handle from each entry: {taken - listed}")
+  Clock.monotonic() - start
+}
+
 fn main() {
   portal()
   leak()
   forget_people()
   reuse_a_buffer()
+  if read_a_long_list(100_000) > 1s { panic("reading 100,000 secrets took over a second") }
+  _ = read_a_long_list(million)
 }
