@@ -11,12 +11,9 @@ part listing
 // secret. There are none if the handle is the secret's own. `name` is empty if the handle has none.
 pub data HoldingPath { handle: Handle, name: Text, slots: List<Int> }
 
-// Says which secret was found, without keeping it alive. `issuer` is its collector's number.
-pub data Identity { issuer: Int, id: Id, serial: Int }
-
-fn identify(objects: Objects, id: Id, issuer: Int) -> Identity {
-  Identity { issuer, id, serial: objects.serial(id) else panic("only secrets are listed") }
-}
+// Says which secret was found, without keeping it alive. `issuer` is its collector's number, and
+// `last_serial` the latest at the time, so any secret that takes the id later has a higher one.
+pub data Sighting { issuer: Int, id: Id, last_serial: Int }
 
 // A secret that's still reachable. This has none of its bytes, so it's safe to log.
 pub type Finding {
@@ -25,11 +22,12 @@ pub type Finding {
   pub readonly overdue_by: Duration,
   // In rising order.
   pub readonly subjects: List<Subject>,
-  internal readonly identity: Identity,
   step: Size,
   trail: Frozen<Trail>,
 }
   claim @step < @trail.steps.size
+
+internal fn Finding.sighting(self) -> Sighting { @trail.sighting(@step) }
 
 internal spec fn Finding.secret(self) -> Id { @trail.steps[@step].id }
 
@@ -52,8 +50,20 @@ internal spec fn Finding.comes_from(self, graph: Graph, holders: [Holder]) -> Bo
 
 // How each object was first reached. The findings share it, since the paths to the secrets of one
 // long list would take quadratic space if each were written out.
-type Trail { holders: List<Holder>, steps: List<Step>, graph: ProofOnly<Graph> }
+type Trail {
+  issuer: Int,
+  last_serial: Int,
+  holders: List<Holder>,
+  steps: List<Step>,
+  graph: ProofOnly<Graph>,
+}
   claim every step in @steps { is_real(step, @steps, @holders, @graph) }
+
+fn Trail.sighting(self, step: Size) -> Sighting {
+  proved require step < @steps.size
+
+  Sighting { issuer: @issuer, id: @steps[step].id, last_serial: @last_serial }
+}
 
 // The path starts at one of the handles that the trail was given, and leads to the object.
 spec fn Trail.leads_by(self, path: HoldingPath, id: Id) -> Bool {
@@ -116,7 +126,7 @@ pub fn overdue_secrets(
   claim every at in 1..result.size { result[at - 1].overdue_by >= result[at].overdue_by }
 
   spec given = holders
-  trail = Frozen.of(explore(objects, holders))
+  trail = Frozen.of(explore(objects, issuer, holders))
   var findings = List<Finding>()
   for position, step in trail.steps {
     // Each finding so far is true, and each overdue secret that's been passed has one.
@@ -142,7 +152,6 @@ pub fn overdue_secrets(
       size: objects.byte_count(step.id),
       overdue_by: now - label.expected_until,
       subjects: objects.subjects_of(step.id),
-      identity: identify(objects, step.id, issuer),
       step: position,
       trail,
     })
@@ -153,7 +162,7 @@ pub fn overdue_secrets(
 }
 
 // Searches breadth first, so that each path is as short as any.
-fn explore(objects: Objects, take holders: List<Holder>) -> Trail {
+fn explore(objects: Objects, issuer: Int, take holders: List<Holder>) -> Trail {
   proved require objects.is_valid() and are_holders_of(holders, objects.graph)
   claim result.graph == objects.graph and result.holders == holders
   claim every id: Id {
@@ -196,7 +205,7 @@ fn explore(objects: Objects, take holders: List<Holder>) -> Trail {
   }
 
   proof closed_has_reachable(graph, id => is_seen.get(id) == true)
-  Trail { holders, steps, graph: objects.graph }
+  Trail { issuer, last_serial: objects.last_serial(), holders, steps, graph: objects.graph }
 }
 
 spec fn times_in(steps: [Step], id: Id) -> Int { steps.count(step => step.id == id) }

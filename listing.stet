@@ -8,11 +8,12 @@ pub type Entry {
   // All of them, in rising order.
   pub readonly subjects: List<Subject>,
   pub readonly expected_until: Span,
-  internal readonly identity: Identity,
   step: Size,
   trail: Frozen<Trail>,
 }
   claim @step < @trail.steps.size
+
+internal fn Entry.sighting(self) -> Sighting { @trail.sighting(@step) }
 
 internal spec fn Entry.object(self) -> Id { @trail.steps[@step].id }
 
@@ -62,7 +63,7 @@ pub fn entries_for(
   claim every at in 1..result.size { result[at - 1].expected_until <= result[at].expected_until }
 
   spec given = holders
-  trail = Frozen.of(explore(objects, holders))
+  trail = Frozen.of(explore(objects, issuer, holders))
   var entries = List<Entry>()
   for position, step in trail.steps {
     // Each entry so far is true, and each of the subject's objects that's been passed has one.
@@ -86,7 +87,6 @@ pub fn entries_for(
       size: objects.byte_count(step.id),
       subjects: objects.subjects_of(step.id),
       expected_until: label.expected_until,
-      identity: identify(objects, step.id, issuer),
       step: position,
       trail,
     })

@@ -119,13 +119,13 @@ pub fn Objects.label(self, id: Id) -> Label? {
   if @table[id].home is :sensitive(position) { @secrets.entries[position].label } else { none }
 }
 
-// The number that tells a secret from every other that has had its id. It's none for any other id.
-pub fn Objects.serial(self, id: Id) -> Int? {
-  if @table.get(id)?.home is some(:sensitive(position)) {
-    @secrets.entries[position].serial
-  } else {
-    none
-  }
+// The serial number of the latest object to become a secret.
+pub fn Objects.last_serial(self) -> Int { @secrets.last_serial }
+
+// Whether this id's object is a secret, and was one already when that was the latest serial number.
+pub fn Objects.has_secret_since(self, id: Id, last_serial: Int) -> Bool {
+  @table.get(id)?.home is some(:sensitive(position))
+    and @secrets.entries[position].serial <= last_serial
 }
 
 // Makes an object at least as sensitive as the label says. If it was ordinary, it moves to the

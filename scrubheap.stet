@@ -3,7 +3,7 @@
 pub module
 
 import clock { random_id }
-import ./audit { Identity }
+import ./audit { Sighting }
 import ./graph {
   Graph, Node, absent, blank, erases, is_same_or_collected, is_strictest, joined_bytes,
   joined_subjects, joined_targets, keeps_labels, keeps_live, keeps_subjects, loses_only_dead,
@@ -655,7 +655,7 @@ pub fn Collector.audit(self) -> List<Finding> {
 // Returns a new handle to the secret that an audit found, as `handle_from_entry` does for a
 // listing.
 pub fn Collector.handle_from_finding(edit self, finding: Finding) -> Handle fails Problem {
-  @hold_found(finding.identity)
+  @hold_found(finding.sighting())
 }
 
 // Lists the reachable objects that carry a subject, overdue or not, with the earliest end first.
@@ -679,7 +679,7 @@ pub fn Collector.listing(self, subject: Subject) -> List<Entry> {
 // as `:gone` once the object is dead. This may scrub, and do so again after each `release`, so take
 // all of a listing's handles before releasing any.
 pub fn Collector.handle_from_entry(edit self, entry: Entry) -> Handle fails Problem {
-  @hold_found(entry.identity)
+  @hold_found(entry.sighting())
 }
 
 // Zeroes the bytes of every object that carries a subject, dead or alive, and returns how many
@@ -775,15 +775,15 @@ fn Collector.hold(edit self, id: Id) -> Handle {
   @roots.add(id)
 }
 
-fn Collector.hold_found(edit self, found: Identity) -> Handle fails Problem {
+fn Collector.hold_found(edit self, found: Sighting) -> Handle fails Problem {
   if found.issuer != @roots.issuer { fail :foreign_handle }
-  if @objects.serial(found.id) != found.serial { fail :gone }
+  if not @objects.has_secret_since(found.id, found.last_serial) { fail :gone }
 
   // A handle to a dead secret would keep it past its delay. One can only be dead while there's a
   // deadline, so that scrub is run now to find out, and the calls that follow need none.
   if @next_deadline() is not none and not @objects.is_near_a_handle(found.id) {
     @scrub()
-    if @objects.serial(found.id) is none { fail :gone }
+    if not @objects.has_secret_since(found.id, found.last_serial) { fail :gone }
   }
 
   @hold(found.id)

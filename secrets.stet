@@ -2,7 +2,7 @@
 import ./labels { Label, Span, stricter }
 import ./objects { Id }
 
-// An id goes to another object once its own has been removed, but a serial number is never reused.
+// An id goes to another object once its own has been removed, but serial numbers only rise.
 pub data Secret { id: Id, serial: Int, label: Label, is_erased: Bool = false }
 
 pub type Secrets {
