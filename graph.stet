@@ -9,6 +9,8 @@ pub spec data Node {
   is_present: Bool,
   handle_count: Int,
   label: Label?,
+  // It's given when the object becomes a secret, and means nothing until then.
+  serial: Int,
   // In the order that they came, with any repeats.
   subjects: List<Subject>,
   is_erased: Bool,
@@ -21,6 +23,7 @@ pub spec fn absent() -> Node {
     is_present: false,
     handle_count: 0,
     label: none,
+    serial: 0,
     subjects: [],
     is_erased: false,
     bytes: [],
@@ -29,11 +32,12 @@ pub spec fn absent() -> Node {
 }
 
 // An object with bytes that are zero, and empty slots.
-pub spec fn blank(byte_count: Int, slot_count: Int, label: Label?) -> Node {
+pub spec fn blank(byte_count: Int, slot_count: Int, label: Label?, serial: Int) -> Node {
   Node {
     is_present: true,
     handle_count: 0,
     label,
+    serial,
     subjects: [],
     is_erased: false,
     bytes: repeated_byte(0, byte_count),
@@ -150,6 +154,10 @@ pub spec fn Graph.is_reachable(self, id: Id) -> Bool {
 
 pub spec fn Graph.is_dead_secret(self, id: Id) -> Bool {
   @at(id).label is not none and not @is_reachable(id)
+}
+
+pub spec fn Graph.has_secret_since(self, id: Id, last_serial: Int) -> Bool {
+  @at(id).label is not none and @at(id).serial <= last_serial
 }
 
 // Neither a handle nor a slot leads out of the set.

@@ -83,7 +83,9 @@ fn Object.bytes_offset(self) -> Int { @slot_offset(@slot_count) }
 pub fn Objects.add(edit self, byte_count: Size, slot_count: Size, label: Label?) -> Id {
   proved require @is_valid()
   claim @is_valid() and (old @graph).at(result) == absent()
-  claim @graph == (old @graph).with_node(result, blank(byte_count, slot_count, label))
+  claim @graph
+    == (old @graph).with_node(result, blank(byte_count, slot_count, label, @last_serial()))
+  claim @last_serial() == (old self).last_serial() + Int(label is not none)
   claim if label is not none { identical(@ordinary, old @ordinary) }
 
   id = @vacancies.pop() else u32(@table.size)
@@ -101,7 +103,7 @@ pub fn Objects.add(edit self, byte_count: Size, slot_count: Size, label: Label?)
   }
 
   if id == @table.size { @table.push(object) } else { @table[id] = object }
-  @graph = proof_only(@graph.with_node(id, blank(byte_count, slot_count, label)))
+  @graph = proof_only(@graph.with_node(id, blank(byte_count, slot_count, label, @last_serial())))
   proof zeros_are_empty(slot_count, byte_count)
   prove every slot: Size { @links.in_slot(id, slot) == no_link }
   prove @table_agrees()
@@ -124,6 +126,8 @@ pub fn Objects.last_serial(self) -> Int { @secrets.last_serial }
 
 // Whether this id's object is a secret, and was one already when that was the latest serial number.
 pub fn Objects.has_secret_since(self, id: Id, last_serial: Int) -> Bool {
+  claim if @is_valid() { result == @graph.has_secret_since(id, last_serial) }
+
   @table.get(id)?.home is some(:sensitive(position))
     and @secrets.entries[position].serial <= last_serial
 }
@@ -132,10 +136,12 @@ pub fn Objects.has_secret_since(self, id: Id, last_serial: Int) -> Bool {
 // sensitive space, which has to have room.
 pub fn Objects.tighten(edit self, id: Id, label: Label) {
   spec node = (old @graph).at(id)
-  spec tightened = Node { ..node, label: stricter(node.label, label) }
+  spec serial = if node.label is none { (old self).last_serial() + 1 } else { node.serial }
+  spec tightened = Node { ..node, label: stricter(node.label, label), serial }
 
   proved require @is_valid() and @graph.at(id).is_present
   claim @is_valid() and @graph == (old @graph).with_node(id, tightened)
+  claim @last_serial() == (old self).last_serial() + Int(node.label is none)
   claim if node.label is none { @has_wiped(old self, id) }
   claim spills_nothing(old self, self)
 

@@ -89,6 +89,8 @@ pub unique type Collector { objects: Objects, roots: Roots, schedule: Schedule }
   // An object only loses a subject by being erased, and one that's erased is so for good.
   claim every pub method except [erase] { keeps_subjects((old self).graph(), @graph()) }
   claim @graph().has_only_blank_erased()
+  // No object can pass for a secret that was found earlier.
+  claim every pub method { @keeps_serials(old self) }
   // Only these five calls can lose an object that's reachable, or change its bytes or references.
   claim every pub method except [release, set, write, copy_bytes, erase] {
     keeps_live((old self).graph(), @graph())
@@ -164,8 +166,11 @@ pub fn Collector.allocate(edit self, size: Size, slots: Size = 0, policy: Policy
   }
 
   claim if succeeds {
-    @node(result)
-      == Node { ..blank(size, slots, label), handle_count: 1, subjects: subjects_named_by(policy) }
+    @node(result) == Node {
+      ..blank(size, slots, label, @objects.last_serial()),
+      handle_count: 1,
+      subjects: subjects_named_by(policy),
+    }
   }
 
   (id, handle) = @add(size, slots, policy.map(asked => asked.label_at(@now())))
@@ -317,7 +322,8 @@ pub fn Collector.duplicate(edit self, source: Handle) -> Handle fails Problem {
   }
 
   claim if succeeds {
-    (old self).has_intact(source) and @node(result) == Node { ..original, handle_count: 1 }
+    (old self).has_intact(source)
+      and @node(result) == Node { ..original, handle_count: 1, serial: @node(result).serial }
   }
 
   @concat([source])
@@ -484,6 +490,7 @@ pub fn Collector.copy_bytes(
       and @node(target) == Node {
         ..before,
         label: stricter(before.label, original.label),
+        serial: @node(target).serial,
         subjects: before.subjects + original.subjects,
         bytes: overwritten(before.bytes, to, original.bytes[from..from + size]),
       }
@@ -812,7 +819,8 @@ fn Collector.add(edit self, size: Int, slots: Int, label: Label?) -> (Id, Handle
     @makes_only(old self, result.1)
       and @confines(old self, result.1)
       and @roots.get(result.1) == result.0
-      and @graph().at(result.0) == Node { ..blank(size, slots, label), handle_count: 1 }
+      and @graph().at(result.0)
+        == Node { ..blank(size, slots, label, @objects.last_serial()), handle_count: 1 }
   }
 
   @make_room(objects.footprint(size, slots), is_sensitive: label is not none)

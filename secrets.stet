@@ -14,6 +14,7 @@ pub type Secrets {
   claim every secret in @entries {
     @shortest_delay is some(delay) and delay <= secret.label.delay
   }
+  claim every secret in @entries { secret.serial <= @last_serial }
 
 pub fn Secrets.new() -> Secrets { Secrets {} }
 

@@ -112,3 +112,19 @@ internal spec fn Collector.has_zeroed(self, before: Collector, secret: Id) -> Bo
     and @objects.is_clean()
     and every id: Id { not @graph().is_dead_secret(id) }
 }
+
+// A reachable secret keeps its serial number, and an object that's made or labeled gets a higher
+// one than any so far. (A new object is held, and its id wasn't reachable.)
+internal spec fn Collector.keeps_serials(self, before: Collector) -> Bool {
+  last = before.objects.last_serial()
+  @roots.issuer == before.roots.issuer and @objects.last_serial() >= last and every id: Id {
+    (was, node) = (before.graph().at(id), @graph().at(id))
+    if before.graph().is_reachable(id) and was.label is not none {
+      not node.is_present or node.serial == was.serial
+    } else if @graph().has_secret_since(id, last) {
+      was.label is not none and node.serial == was.serial and not @graph().is_held(id)
+    } else {
+      true
+    }
+  }
+}

@@ -78,6 +78,7 @@ spec fn Objects.secrets_agree(self) -> Bool {
       position < @secrets.entries.size
         and @secrets.entries[position].id == id
         and @graph.at(id).label == @secrets.entries[position].label
+        and @graph.at(id).serial == @secrets.entries[position].serial
         and @graph.at(id).is_erased == @secrets.entries[position].is_erased
     }
   })
