@@ -44,8 +44,13 @@ internal spec fn Finding.is_held_by(self, path: HoldingPath) -> Bool {
   @trail.leads_by(path, @secret())
 }
 
-internal spec fn Finding.comes_from(self, graph: Graph, holders: [Holder]) -> Bool {
-  @trail.graph == graph and @trail.holders == holders
+internal spec fn Finding.comes_from(
+  self,
+  objects: Objects,
+  issuer: Int,
+  holders: [Holder],
+) -> Bool {
+  @trail.comes_from(objects, issuer, holders)
 }
 
 // How each object was first reached. The findings share it, since the paths to the secrets of one
@@ -63,6 +68,13 @@ fn Trail.sighting(self, step: Size) -> Sighting {
   proved require step < @steps.size
 
   Sighting { issuer: @issuer, id: @steps[step].id, last_serial: @last_serial }
+}
+
+spec fn Trail.comes_from(self, objects: Objects, issuer: Int, holders: [Holder]) -> Bool {
+  @graph == objects.graph
+    and @last_serial == objects.last_serial()
+    and @issuer == issuer
+    and @holders == holders
 }
 
 // The path starts at one of the handles that the trail was given, and leads to the object.
@@ -121,7 +133,7 @@ pub fn overdue_secrets(
 ) -> List<Finding> {
   proved require objects.is_valid() and are_holders_of(holders, objects.graph)
   claim lists_overdue(result, objects.graph, now)
-  claim every finding in result { finding.comes_from(objects.graph, holders) }
+  claim every finding in result { finding.comes_from(objects, issuer, holders) }
   claim every finding in result { finding.locates_secret_in(objects) }
   claim every at in 1..result.size { result[at - 1].overdue_by >= result[at].overdue_by }
 
@@ -131,7 +143,7 @@ pub fn overdue_secrets(
   for position, step in trail.steps {
     // Each finding so far is true, and each overdue secret that's been passed has one.
     invariant every finding in findings {
-      finding.comes_from(objects.graph, given)
+      finding.comes_from(objects, issuer, given)
         and finding.locates_secret_in(objects)
         and overdue_by(objects.graph, finding.secret(), now) == finding.overdue_by
     }
@@ -164,7 +176,7 @@ pub fn overdue_secrets(
 // Searches breadth first, so that each path is as short as any.
 fn explore(objects: Objects, issuer: Int, take holders: List<Holder>) -> Trail {
   proved require objects.is_valid() and are_holders_of(holders, objects.graph)
-  claim result.graph == objects.graph and result.holders == holders
+  claim result.comes_from(objects, issuer, holders)
   claim every id: Id {
     times_in(result.steps, id) == Int(objects.graph.is_reachable(id))
   }

@@ -30,8 +30,8 @@ internal spec fn Entry.is_held_by(self, path: HoldingPath) -> Bool {
   @trail.leads_by(path, @object())
 }
 
-internal spec fn Entry.comes_from(self, graph: Graph, holders: [Holder]) -> Bool {
-  @trail.graph == graph and @trail.holders == holders
+internal spec fn Entry.comes_from(self, objects: Objects, issuer: Int, holders: [Holder]) -> Bool {
+  @trail.comes_from(objects, issuer, holders)
 }
 
 // There's one entry for each reachable object that carries the subject, and no other.
@@ -58,7 +58,7 @@ pub fn entries_for(
 ) -> List<Entry> {
   proved require objects.is_valid() and are_holders_of(holders, objects.graph)
   claim lists_carriers(result, objects.graph, subject)
-  claim every entry in result { entry.comes_from(objects.graph, holders) }
+  claim every entry in result { entry.comes_from(objects, issuer, holders) }
   claim every entry in result { entry.describes_object_in(objects) }
   claim every at in 1..result.size { result[at - 1].expected_until <= result[at].expected_until }
 
@@ -68,7 +68,7 @@ pub fn entries_for(
   for position, step in trail.steps {
     // Each entry so far is true, and each of the subject's objects that's been passed has one.
     invariant every entry in entries {
-      entry.comes_from(objects.graph, given) and entry.describes_object_in(objects)
+      entry.comes_from(objects, issuer, given) and entry.describes_object_in(objects)
     }
 
     invariant every id: Id {

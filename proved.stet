@@ -1,6 +1,8 @@
 // Laws about any number of calls. This file is only here for its proofs, and users can't import it.
+import ./audit { Sighting }
+import ./graph { keeps_labels }
 import ./objects { Id }
-import ./scrubheap { Collector, Handle, Policy, Span, Subject }
+import ./scrubheap { Collector, Entry, Finding, Handle, Policy, Span, Subject }
 
 // Every call that can change a collector.
 pub type Call =
@@ -21,6 +23,8 @@ pub type Call =
   | collect
   | scrub
   | erase(Subject)
+  | handle_from_entry(Entry)
+  | handle_from_finding(Finding)
 
 // Take a secret at any moment when it's dead, such as just after the call that killed it. Whatever
 // the caller does next, the clock can't move on by its delay until there's been a moment when its
@@ -54,10 +58,70 @@ pub fn release_then(edit heap: Collector, handle: Handle, calls: [Call]) {
   }
 }
 
+// What became of an object over some calls. It left if one of them removed it, or gave its id to a
+// new object, which shows as a handle to an id that wasn't reachable.
+data Fate { stayed_reachable: Bool, has_left: Bool }
+
+// Whatever calls come between, an entry gives a handle to its object if that has stayed reachable.
+// It's refused if the object is dead or has left, whatever has taken its place.
+pub fn list_then_ask(
+  edit heap: Collector,
+  subject: Subject,
+  position: Size,
+  calls: [Call],
+) -> ProofOnly<Bool> {
+  claim result
+
+  entry = heap.listing(subject)[position]
+  fate = watch(edit heap, entry.sighting(), calls)
+  spec is_alive = not fate.has_left and heap.graph().is_reachable(entry.object())
+  handle = heap.handle_from_entry(entry) catch _ { return proof_only(not fate.stayed_reachable) }
+  proof_only(is_alive and heap.holds_by(handle, entry.object()))
+}
+
+// The same goes for a finding.
+pub fn audit_then_ask(edit heap: Collector, position: Size, calls: [Call]) -> ProofOnly<Bool> {
+  claim result
+
+  finding = heap.audit()[position]
+  fate = watch(edit heap, finding.sighting(), calls)
+  spec is_alive = not fate.has_left and heap.graph().is_reachable(finding.secret())
+  handle = heap.handle_from_finding(finding) catch _ {
+    return proof_only(not fate.stayed_reachable)
+  }
+
+  proof_only(is_alive and heap.holds_by(handle, finding.secret()))
+}
+
+fn watch(edit heap: Collector, _found: Sighting, calls: [Call]) -> ProofOnly<Fate> {
+  spec id = _found.id
+
+  proved require heap.has_just_seen(_found, id) and heap.graph().is_reachable(id)
+  claim if result.stayed_reachable { heap.still_has(_found) and heap.graph().is_reachable(id) }
+  claim if result.has_left { not heap.still_has(_found) }
+
+  spec var stayed_reachable = true
+  spec var has_left = false
+  for call in calls {
+    invariant if stayed_reachable { heap.still_has(_found) and heap.graph().is_reachable(id) }
+    invariant heap.last_serial() >= _found.last_serial
+    invariant if has_left { not heap.still_has(_found) }
+
+    spec before = heap.graph()
+    make(edit heap, call)
+    spec is_new = heap.graph().is_held(id) and not before.is_reachable(id)
+    spec has_left = has_left or is_new or not heap.graph().at(id).is_present
+    spec stayed_reachable = stayed_reachable and heap.graph().is_reachable(id)
+  }
+
+  proof_only(Fate { stayed_reachable, has_left })
+}
+
 // A call that's refused counts too, so the laws carry on after one.
 fn make(edit heap: Collector, call: Call) {
   claim heap.waits_or_scrubs(old heap)
   claim if (old heap).is_idle() { heap.is_idle() }
+  claim heap.keeps_serials(old heap) and keeps_labels((old heap).graph(), heap.graph())
   claim every handle: Handle {
     if (old heap).has_retired(handle) { heap.has_retired(handle) }
   }
@@ -82,5 +146,7 @@ fn make(edit heap: Collector, call: Call) {
     :collect => heap.collect()
     :scrub => heap.scrub()
     :erase(subject) => _ = heap.erase(subject)
+    :handle_from_entry(entry) => _ = heap.handle_from_entry(entry) catch _ { return }
+    :handle_from_finding(finding) => _ = heap.handle_from_finding(finding) catch _ { return }
   }
 }

@@ -646,6 +646,7 @@ pub fn Collector.name(edit self, handle: Handle, name: Str) fails Problem {
 pub fn Collector.audit(self) -> List<Finding> {
   claim audit.lists_overdue(result, @graph(), @now())
   claim every finding in result { finding.locates_secret_in(@objects) }
+  claim every finding in result { @has_just_seen(finding.sighting(), finding.secret()) }
   claim every at in 1..result.size { result[at - 1].overdue_by >= result[at].overdue_by }
 
   // Each path starts at a handle that's held, and really leads to its secret.
@@ -662,6 +663,14 @@ pub fn Collector.audit(self) -> List<Finding> {
 // Returns a new handle to the secret that an audit found, as `handle_from_entry` does for a
 // listing.
 pub fn Collector.handle_from_finding(edit self, finding: Finding) -> Handle fails Problem {
+  spec found = finding.sighting()
+
+  claim succeeds
+    == ((old self).still_has(found) and (old self).graph().is_reachable(finding.secret()))
+  claim if succeeds { @gives(old self, result, finding.secret()) }
+  claim keeps_ordinary(old @objects, @objects)
+  claim if (old self).next_deadline() is none { keeps_secrets_in_place(old @objects, @objects) }
+
   @hold_found(finding.sighting())
 }
 
@@ -669,6 +678,7 @@ pub fn Collector.handle_from_finding(edit self, finding: Finding) -> Handle fail
 pub fn Collector.listing(self, subject: Subject) -> List<Entry> {
   claim audit.lists_carriers(result, @graph(), subject)
   claim every entry in result { entry.describes_object_in(@objects) }
+  claim every entry in result { @has_just_seen(entry.sighting(), entry.object()) }
   claim every at in 1..result.size { result[at - 1].expected_until <= result[at].expected_until }
 
   // Each path starts at a handle that's held, and really leads to its object.
@@ -686,6 +696,14 @@ pub fn Collector.listing(self, subject: Subject) -> List<Entry> {
 // as `:gone` once the object is dead. This may scrub, and do so again after each `release`, so take
 // all of a listing's handles before releasing any.
 pub fn Collector.handle_from_entry(edit self, entry: Entry) -> Handle fails Problem {
+  spec found = entry.sighting()
+
+  claim succeeds
+    == ((old self).still_has(found) and (old self).graph().is_reachable(entry.object()))
+  claim if succeeds { @gives(old self, result, entry.object()) }
+  claim keeps_ordinary(old @objects, @objects)
+  claim if (old self).next_deadline() is none { keeps_secrets_in_place(old @objects, @objects) }
+
   @hold_found(entry.sighting())
 }
 
@@ -793,6 +811,11 @@ fn Collector.hold_found(edit self, found: Sighting) -> Handle fails Problem {
     if not @objects.has_secret_since(found.id, found.last_serial) { fail :gone }
   }
 
+  proof graph.survivors(
+    (old self).graph().with_more_handles(found.id, 1),
+    (old self).graph(),
+    found.id,
+  )
   @hold(found.id)
 }
 

@@ -5,6 +5,8 @@ internal spec fn Collector.graph(self) -> Graph { @objects.graph }
 
 internal spec fn Collector.has(self, handle: Handle) -> Bool { @roots.get(handle) is not none }
 
+internal spec fn Collector.last_serial(self) -> Int { @objects.last_serial() }
+
 // The object that a handle holds.
 spec fn Collector.node(self, handle: Handle) -> Node {
   if @roots.get(handle) is some(id) { @graph().at(id) } else { absent() }
@@ -116,8 +118,8 @@ internal spec fn Collector.has_zeroed(self, before: Collector, secret: Id) -> Bo
 // A reachable secret keeps its serial number, and an object that's made or labeled gets a higher
 // one than any so far. (A new object is held, and its id wasn't reachable.)
 internal spec fn Collector.keeps_serials(self, before: Collector) -> Bool {
-  last = before.objects.last_serial()
-  @roots.issuer == before.roots.issuer and @objects.last_serial() >= last and every id: Id {
+  last = before.last_serial()
+  @roots.issuer == before.roots.issuer and @last_serial() >= last and every id: Id {
     (was, node) = (before.graph().at(id), @graph().at(id))
     if before.graph().is_reachable(id) and was.label is not none {
       not node.is_present or node.serial == was.serial
@@ -127,4 +129,27 @@ internal spec fn Collector.keeps_serials(self, before: Collector) -> Bool {
       true
     }
   }
+}
+
+// The sighting has this collector's number and its latest serial, and is of a secret that it has.
+internal spec fn Collector.has_just_seen(self, found: Sighting, id: Id) -> Bool {
+  found == Sighting { issuer: @roots.issuer, id, last_serial: @last_serial() }
+    and @graph().has_secret_since(id, found.last_serial)
+}
+
+// This collector still has the secret that was seen, dead or alive.
+internal spec fn Collector.still_has(self, found: Sighting) -> Bool {
+  found.issuer == @roots.issuer and @graph().has_secret_since(found.id, found.last_serial)
+}
+
+internal spec fn Collector.holds_by(self, handle: Handle, id: Id) -> Bool {
+  @roots.get(handle) == id
+}
+
+// The handle is to this object, and is the only one that's been given. No object has been made or
+// changed, though dead ones may have gone.
+spec fn Collector.gives(self, before: Collector, given: Handle, id: Id) -> Bool {
+  @holds_by(given, id)
+    and gives_only(before.roots, @roots, given)
+    and loses_only_dead(before.graph().with_more_handles(id, 1), @graph())
 }
