@@ -2,8 +2,8 @@
 
 A moving collector over simulated memory, for data that mustn't linger. It zeroes every copy that a
 move leaves behind, zeroes a dead secret by its deadline, and lists the secrets that are still
-reachable past their expected life, with the path that holds each. One call erases all that's held
-about a person, whatever still holds it.
+reachable past their expected life, with the path that holds each. You can read all that's held
+about a person, and one call erases it, whatever still holds it.
 
 Add it to a program with `stet add PATH/TO/THIS/FOLDER local/scrubheap`, and write
 `may use Random` below its entry in package.stet. Each collector draws one random number, by which it
@@ -59,6 +59,7 @@ A `Policy` makes an object sensitive. `delay` is how long its bytes may stay onc
 | Collect at once | `collect()` for everything, `scrub()` for the secrets |
 | Find leaks | `audit()`, and each finding's `path()` |
 | Find and erase a subject's objects | `listing(subject)`, `erase(subject)`, `subjects_of(handle)`, `is_erased(handle)` |
+| Get a handle to what was found | `handle_from_entry(entry)`, `handle_from_finding(finding)` |
 | Look at memory | `address(handle)`, `byte_at(address)`, `count_copies(bytes)`, `stats()` |
 
 A call that's refused fails with a `Problem`, and changes no object. A negative duration, or a
@@ -134,6 +135,54 @@ until it dies. Its slots can still be read and set, and keep their targets alive
 subjects, and is in no audit or listing. Any call that would read, write or copy its bytes, or label
 it, is refused with `:erased`.
 
+## Reading all that's held about a person
+
+List their subject, and take a handle from each entry. There's no path to walk.
+
+```stet
+import local/scrubheap { Collector, Policy }
+
+must wipe memory
+
+fn main() {
+  var heap = Collector(ordinary_capacity: 1 << 20, sensitive_capacity: 1 << 16)
+  cache = heap.allocate(0, slots: 2)
+  for slot, text in ["QQ123456C", "Ann Lee"] {
+    secret = heap.store(text, Policy { delay: 2s, expected_life: 1m, subject: 7 })
+    heap.set(cache, slot, secret)
+    heap.release(secret)
+  }
+
+  // Take all the handles before releasing any.
+  handles = heap.listing(7).map(entry => heap.handle_from_entry(entry))
+  for handle in handles {
+    // An object with several subjects may have someone else's bytes too.
+    if heap.subjects_of(handle) == [7] {
+      Console.print(heap.expose(handle).utf8_lossy())  // QQ123456C, and then Ann Lee
+    } else {
+      Console.print("(to be checked by hand)")
+    }
+
+    heap.release(handle)
+  }
+}
+```
+
+`handle_from_finding` does the same for an audit. Each call gives a new handle, with no name, to the
+very object that was found, wherever it has moved and whatever has become of its path. One that's
+been erased since is given too, and is still erased. Another collector refuses the entry or the
+finding with `:foreign_handle`.
+
+An entry or a finding doesn't keep its object alive, and doesn't bring it back. Once the object is
+dead, the call is refused with `:gone`, even if its delay hasn't run out yet. So catch that if
+you've released a handle or set a slot since the listing.
+
+To tell whether the object is dead, the call may run the pending scrub early, which moves the
+secrets. A whole listing needs one scrub at most, however long its paths are. That takes about as
+long as the listing or less, unless the secrets are large or most are dead: moving 64 MB of them
+takes 30 ms. **But each `release` can make another scrub necessary.** For 20,000 entries in a linked
+list, taking all the handles takes 1 ms, and taking and releasing them one by one takes 9 s.
+
 ## How it works
 
 Ordinary objects and secrets each have a space of two halves. A collection copies the survivors to
@@ -154,6 +203,9 @@ A table gives each object's subjects, and another each subject's objects, so era
 nothing. They take about 270 bytes for a secret with a subject of its own, and none for one with no
 subject.
 
+Each secret has a serial number, which is higher than any before it. An entry or a finding knows the
+latest one at its time, so it can tell its object from a later one that took its place.
+
 bench/main.stet took about this long on one core:
 
 | Work | Time |
@@ -164,6 +216,8 @@ bench/main.stet took about this long on one core:
 | A scrub or an audit of a million secrets in one list | 70 to 150 ms |
 | Erasing 100,000 subjects of three objects each, beside a million other secrets | 30 ms |
 | A listing in that heap | 170 ms |
+| Listing 100,000 secrets in a linked list | 5 to 20 ms |
+| Taking a handle from each of those entries, with one scrub | 4 to 20 ms |
 
 ## What's proved, and what isn't
 
@@ -208,6 +262,11 @@ Proved, for every call that returns or is refused:
 - **A listing** has each reachable object that carries the subject once, and nothing else, with the
   earliest end first. Each entry has its object's end, and a size, subjects, address and path as a
   finding does.
+- **An entry or a finding gives its own object.** Whatever calls come between, it gives a handle to
+  that object if it has stayed reachable, erased or not. It's refused if the object is dead or has
+  been removed, whatever has taken its place, and by a collector with another number. Asking changes
+  no reachable object's bytes, references, label or subjects, and moves no ordinary object. If no
+  deadline is pending, it moves no secret either, and it never sets one.
 - **A handle** finds the same object until it's released, and never works again. A call that returns
   one returns a new one, and no call keeps one of its own. One that has another collector's number
   is refused. The numbers are random, so two collectors share one with a chance of 1 in 2^63.
@@ -227,8 +286,9 @@ Only tested, by examples and against a plain model that checks a dump of memory 
 - Erasing runs no scrub or collection.
 
 Only tested by examples: that a drop is free when a handle holds just the latest of several
-referrers, a finding's text, `count_copies`, and which `Problem` a call gives. What erasing costs is
-only timed, by bench/main.stet.
+referrers, that asking for a handle to such an object or a removed one runs no scrub, that the
+handle has no name, a finding's text, `count_copies`, and which `Problem` a call gives. What erasing
+and taking a listing's handles cost is only timed, by bench/main.stet.
 
 The main claims are below `Collector` in scrubheap.stet, and on its methods. proved.stet has those
 about any number of calls. They speak of the plain graph in graph.stet, which validity.stet and
