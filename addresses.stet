@@ -34,8 +34,6 @@ pub proof fn stays_wiped(before: Objects, wiped: Objects, after: Objects, id: Id
   require before.is_valid(), before.graph.at(id).label is none, wiped.has_wiped(before, id)
   require keeps_capacities(before, after), identical(after.ordinary, wiped.ordinary)
   claim after.has_wiped(before, id)
-
-  before.ordinary.locate(id)
 }
 
 // Every address that had one of the object's bytes now holds zero. Its slots may be as they were.

@@ -103,9 +103,12 @@ fn watch(edit heap: Collector, _found: Sighting, calls: [Call]) -> ProofOnly<Fat
   spec var stayed_reachable = true
   spec var has_left = false
   for call in calls {
+    // The object keeps its serial number while it's reachable.
     invariant if stayed_reachable { heap.still_has(_found) and heap.graph().is_reachable(id) }
-    invariant heap.last_serial() >= _found.last_serial
+
+    // Once it has left, any secret that takes its id gets too high a number to pass for it.
     invariant if has_left { not heap.still_has(_found) }
+    invariant heap.last_serial() >= _found.last_serial
 
     spec before = heap.graph()
     make(edit heap, call)

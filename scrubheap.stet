@@ -405,9 +405,6 @@ fn fill(edit all: Objects, whole: Id, sources: [Id]) {
     all.copy_bytes(source, 0, whole, at, all.byte_count(source))
     at += all.byte_count(source)
     for slot in 0..all.slot_count(source) {
-      invariant all.is_valid()
-        and is_filling(start, all.graph, whole)
-        and keeps_secrets_in_place(old all, all)
       invariant all.graph.at(whole).targets[..next_slot]
         == joined_targets(nodes[..done]) + start.at(source).targets[..slot]
 
