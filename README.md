@@ -222,11 +222,12 @@ bench/main.stet took about this long on one core:
 ## What's proved, and what isn't
 
 An object is *reachable* if a handle that's held leads to it through slots, and *dead* otherwise.
+Its *block* is the simulated memory that it takes up, and its *end* is when its expected life ends.
 
 Proved, for every call that returns or is refused:
-- **A dead secret is zeroed in time.** Whatever calls follow its death, its block is zeroed before
-  the clock has moved on by its delay, or by the `advance` that takes it that far. With no delay,
-  the call that kills it zeroes it. That holds even if dead objects still refer to it.
+- **A dead secret is zeroed in time.** Whatever calls follow its death, its block is zeroed no later
+  than the `advance` that uses up its delay. With no delay, the call that kills it zeroes it. That
+  holds even if dead objects still refer to it.
 - **A move leaves nothing behind.** After any call, a secret is where it was, or its old block is
   all zeros. So is the old block of an ordinary object that `label` or `copy_bytes` makes sensitive,
   and all of a half that a collection leaves. The sensitive space has nothing but zeros outside the
@@ -239,45 +240,53 @@ Proved, for every call that returns or is refused:
 - **Subjects follow copies.** A new object has just its policy's subject, or just those of its
   sources. `label` adds the policy's, and `copy_bytes` the source's. Only `erase` takes one away
   from an object that's in memory. `subjects_of` gives them in rising order, each once.
-- **Erasing takes all of a subject's objects, and no others.** Each that carries it, dead or alive,
-  has zeros at the addresses of its bytes, and the result is how many there were. No other object
-  changes, and nor does any reference, the clock or the next deadline. Nothing moves.
+- **Erasing takes every object that carries the subject, and no others.** It zeroes their bytes,
+  dead or alive, and returns how many there were. No other object changes, and nor does any
+  reference, the clock or the next deadline. Nothing moves.
 - **An erased object stays erased,** with no subjects, and bytes that are zero. Every call that
   would read, write or copy its bytes, or label it, is refused. Only `erase` makes an object erased.
-- **Nothing that's reachable is lost, or changed unasked.** A collection keeps exactly the reachable
-  objects, with their bytes, references, labels and subjects. A scrub keeps those too, removes every
-  dead secret, and neither moves an ordinary object nor writes to the ordinary space. `write`,
-  `copy_bytes` and `set` change only what they're asked to, and a refused call changes nothing
-  that's reachable. A copy is a new object with its sources' bytes, and no call makes an object that
-  it doesn't return.
-- **A space is full only if its reachable objects leave no room.** A call that makes or labels an
-  object succeeds otherwise, as long as its handles are held, their objects aren't erased, and its
-  ranges are inside them.
-- **Scrubs aren't scheduled idly.** Only `release` and `set` set a deadline. They don't if a handle
-  still holds what was dropped, or if it still has referrers and a handle holds each.
+- **Nothing that's reachable is lost, or changed unasked.** `write`, `copy_bytes` and `set` change
+  only what they're asked to, and a refused call changes nothing that's reachable. A copy is a new
+  object with its sources' bytes, and no call makes an object that it doesn't return.
+- **Collecting removes only the dead.** A collection keeps exactly the reachable objects, with their
+  bytes, references, labels and subjects. A scrub keeps those too, and removes every dead secret.
+  Neither `scrub` nor `advance` moves an ordinary object, or writes to the ordinary space.
+- **A space is full only if its reachable objects leave no room.** If there is room, a call that
+  makes or labels an object succeeds, as long as its handles are held, their objects aren't erased,
+  and its ranges are inside them.
+- **Only `release` and `set` set a deadline.** They don't if a handle still holds the object that
+  was dropped, or if other objects still refer to it and a handle holds each of those. Any other
+  drop may set one, even if nothing has died.
 - **The audit** lists each secret that's reachable past its expected life and isn't erased, once,
   and nothing else, with the most overdue first. Each finding has its secret's size and subjects, an
-  address where memory has its bytes, and a path that starts at a handle that's held and leads to
-  the secret.
+  address where memory has its bytes, and a path to it from a handle that's held. Those are true at
+  the time of the audit, and later calls can make them stale.
 - **A listing** has each reachable object that carries the subject once, and nothing else, with the
   earliest end first. Each entry has its object's end, and a size, subjects, address and path as a
   finding does.
 - **An entry or a finding gives its own object.** Whatever calls come between, it gives a handle to
   that object if it has stayed reachable, erased or not. It's refused if the object is dead or has
-  been removed, whatever has taken its place, and by a collector with another number. Asking changes
-  no reachable object's bytes, references, label or subjects, and moves no ordinary object. If no
-  deadline is pending, it moves no secret either, and it never sets one.
+  been removed, whatever has taken its place.
+- **Asking for that handle** changes no reachable object's bytes, references, label or subjects, and
+  moves no ordinary object. It can move the secrets only if a deadline is pending.
 - **A handle** finds the same object until it's released, and never works again. A call that returns
-  one returns a new one, and no call keeps one of its own. One that has another collector's number
-  is refused. The numbers are random, so two collectors share one with a chance of 1 in 2^63.
-- The object table, the links, the list of secrets, the subjects, the handles and the memory all
-  agree.
+  a handle returns a new one, and no call keeps one of its own.
+- **Another collector's handle, entry or finding is refused,** unless the two collectors drew the
+  same random number. The chance of that is 1 in 2^63.
 
 Where the proofs stop:
 - They're about simulated memory, and not about the host's.
+- Labels and subjects follow only the copies that `duplicate`, `slice`, `concat` and `copy_bytes`
+  make of an object that already has them. A copy that was made earlier, or from what `expose` gave,
+  doesn't get them, so a deadline, an audit, a listing and `erase` can all miss it.
+- An object that carries just one subject may still have someone else's bytes, if those were given
+  no subject.
 - They don't rule out a panic, or a call that never ends. The indexes and sums that the compiler
   couldn't prove safe are checked at run time.
 - They say when a call is refused, but not which `Problem` it gives.
+- When a secret has no delay, `release` and `set` meet its deadline with a scrub. It isn't proved
+  that they never run a full collection instead, which would move ordinary objects. An example
+  tests that for `set` alone.
 
 Only tested, by examples and against a plain model that checks a dump of memory after each call:
 - A scrub looks only at the secrets and the objects that lead to them.
@@ -285,11 +294,16 @@ Only tested, by examples and against a plain model that checks a dump of memory 
   name.
 - Erasing runs no scrub or collection.
 
-Only tested by examples: that a drop is free when a handle holds just the latest of several
-referrers, that asking for a handle to such an object or a removed one runs no scrub, that the
-handle has no name, a finding's text, `count_copies`, and which `Problem` a call gives. What erasing
-and taking a listing's handles cost is only timed, by bench/main.stet.
+Only tested by examples:
+- Dropping a reference to an object sets no deadline if a handle holds the last object to refer to
+  it, even if there are others.
+- Asking for a handle to such an object, or to one that's been removed, runs no scrub.
+- A handle from an entry or a finding has no name.
+- A finding's text, `count_copies`, `stats`, and which `Problem` a call gives.
+
+The cost of erasing, and of taking a listing's handles, is only timed, by bench/main.stet.
 
 The main claims are below `Collector` in scrubheap.stet, and on its methods. proved.stet has those
-about any number of calls. They speak of the plain graph in graph.stet, which validity.stet and
-addresses.stet tie to the real tables and memory. None of that is in a build.
+about any number of calls. They speak of the plain graph in graph.stet. validity.stet and
+addresses.stet tie that to the real tables and memory, which are proved to agree with it. None of
+that is in a build.
