@@ -40,8 +40,16 @@ demo/main.stet is a longer example, of a portal with a leaky cache. Build it wit
 ## Using it
 
 An object has bytes, and slots that refer to other objects. It's alive while a handle leads to it.
-**Release every handle that a call returns.** Any other collector refuses it, with
-`:foreign_handle`.
+Any other collector refuses the handle, with `:foreign_handle`.
+
+**Release each new handle once.** These calls give one, and no others do: `allocate`, `store`,
+`share`, `get` (unless the slot is empty), `duplicate`, `slice`, `concat`, `handle_from_entry` and
+`handle_from_finding`.
+
+**The handle in a `path()` isn't new.** It's one that you already hold, to the object where the path
+starts. Releasing it releases your own handle, so every copy of that is then refused as `:released`.
+All that only it kept alive dies, and those secrets are zeroed, even other people's that aren't
+overdue. So release it only to free a handle that you've forgotten.
 
 A `Policy` makes an object sensitive. `delay` is how long its bytes may stay once it's dead, and
 `expected_life` is how long it may stay reachable before the audit lists it. It may also name a

@@ -9,6 +9,9 @@ part listing
 
 // Starting from `handle`, each of the `slots` in turn leads to the next object, and the last to the
 // secret. There are none if the handle is the secret's own. `name` is empty if the handle has none.
+//
+// The handle isn't a new one. The caller already holds it, and releasing it drops all that only it
+// kept alive.
 pub data HoldingPath { handle: Handle, name: Text, slots: List<Int> }
 
 // Says which secret was found, without keeping it alive. `issuer` is its collector's number, and

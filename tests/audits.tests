@@ -1,5 +1,5 @@
 import scrubheap { Collector }
-import ./helpers { about, attach, id_number, policy }
+import ./helpers { about, attach, id_number, policy, table_of_forms }
 
 fn report(heap: Collector) -> List<Text> { heap.audit().map(finding => "{finding}") }
 
@@ -32,6 +32,20 @@ test "a forgotten handle is listed, and can be released from its finding" {
   heap.advance(1s)
   expect report(heap) == ["(handle 2) holds a secret of 9 bytes, 1s overdue"]
   heap.release(heap.audit()[0].path().handle)
+  expect heap.count_copies(id_number) == 0
+}
+
+test "a path has the caller's own handle, so releasing it drops all that only it held" {
+  var heap = Collector(64, 64)
+  sessions = table_of_forms(edit heap, 2)
+  heap.advance(2m)
+  findings = heap.audit()
+  expect findings.map(finding => finding.path().handle) == [sessions, sessions]
+  expect heap.listing(1)[0].path().handle == sessions
+
+  heap.release(findings[each(0, 1)].path().handle)
+  expect heap.slot_count(sessions) fails :released
+  heap.advance(2s)
   expect heap.count_copies(id_number) == 0
 }
 

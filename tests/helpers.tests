@@ -19,3 +19,17 @@ pub fn attach(edit heap: Collector, owner: Handle, slot: Int, target: Handle) {
   heap.set(owner, slot, target)
   heap.release(target)
 }
+
+// Returns the only handle, "sessions", to a table whose slot k holds a form, which holds a secret
+// for subject k.
+pub fn table_of_forms(edit heap: Collector, forms: Size) -> Handle {
+  sessions = heap.allocate(0, slots: forms)
+  heap.name(sessions, "sessions")
+  for subject in 0..forms {
+    form = heap.allocate(0, slots: 1)
+    attach(edit heap, form, 0, heap.store(id_number, about(subject)))
+    attach(edit heap, sessions, subject, form)
+  }
+
+  sessions
+}
