@@ -1,6 +1,6 @@
 // Taking a handle to what a listing or an audit found.
 import scrubheap { Collector, Handle, HoldingPath }
-import ./helpers { about, attach, policy }
+import ./helpers { about, attach, id_number, list_of_links, policy, table_of_forms }
 
 // Only its slot 0 holds "AAAA", a secret for subject 7.
 fn make_cache(edit heap: Collector) -> Handle {
@@ -181,4 +181,73 @@ test "asking doesn't scrub for an object that's plainly alive, or was removed ea
   heap.release(heap.handle_from_entry(alive))
   expect heap.handle_from_entry(removed) fails :gone
   expect heap.stats().scrubs == 1 and heap.next_deadline() == 2s
+}
+
+test "reading findings one at a time costs only the scrub that was pending" {
+  var heap = Collector(1 << 12, 1 << 12)
+  _ = if each(true, false) { table_of_forms(edit heap, 100) } else { list_of_links(edit heap, 100) }
+  heap.advance(2m)
+  has_deadline = each(true, false)
+  if has_deadline { heap.release(heap.store("dead", about(8))) }
+
+  before = heap.stats().scrubs
+  for finding in heap.audit() {
+    handle = heap.handle_from_finding(finding)
+    expect heap.expose(handle) == id_number.bytes
+    heap.release(handle)
+  }
+
+  expect heap.stats().scrubs - before == Int(has_deadline) and heap.next_deadline() is none
+}
+
+test "so does reading entries, though the loop makes objects, lets time pass and releases late" {
+  var heap = Collector(1 << 12, 1 << 12)
+  _ = list_of_links(edit heap, 100)
+  heap.release(heap.store("dead", about(8)))
+
+  var previous: Handle? = none
+  for entry in heap.listing(7) {
+    handle = heap.handle_from_entry(entry)
+    _ = heap.duplicate(handle)
+    heap.advance(10s)
+    if previous is some(done) { heap.release(done) }
+    previous = handle
+  }
+
+  expect heap.stats().scrubs == 1 and heap.count_copies(id_number) == 200
+}
+
+test "a finding's handle outlasts the table, and its secret is zeroed once it's released" {
+  var heap = Collector(64, 64)
+  sessions = table_of_forms(edit heap, 2)
+  heap.advance(2m)
+  findings = heap.audit().sorted_by(finding => finding.subjects[0])
+  handle = heap.handle_from_finding(findings[0])
+  heap.release(sessions)
+  expect heap.handle_from_finding(findings[1]) fails :gone
+  expect heap.expose(handle) == id_number.bytes
+
+  heap.release(handle)
+  heap.advance(2s)
+  expect heap.count_copies(id_number) == 0
+  for finding in findings { expect heap.handle_from_finding(finding) fails :gone }
+}
+
+test "a secret that only an entry's handles hold is zeroed after the last is released" {
+  var heap = Collector(64, 64)
+  sessions = table_of_forms(edit heap, 1)
+  entry = heap.listing(0)[0]
+  first = heap.handle_from_entry(entry)
+  heap.set(sessions, 0, none)
+  heap.advance(10s)
+  second = heap.handle_from_entry(entry)
+  (earlier, later) = each((first, second), (second, first))
+  heap.release(earlier)
+  heap.advance(10s)
+  expect heap.expose(later) == id_number.bytes
+
+  heap.release(later)
+  heap.advance(2s)
+  expect heap.count_copies(id_number) == 0
+  expect heap.handle_from_entry(entry) fails :gone
 }

@@ -33,3 +33,19 @@ pub fn table_of_forms(edit heap: Collector, forms: Size) -> Handle {
 
   sessions
 }
+
+// Returns the only handle, "list", to a list in which each link's slot 0 holds a secret for subject
+// 7, and its slot 1 the next link.
+pub fn list_of_links(edit heap: Collector, links: Size) -> Handle {
+  var rest: Handle? = none
+  for _ in 0..links {
+    link = heap.allocate(0, slots: 2)
+    attach(edit heap, link, 0, heap.store(id_number, about(7)))
+    if rest is some(next) { attach(edit heap, link, 1, next) }
+    rest = link
+  }
+
+  list = rest else panic("a list has at least one link")
+  heap.name(list, "list")
+  list
+}
