@@ -29,16 +29,23 @@ type Step =
   | erase(u8)
   | keep(u8)
   | ask(u8)
+  | give_back(u8)
 
 type Found = entry(Entry) | finding(Finding)
 
 // `handles` and `names` are in the order of the model's `held`. `kept` has old entries and
-// findings, each with the thing that its path led to at the time.
+// findings, each with the thing that its path led to at the time, and `taken` has the handles from
+// those that are still held.
 type Pair {
   heap: Collector,
   handles: List<Handle> = [],
   names: List<Text> = [],
   kept: List<(Found, Int)> = [],
+  taken: List<Handle> = [],
+  // Those that were taken since a slot was last set, or any other handle was released.
+  taken_since_drop: List<Handle> = [],
+  // Such a drop has been made since the last scrub or collection.
+  may_owe_scrub: Bool = false,
   model: Model = Model {},
   writes: Int = 0,
 }
@@ -132,11 +139,27 @@ fn Pair.allocate(edit self, size: Size, slots: Size, policy_pick: u8?) {
   @write(u8(count))
 }
 
+fn Pair.note_drop(edit self) {
+  @taken_since_drop.clear()
+  @may_owe_scrub = true
+}
+
+fn Pair.release(edit self, handle: Handle) {
+  @heap.release(handle)
+  position = @handles.find(handle) else panic("the handle is held")
+  @handles.remove(position)
+  @names.remove(position)
+  @model.held.remove(position)
+  @taken.retain(other => other != handle)
+  if not @taken_since_drop.has(handle) { @note_drop() }
+}
+
 fn Pair.set(edit self, owner: u8, slot_pick: u8, target: u8?) {
   if @thing(owner).slots.is_empty() { return }
   slot = Int(slot_pick) % @thing(owner).slots.size
   @heap.set(@handle(owner), slot, target.map(pick => @handle(pick)))
   @model.things[@held(owner)].slots[slot] = target.map(pick => @held(pick))
+  @note_drop()
 }
 
 fn Pair.get(edit self, owner: Handle, thing: Int, slot: Int) {
@@ -185,6 +208,8 @@ fn Pair.ask(edit self, position: Int) {
   handle = found.handle_in(edit @heap)
   expect not @handles.has(handle)
   @hold(handle, thing)
+  @taken.push(handle)
+  @taken_since_drop.push(handle)
 }
 
 fn Pair.has_erased(self, picks: [u8]) -> Bool { picks.any(pick => @thing(pick).is_erased) }
@@ -239,12 +264,7 @@ fn Pair.take_step(edit self, step: Step) {
       )
     }
     :share(pick) => @hold(@heap.share(@handle(pick)), @held(pick))
-    :release(pick) => {
-      position = Int(pick) % @handles.size
-      @heap.release(@handles.remove(position))
-      @names.remove(position)
-      @model.held.remove(position)
-    }
+    :release(pick) => @release(@handle(pick))
     :name(pick) => {
       @heap.name(@handle(pick), "name {pick}")
       @names[Int(pick) % @handles.size] = "name {pick}"
@@ -298,11 +318,21 @@ fn Pair.take_step(edit self, step: Step) {
     :keep(pick) => @keep(subjects[pick % 4])
     // This counts back from the latest, whose things may have only just died.
     :ask(pick) => if not @kept.is_empty() { @ask(@kept.size - 1 - Int(pick) % @kept.size) }
+    :give_back(pick) => if not @taken.is_empty() {
+      @release(@taken[@taken.size - 1 - Int(pick) % @taken.size])
+    }
   }
 
   @model.record_deaths()
   after = @heap.stats()
-  if after.scrubs + after.collections > before.scrubs + before.collections { @model.record_sweep() }
+  if after.scrubs + after.collections > before.scrubs + before.collections {
+    // Handles from what was found cost no scrub of their own, however they're taken and released.
+    if step is :ask(_) | :give_back(_) | :release(_) | :advance(_) { expect @may_owe_scrub }
+    @may_owe_scrub = false
+    @model.record_sweep()
+  }
+
+  expect @may_owe_scrub or @heap.next_deadline() is none
 }
 
 fn Pair.check_objects(self) {
@@ -446,7 +476,7 @@ test "the collector agrees with the model" (steps: List<Step>) { compare(steps) 
 // Handles are released about as fast as they're made, so most objects are held through slots.
 fn random_step(edit rng: random.Rng) -> Step {
   (a, b, c) = (u8(rng.below(256)), u8(rng.below(256)), u8(rng.below(256)))
-  match rng.below(117) {
+  match rng.below(123) {
     0..=8 => :allocate(a, b)
     9..=15 => :allocate_secret(a, b, c)
     16..=17 => :write(a)
@@ -466,6 +496,7 @@ fn random_step(edit rng: random.Rng) -> Step {
     100..=102 => :erase(a)
     103..=106 => :keep(a)
     107..=112 => :ask(a % 8)
+    113..=118 => :give_back(a % 4)
     else => :name(a)
   }
 }
@@ -474,4 +505,27 @@ test "the collector agrees with the model over a long run" (seed: u32) {
   set_time_limit(120s)
   var rng = random.new(seed)
   compare(List.filled_by(300, _ => random_step(edit rng)))
+}
+
+// The steps above seldom leave a secret far from any handle. These start with a chain in which each
+// object holds the one before, and are mostly about handles from what's found in it.
+test "the collector agrees with the model as handles are taken from deep in a chain" (seed: u32) {
+  set_time_limit(120s)
+  var rng = random.new(seed), steps: List<Step> = [:allocate(0, 1)]
+  for _ in 0..6 {
+    steps.extend([:allocate_secret(2, 1, u8(rng.below(256))), :set(1, 0, 0), :release(0)])
+  }
+
+  for pick in 0..4 { steps.push(:keep(u8(pick))) }
+  for _ in 0..60 {
+    pick = u8(rng.below(256))
+    steps.push(match rng.below(10) {
+      0..=2 => :ask(pick)
+      3..=5 => :give_back(pick)
+      6 => :advance(pick)
+      else => random_step(edit rng)
+    })
+  }
+
+  compare(steps)
 }
