@@ -10,7 +10,7 @@
 ## Rules that must always hold
 1. After a move, no byte of a sensitive object remains at its old address.
 2. A dead secret is zeroed within its allowed delay as the caller advances the clock, even if dead
-   objects still refer to it.
+   objects still refer to it, and however handles from entries and findings are taken and released.
 3. Whatever is copied or joined from a secret is a secret. Anything built from two takes the
    stricter delay, and no label is ever loosened.
 4. An object that I can still reach is never lost or changed by a collection.
@@ -52,4 +52,6 @@
   Keeping one doesn't keep the object alive.
 - Asking for that handle may run the pending scrub early, which moves the secrets and clears the
   deadline. It doesn't if the object has been removed, or a handle holds it or its latest referrer.
+- Releasing that handle sets no deadline, unless a slot has been set since it was taken, or a handle
+  released that this rule doesn't cover.
 - Another collector's entry or finding is refused as `:foreign_handle`, even if its object is gone.

@@ -161,9 +161,9 @@ fn main() {
     heap.release(secret)
   }
 
-  // Take all the handles before releasing any.
-  handles = heap.listing(7).map(entry => heap.handle_from_entry(entry))
-  for handle in handles {
+  for entry in heap.listing(7) {
+    handle = heap.handle_from_entry(entry)
+
     // An object with several subjects may have someone else's bytes too.
     if heap.subjects_of(handle) == [7] {
       Console.print(heap.expose(handle).utf8_lossy())  // QQ123456C, and then Ann Lee
@@ -182,14 +182,17 @@ been erased since is given too, and is still erased. Another collector refuses t
 finding with `:foreign_handle`.
 
 An entry or a finding doesn't keep its object alive, and doesn't bring it back. Once the object is
-dead, the call is refused with `:gone`, even if its delay hasn't run out yet. So catch that if
-you've released a handle or set a slot since the listing.
+dead, the call is refused with `:gone`, even if its delay hasn't run out yet. So catch that for
+each entry, if you've released some other handle or set a slot since the listing.
 
 To tell whether the object is dead, the call may run the pending scrub early, which moves the
-secrets. A whole listing needs one scrub at most, however long its paths are. That takes about as
-long as the listing or less, unless the secrets are large or most are dead: moving 64 MB of them
-takes 30 ms. **But each `release` can make another scrub necessary.** For 20,000 entries in a linked
-list, taking all the handles takes 1 ms, and taking and releasing them one by one takes 9 s.
+secrets. The whole loop above needs that one scrub at most, however long the paths are, so it costs
+about as much as the listing. (The scrub takes longer if the secrets are large or most objects are
+dead: moving 64 MB of secrets takes 30 ms.)
+
+**That speed is only promised if the loop releases no other handle and sets no slot, and no secret
+has a delay of zero.** Each other `release` or `set` can make another scrub necessary, so do those
+after the loop.
 
 ## How it works
 
@@ -206,6 +209,10 @@ A drop sets no deadline if a handle still holds the object, or holds the last ob
 So it's free to put an object in a slot and release it, or to `get` one from its only owner and
 release it before the owner. Other drops make a short delay costly: while a secret with no delay is
 in memory, each may run a scrub, so closing 20,000 such forms one by one takes about 6 s.
+
+A handle from an entry or a finding is *spare*: its object was alive without it, so releasing it
+sets no deadline. Once a slot is set, or a handle that isn't spare is released, that's no longer
+known, and all the spare handles become ordinary ones.
 
 A table gives each object's subjects, and another each subject's objects, so erasing searches for
 nothing. They take about 270 bytes for a secret with a subject of its own, and none for one with no
@@ -226,6 +233,7 @@ bench/main.stet took about this long on one core:
 | A listing in that heap | 170 ms |
 | Listing 100,000 secrets in a linked list | 5 to 20 ms |
 | Taking a handle from each of those entries, with one scrub | 4 to 20 ms |
+| Taking, exposing and releasing them one at a time, with one scrub | 4 to 20 ms |
 
 ## What's proved, and what isn't
 
@@ -264,7 +272,9 @@ Proved, for every call that returns or is refused:
   and its ranges are inside them.
 - **Only `release` and `set` set a deadline.** They don't if a handle still holds the object that
   was dropped, or if other objects still refer to it and a handle holds each of those. Any other
-  drop may set one, even if nothing has died.
+  drop may set one, even if nothing has died, unless it's of a spare handle.
+- **Releasing a spare handle sets no deadline, and runs no scrub.** Each handle from an entry or a
+  finding is spare, at least until a `set`, or the `release` of a handle that isn't.
 - **The audit** lists each secret that's reachable past its expected life and isn't erased, once,
   and nothing else, with the most overdue first. Each finding has its secret's size and subjects, an
   address where memory has its bytes, and a path to it from a handle that's held. Those are true at

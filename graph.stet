@@ -88,6 +88,21 @@ pub spec fn Graph.with_more_handles(self, id: Id, count: Int) -> Graph {
   @with_node(id, Node { ..@at(id), handle_count: @at(id).handle_count + count })
 }
 
+pub spec fn Graph.with_fewer_handles(self, count_for: fn(Id) -> Int) -> Graph {
+  opaque
+
+  claim every id: Id {
+    result.at(id) == Node { ..@at(id), handle_count: @at(id).handle_count - count_for(id) }
+  }
+
+  Graph {
+    nodes: range_list(0, 1 << 32).map(id => Node {
+      ..@at(u32(id)),
+      handle_count: @at(u32(id)).handle_count - count_for(u32(id)),
+    }),
+  }
+}
+
 pub spec fn Graph.with_bytes(self, id: Id, at: Int, part: [u8]) -> Graph {
   @with_node(id, Node { ..@at(id), bytes: overwritten(@at(id).bytes, at, part) })
 }

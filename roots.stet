@@ -1,4 +1,7 @@
 // The handles that the caller holds. Each one keeps an object alive until it's released.
+//
+// A *spare* handle was given for an object that the others already kept alive, so releasing it
+// kills nothing. It's only known to be one until the next drop of some other reference.
 import ./objects { Id }
 
 // The serial number is never reused, so a released handle can't reach whatever took its place.
@@ -10,7 +13,9 @@ pub Handle is Equal
 
 pub data Holder { handle: Handle, name: Text, object: Id }
 
-type Root { serial: Int, object: Id, name: Text = "" }
+type Root { serial: Int, object: Id, began_spare: Bool, name: Text = "" }
+
+fn Root.is_spare(self, spare_after: Int) -> Bool { @began_spare and @serial > spare_after }
 
 // No handle has this serial number.
 const vacant = 0
@@ -20,12 +25,14 @@ pub type Roots {
   entries: List<Root> = [],
   vacancies: List<u32> = [],
   last_serial: Int = vacant,
+  // No handle up to this serial number is spare any longer.
+  spare_after: Int = vacant,
 }
   claim @is_consistent()
 
 spec fn Roots.is_consistent(self) -> Bool {
   opaque
-  @last_serial >= vacant
+  vacant <= @spare_after <= @last_serial
     and (every root in @entries { vacant <= root.serial <= @last_serial })
     and (every index in @vacancies { index < @entries.size and @entries[index].serial == vacant })
     and every j in 0..@vacancies.size {
@@ -39,6 +46,11 @@ pub spec fn Roots.count_for(self, object: Id) -> Int {
   @entries.count(root => root.serial != vacant and root.object == object)
 }
 
+// How many of those are spare.
+pub spec fn Roots.spare_count_for(self, object: Id) -> Int {
+  @entries.count(root => root.is_spare(@spare_after) and root.object == object)
+}
+
 // The handle is released or foreign, and no handle that's added later can be mistaken for it.
 pub spec fn Roots.has_retired(self, handle: Handle) -> Bool {
   not @has_issued(handle) or (@get(handle) is none and handle.serial <= @last_serial)
@@ -50,6 +62,13 @@ pub spec fn keeps_handles(before: Roots, after: Roots, but: Handle?) -> Bool {
     after.has_issued(handle) == before.has_issued(handle)
       and (handle == but or before.get(handle) is none or after.get(handle) == before.get(handle))
       and (after.has_retired(handle) or not before.has_retired(handle))
+  }
+}
+
+// Every handle that was spare still is.
+pub spec fn keeps_spares(before: Roots, after: Roots, but: Handle?) -> Bool {
+  every handle: Handle {
+    handle == but or after.is_spare(handle) or not before.is_spare(handle)
   }
 }
 
@@ -73,21 +92,27 @@ pub proof fn counts_handles(roots: Roots, object: Id) {
 
 pub fn Roots.new(issuer: Int) -> Roots {
   claim result.issuer == issuer and every id: Id { result.count_for(id) == 0 }
+  claim every id: Id { result.spare_count_for(id) == 0 }
 
   Roots { issuer }
 }
 
 pub fn Roots.has_issued(self, handle: Handle) -> Bool { handle.issuer == @issuer }
 
-pub fn Roots.add(edit self, object: Id) -> Handle {
+pub fn Roots.add(edit self, object: Id, is_spare: Bool = false) -> Handle {
   claim @get(result) == object and (old self).get(result) is none and result.issuer == @issuer
   claim keeps_handles(old self, self, but: none) and gives_only(old self, self, result)
   claim every id: Id {
     @count_for(id) == (old self).count_for(id) + Int(id == object)
   }
 
+  claim @is_spare(result) == is_spare and keeps_spares(old self, self, but: none)
+  claim every id: Id {
+    @spare_count_for(id) == (old self).spare_count_for(id) + Int(is_spare and id == object)
+  }
+
   @last_serial += 1
-  root = Root { serial: @last_serial, object }
+  root = Root { serial: @last_serial, object, began_spare: is_spare }
   if @vacancies.pop() is some(index) {
     @entries[index] = root
     return Handle { issuer: @issuer, index, serial: root.serial }
@@ -105,12 +130,32 @@ pub fn Roots.get(self, handle: Handle) -> Id? {
   if root.serial == handle.serial { root.object } else { none }
 }
 
+pub fn Roots.is_spare(self, handle: Handle) -> Bool {
+  @get(handle) is not none and @entries[handle.index].is_spare(@spare_after)
+}
+
+// Makes ordinary handles of all the spare ones, without visiting them.
+pub fn Roots.end_spares(edit self) {
+  claim keeps_handles(old self, self, but: none) and gives_only(old self, self, none)
+  claim every id: Id {
+    @count_for(id) == (old self).count_for(id) and @spare_count_for(id) == 0
+  }
+
+  @spare_after = @last_serial
+}
+
 pub fn Roots.remove(edit self, handle: Handle) {
   require @get(handle) is not none
   claim @has_retired(handle) and keeps_handles(old self, self, but: handle)
   claim gives_only(old self, self, none)
   claim every id: Id {
     @count_for(id) == (old self).count_for(id) - Int(id == (old self).get(handle))
+  }
+
+  claim keeps_spares(old self, self, but: handle)
+  claim every id: Id {
+    is_lost = (old self).is_spare(handle) and id == (old self).get(handle)
+    @spare_count_for(id) == (old self).spare_count_for(id) - Int(is_lost)
   }
 
   @entries[handle.index].serial = vacant
@@ -121,6 +166,8 @@ pub fn Roots.name(edit self, handle: Handle, name: Str) {
   require @get(handle) is not none
   claim keeps_handles(old self, self, but: none) and gives_only(old self, self, none)
   claim every id: Id { @count_for(id) == (old self).count_for(id) }
+  claim keeps_spares(old self, self, but: none)
+  claim every id: Id { @spare_count_for(id) == (old self).spare_count_for(id) }
 
   @entries[handle.index].name = name
 }

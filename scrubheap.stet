@@ -5,20 +5,21 @@ pub module
 import clock { random_id }
 import ./audit { Sighting }
 import ./graph {
-  Graph, Node, absent, blank, erases, is_same_or_collected, is_strictest, joined_bytes,
-  joined_subjects, joined_targets, keeps_labels, keeps_live, keeps_subjects, loses_only_dead,
+  Graph, Node, absent, blank, drops_at_most, empty_graph, erases, is_same_or_collected,
+  is_strictest, joined_bytes, joined_subjects, joined_targets, keeps_labels, keeps_live,
+  keeps_subjects, loses_only_dead,
 }
 import ./labels { covers, stricter }
 import ./objects {
   Id, Objects, flips_secrets, keeps_ordinary, keeps_secrets_in_place, leaves_no_secret_behind,
   spills_nothing,
 }
-import ./roots { Roots, gives_only, keeps_handles }
+import ./roots { Roots, gives_only, keeps_handles, keeps_spares }
 import ./schedule { Schedule }
 import ./space { overwritten }
 import ./subjects { is_in_order_of }
 
-part terms
+part spares, terms
 
 pub type Capacity = space.Capacity
 pub type Entry = audit.Entry
@@ -58,7 +59,13 @@ Problem is Shown {
 }
 
 // It's unique, since a copy of a collector would be a copy of all its secrets.
-pub unique type Collector { objects: Objects, roots: Roots, schedule: Schedule }
+pub unique type Collector {
+  objects: Objects,
+  roots: Roots,
+  schedule: Schedule,
+  // The heap as it was when the latest spare handle was given, but with no spare handles.
+  support: ProofOnly<Graph> = proof_only(empty_graph()),
+}
   // The object table, the links, the secrets, the subjects, the memory and the handles all agree.
   claim @objects.is_valid()
   claim every id: Id { @graph().at(id).handle_count == @roots.count_for(id) }
@@ -78,6 +85,9 @@ pub unique type Collector { objects: Objects, roots: Roots, schedule: Schedule }
   claim every pub method except [release, set] {
     @schedule.deadline is none or @schedule.deadline == old @schedule.deadline
   }
+  // A spare handle is never all that keeps its object alive, and only a drop makes it ordinary.
+  claim supports_spares(@support, @graph(), @roots)
+  claim every pub method except [release, set] { keeps_spares(old @roots, @roots, but: none) }
   // A deadline only goes away by a scrub or a collection, and secrets only move in one.
   claim every pub method { @waits_or_scrubs(old self) }
   // No call returns with a scrub still due.
@@ -262,10 +272,21 @@ pub fn Collector.release(edit self, handle: Handle) fails Problem {
     @is_undisturbed_since(old self)
   }
 
+  claim if (old @roots).is_spare(handle) {
+    @is_undisturbed_since(old self) and keeps_spares(old @roots, @roots, but: handle)
+  }
+
   id = @find(handle)
+  is_spare = @roots.is_spare(handle)
   @roots.remove(handle)
   @objects.release(id)
   proof graph.survivors((old self).graph(), @graph(), id)
+  if is_spare {
+    proof graph.survivors(@support, @graph(), none)
+    return
+  }
+
+  end_spares(edit @roots, edit @support)
   note_drop(edit @schedule, @objects, id)
   @scrub_if_due()
 }
@@ -565,6 +586,7 @@ pub fn Collector.set(edit self, owner: Handle, slot: Int, target: Handle?) fails
   previous = @objects.target(id, slot)
   @objects.set_target(id, slot, target_id)
   proof graph.survivors((old self).graph(), @graph(), previous)
+  end_spares(edit @roots, edit @support)
   if previous is some(dropped) { note_drop(edit @schedule, @objects, dropped) }
   @scrub_if_due()
 }
@@ -664,7 +686,10 @@ pub fn Collector.handle_from_finding(edit self, finding: Finding) -> Handle fail
 
   claim succeeds
     == ((old self).still_has(found) and (old self).graph().is_reachable(finding.secret()))
-  claim if succeeds { @gives(old self, result, finding.secret()) }
+  claim if succeeds {
+    @gives(old self, result, finding.secret()) and @roots.is_spare(result)
+  }
+
   claim keeps_ordinary(old @objects, @objects)
   claim if (old self).next_deadline() is none { keeps_secrets_in_place(old @objects, @objects) }
 
@@ -690,14 +715,17 @@ pub fn Collector.listing(self, subject: Subject) -> List<Entry> {
 }
 
 // Returns a new handle to the object that a listing found, which has to be released. It's refused
-// as `:gone` once the object is dead. This may scrub, and do so again after each `release`, so take
-// all of a listing's handles before releasing any.
+// as `:gone` once the object is dead. This may run the pending scrub early. Releasing the handle
+// makes no other necessary, unless a slot has been set or some other handle released in between.
 pub fn Collector.handle_from_entry(edit self, entry: Entry) -> Handle fails Problem {
   spec found = entry.sighting()
 
   claim succeeds
     == ((old self).still_has(found) and (old self).graph().is_reachable(entry.object()))
-  claim if succeeds { @gives(old self, result, entry.object()) }
+  claim if succeeds {
+    @gives(old self, result, entry.object()) and @roots.is_spare(result)
+  }
+
   claim keeps_ordinary(old @objects, @objects)
   claim if (old self).next_deadline() is none { keeps_secrets_in_place(old @objects, @objects) }
 
@@ -787,14 +815,17 @@ fn Collector.find_slot(self, handle: Handle, slot: Int) -> Id fails Problem {
   id
 }
 
-fn Collector.hold(edit self, id: Id) -> Handle {
+fn Collector.hold(edit self, id: Id, is_spare: Bool = false) -> Handle {
   proved require @graph().is_reachable(id)
   claim @roots.get(result) == id and keeps_live((old self).graph(), @graph())
   claim keeps_handles(old @roots, @roots, but: none) and @holds_again(old self, result)
+  claim keeps_spares(old @roots, @roots, but: none) and @roots.is_spare(result) == is_spare
 
+  proof spares_add_nothing(@support, @graph(), @roots)
+  if is_spare { @support = proof_only(without_spares(@graph(), @roots)) }
   @objects.hold(id)
   proof graph.survivors((old self).graph(), @graph(), none)
-  @roots.add(id)
+  @roots.add(id, is_spare)
 }
 
 fn Collector.hold_found(edit self, found: Sighting) -> Handle fails Problem {
@@ -813,10 +844,11 @@ fn Collector.hold_found(edit self, found: Sighting) -> Handle fails Problem {
     (old self).graph(),
     found.id,
   )
-  @hold(found.id)
+  @hold(found.id, is_spare: true)
 }
 
-// Has to follow each drop of a reference, since that's the only way for a secret to die.
+// Has to follow each drop of a reference other than a spare handle, since that's the only way for a
+// secret to die.
 fn note_drop(edit schedule: Schedule, all: Objects, dropped: Id) {
   if all.delay_at_risk(dropped) is some(delay) { schedule.scrub_within(delay) }
 }

@@ -134,9 +134,8 @@ fn reuse_a_buffer() {
   check_copies(heap, 0)
 }
 
-// Reads all that's held about one person from a list of ordinary links, and returns how long it
-// took. A dead secret is waiting for its scrub, so not everything in memory is alive.
-fn read_a_long_list(length: Int) -> Duration {
+// Each ordinary link holds a secret for subject 7, and the next link.
+fn list_of_links(length: Int) -> Collector {
   var heap = Collector(16 << 20, 32 << 20)
   var head = heap.allocate(0, slots: 2)
   attach(edit heap, head, 0, heap.store(id_number, about(7)))
@@ -147,6 +146,28 @@ fn read_a_long_list(length: Int) -> Duration {
     head = link
   }
 
+  heap.name(head, "list")
+  heap
+}
+
+// Slot k of a table holds an ordinary form, which holds a secret for subject k.
+fn table_of_forms(forms: Size) -> Collector {
+  var heap = Collector(32 << 20, 32 << 20)
+  sessions = heap.allocate(0, slots: forms)
+  heap.name(sessions, "sessions")
+  for subject in 0..forms {
+    form = heap.allocate(0, slots: 1)
+    attach(edit heap, form, 0, heap.store(id_number, about(subject)))
+    attach(edit heap, sessions, subject, form)
+  }
+
+  heap
+}
+
+// Reads all that's held about one person from a list of ordinary links, and returns how long it
+// took. A dead secret is waiting for its scrub, so not everything in memory is alive.
+fn read_a_long_list(length: Int) -> Duration {
+  var heap = list_of_links(length)
   heap.release(heap.store("dead", about(8)))
   start = Clock.monotonic()
   entries = heap.listing(7)
@@ -162,6 +183,37 @@ fn read_a_long_list(length: Int) -> Duration {
   Clock.monotonic() - start
 }
 
+fn read_and_release(edit heap: Collector, handle: Handle) {
+  if heap.expose(handle) != id_number.bytes { panic("a secret wasn't read") }
+  heap.release(handle)
+}
+
+// Reads a table's findings, and then a list's entries with a scrub pending, one at a time. Returns
+// how long the slower took.
+fn read_one_at_a_time(count: Size) -> Duration {
+  var forms = table_of_forms(count), links = list_of_links(count)
+  forms.advance(2m)
+  links.release(links.store("dead", about(8)))
+
+  start = Clock.monotonic()
+  findings = forms.audit()
+  Console.print("an audit of {count} forms: {Clock.monotonic() - start}")
+  timed("reading its findings one at a time", () => {
+    for finding in findings {
+      read_and_release(edit forms, forms.handle_from_finding(finding))
+    }
+  })
+
+  halfway = Clock.monotonic()
+  entries = links.listing(7)
+  timed("reading the entries of {count} links one at a time", () => {
+    for entry in entries { read_and_release(edit links, links.handle_from_entry(entry)) }
+  })
+
+  if findings.size != count or entries.size != count { panic("some secrets weren't found") }
+  max(halfway - start, Clock.monotonic() - halfway)
+}
+
 fn main() {
   portal()
   leak()
@@ -169,4 +221,6 @@ fn main() {
   reuse_a_buffer()
   if read_a_long_list(100_000) > 1s { panic("reading 100,000 secrets took over a second") }
   _ = read_a_long_list(million)
+  if read_one_at_a_time(100_000) > 1s { panic("reading them one at a time took over a second") }
+  _ = read_one_at_a_time(million)
 }
