@@ -1,12 +1,5 @@
 # Notes
 
-## Open questions
-- Should an entry or a finding give a handle to a secret that's dead, but hasn't been scrubbed yet?
-  It was asked to work "for as long as the collector still has the object". But that handle would
-  keep a dead secret past its delay, with all that it refers to, against rule 2. So rule 2 wins: the
-  call scrubs the secret at once, and is refused as `:gone`. Allowing it would need an exception to
-  rule 2, and to SPEC.md.
-
 ## Rules that must always hold
 1. After a move, no byte of a sensitive object remains at its old address.
 2. A dead secret is zeroed within its allowed delay as the caller advances the clock, even if dead
@@ -26,6 +19,8 @@
     one that has since taken its address.
 12. Asking for that handle changes no reachable object's bytes, references, label or subjects,
     whether it's refused or not.
+13. No entry or finding gives a handle to a dead secret. It's refused as `:gone` even before its
+    deadline, and asking may scrub early.
 
 ## Other rules
 - Another collector's handle is refused as `:foreign_handle`, whether or not it's been released.
