@@ -251,3 +251,16 @@ test "a secret that only an entry's handles hold is zeroed after the last is rel
   expect heap.count_copies(id_number) == 0
   expect heap.handle_from_entry(entry) fails :gone
 }
+
+test "a kept entry has the path that held its object, even once that's gone" {
+  var heap = Collector(1 << 14, 1 << 14)
+  sessions = table_of_forms(edit heap, 1000)
+  entry = heap.listing(999)[0]
+  handle = heap.handle_from_entry(entry)
+  expect "{entry.path()}" == "sessions[999][0]" and heap.subjects_of(handle) == [999]
+
+  heap.set(sessions, 999, none)
+  heap.release(handle)
+  heap.collect()
+  expect "{entry.path()}" == "sessions[999][0]"
+}
