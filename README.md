@@ -132,6 +132,8 @@ time and memory for every subject that it takes. Use a new buffer for each perso
 `listing` shows what erasing would take: the reachable objects that carry the subject, overdue or
 not, with the earliest end first. Each `Entry` has an `address`, a `size`, all its `subjects`, its
 `expected_until` and a `path()`, and none of the bytes. Like an audit, it traces the whole heap.
+An entry or a finding that you keep takes memory in proportion to all that its call found and the
+paths to it, and not to the rest of the heap.
 
 `erase` zeroes the bytes of every object that carries the subject, and returns how many there were.
 That includes dead ones that haven't been zeroed yet, and those that carry other subjects too. It

@@ -56,8 +56,8 @@ internal spec fn Finding.comes_from(
   @trail.comes_from(objects, issuer, holders)
 }
 
-// How each object was first reached. The findings share it, since the paths to the secrets of one
-// long list would take quadratic space if each were written out.
+// How each of some objects was first reached. The findings share it, since the paths to the secrets
+// of one long list would take quadratic space if each were written out.
 type Trail {
   issuer: Int,
   last_serial: Int,
@@ -77,7 +77,7 @@ spec fn Trail.comes_from(self, objects: Objects, issuer: Int, holders: [Holder])
   @graph == objects.graph
     and @last_serial == objects.last_serial()
     and @issuer == issuer
-    and @holders == holders
+    and every holder in @holders { holders.has(holder) }
 }
 
 // The path starts at one of the handles that the trail was given, and leads to the object.
@@ -141,7 +141,10 @@ pub fn overdue_secrets(
   claim every at in 1..result.size { result[at - 1].overdue_by >= result[at].overdue_by }
 
   spec given = holders
-  trail = Frozen.of(explore(objects, issuer, holders))
+  var explored = explore(objects, issuer, holders)
+  var is_found = explored.steps.map(step => is_overdue(objects, step.id, now))
+  explored.keep_paths_to(edit is_found)
+  trail = Frozen.of(explored)
   var findings = List<Finding>()
   for position, step in trail.steps {
     // Each finding so far is true, and each overdue secret that's been passed has one.
@@ -160,8 +163,8 @@ pub fn overdue_secrets(
         }
     }
 
-    label = objects.label(step.id) else continue
-    if now <= label.expected_until or objects.is_erased(step.id) { continue }
+    if not is_found[position] { continue }
+    label = objects.label(step.id) else panic("only a secret is overdue")
     findings.push(Finding {
       address: objects.address(step.id),
       size: objects.byte_count(step.id),
@@ -174,6 +177,10 @@ pub fn overdue_secrets(
 
   findings.sort_by(finding => -finding.overdue_by)
   findings
+}
+
+fn is_overdue(objects: Objects, id: Id, now: Span) -> Bool {
+  objects.label(id) is some(label) and now > label.expected_until and not objects.is_erased(id)
 }
 
 // Searches breadth first, so that each path is as short as any.
@@ -221,6 +228,86 @@ fn explore(objects: Objects, issuer: Int, take holders: List<Holder>) -> Trail {
 
   proof closed_has_reachable(graph, id => is_seen.get(id) == true)
   Trail { issuer, last_serial: objects.last_serial(), holders, steps, graph: objects.graph }
+}
+
+// Drops the steps and the holders that aren't on the path to a wanted object, so that what the
+// caller keeps doesn't grow with the rest of the heap. The steps that are left stay in order, and
+// `is_wanted` goes on having an item for each.
+fn Trail.keep_paths_to(edit self, edit is_wanted: List<Bool>) {
+  spec all = old @steps
+  spec was_wanted = old is_wanted
+
+  proved require is_wanted.size == @steps.size
+  claim every holder in @holders { (old @holders).has(holder) }
+  claim every id: Id { times_in(@steps, id) <= times_in(all, id) }
+  claim every at, step in all { times_in(@steps, step.id) > 0 or not was_wanted[at] }
+  claim is_wanted.size == @steps.size
+  claim every at, step in @steps { is_flagged_as(step.id, is_wanted[at], all, was_wanted) }
+
+  is_needed = @with_owners(is_wanted)
+  var holders = List<Holder>(), new_positions = List<u32?>.filled(@steps.size, none), kept = 0
+  for position in 0..@steps.size {
+    // The steps are moved down in place, and those from `position` on are still as they were.
+    invariant 0 <= kept <= position and @steps.size == all.size == is_wanted.size
+    invariant every at in position..all.size {
+      @steps[at] == all[at] and is_wanted[at] == was_wanted[at]
+    }
+
+    invariant every at in 0..kept { is_flagged_as(@steps[at].id, is_wanted[at], all, was_wanted) }
+    invariant every holder in holders { @holders.has(holder) }
+    invariant every at in 0..kept { is_real(@steps[at], @steps[..kept], holders, @graph) }
+    invariant every id: Id {
+      times_in(@steps[..kept], id) <= times_in(all[..position], id)
+    }
+
+    invariant every at in 0..position {
+      not is_needed[at] or times_in(@steps[..kept], all[at].id) > 0
+    }
+
+    invariant every at, new_position in new_positions {
+      if new_position is some(to) { to < kept and @steps[to].id == all[at].id }
+    }
+
+    if not is_needed[position] { continue }
+    step = @steps[position]
+    origin: Origin = match step.origin {
+      :holder(at) => {
+        holders.push(@holders[at])
+        :holder(u32(holders.size - 1))
+      }
+      :slot_of(owner, slot) => {
+        :slot_of(new_positions[owner] else panic("a step comes after its owner's"), slot)
+      }
+    }
+
+    @steps[kept] = Step { id: step.id, origin }
+    is_wanted[kept] = is_wanted[position]
+    new_positions[position] = u32(kept)
+    kept += 1
+  }
+
+  // Shrinking copies the steps, which only pays if most have gone.
+  is_sparse = kept < @steps.size / 2
+  @holders = holders
+  @steps.truncate(kept)
+  if is_sparse { @steps.shrink_to_fit() }
+  is_wanted.truncate(kept)
+}
+
+spec fn is_flagged_as(id: Id, flag: Bool, steps: [Step], flags: [Bool]) -> Bool {
+  any at, step in steps { step.id == id and flags.get(at) == flag }
+}
+
+// Chooses the steps that lead to a chosen one too.
+fn Trail.with_owners(self, take is_chosen: List<Bool>) -> List<Bool> {
+  claim result.size == (old is_chosen).size
+  claim every at, was_chosen in old is_chosen { result[at] or not was_chosen }
+
+  for position, step in reverse @steps {
+    if is_chosen[position] and step.origin is :slot_of(owner, _) { is_chosen[owner] = true }
+  }
+
+  is_chosen
 }
 
 spec fn times_in(steps: [Step], id: Id) -> Int { steps.count(step => step.id == id) }

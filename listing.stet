@@ -63,7 +63,10 @@ pub fn entries_for(
   claim every at in 1..result.size { result[at - 1].expected_until <= result[at].expected_until }
 
   spec given = holders
-  trail = Frozen.of(explore(objects, issuer, holders))
+  var explored = explore(objects, issuer, holders)
+  var is_found = explored.steps.map(step => objects.carries(step.id, subject))
+  explored.keep_paths_to(edit is_found)
+  trail = Frozen.of(explored)
   var entries = List<Entry>()
   for position, step in trail.steps {
     // Each entry so far is true, and each of the subject's objects that's been passed has one.
@@ -80,7 +83,7 @@ pub fn entries_for(
         }
     }
 
-    if not objects.carries(step.id, subject) { continue }
+    if not is_found[position] { continue }
     label = objects.label(step.id) else panic("only a secret carries a subject")
     entries.push(Entry {
       address: objects.address(step.id),
