@@ -1,5 +1,5 @@
 import scrubheap { Collector }
-import ./helpers { about, attach, id_number, policy, table_of_forms }
+import ./helpers { about, attach, id_number, list_of_links, policy, table_of_forms }
 
 fn report(heap: Collector) -> List<Text> { heap.audit().map(finding => "{finding}") }
 
@@ -91,4 +91,30 @@ test "a long list of overdue secrets is audited without writing out every path" 
   heap.advance(1s)
   findings = heap.audit()
   expect findings.size == length and findings[length - 1].path().slots.size == length - 1
+}
+
+test "a path of more than 16 slots is shown without its middle" {
+  var heap = Collector(1024, 1024)
+  _ = list_of_links(edit heap, 17)
+  heap.advance(2m)
+  findings = heap.audit()
+  expect "{findings[15].path()}" == "list[1][1][1][1][1][1][1][1][1][1][1][1][1][1][1][0]"
+  expect "{findings[16]}"
+    == "list[1][1][1][1][1][1][1][1]...1 more...[1][1][1][1][1][1][1][0]"
+      + " holds a secret of 9 bytes, 60s overdue (subject 7)"
+  expect findings[16].path().slots == List.filled(16, 1) + [0]
+}
+
+test "the audit of a long list is short enough to log" {
+  var heap = Collector(1 << 20, 1 << 20), size = 0
+  _ = list_of_links(edit heap, 20_000)
+  heap.advance(2m)
+  for finding in heap.audit() {
+    size += "{finding}\n".size
+    expect size < 3_000_000
+  }
+
+  path = heap.listing(7)[19_999].path()
+  expect path.slots.size == 20_000
+  expect "{path}" == "list[1][1][1][1][1][1][1][1]...19984 more...[1][1][1][1][1][1][1][0]"
 }
