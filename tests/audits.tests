@@ -1,4 +1,5 @@
-import scrubheap { Collector }
+import random
+import scrubheap { Collector, HoldingPath }
 import ./helpers { about, attach, id_number, list_of_links, policy, table_of_forms }
 
 fn report(heap: Collector) -> List<Text> { heap.audit().map(finding => "{finding}") }
@@ -117,4 +118,35 @@ test "the audit of a long list is short enough to log" {
   path = heap.listing(7)[19_999].path()
   expect path.slots.size == 20_000
   expect "{path}" == "list[1][1][1][1][1][1][1][1]...19984 more...[1][1][1][1][1][1][1][0]"
+}
+
+fn expected_text(path: HoldingPath) -> Text {
+  start = if path.name.is_empty() { "(handle {path.handle.serial})" } else { copy path.name }
+  var parts = path.slots.map(slot => "[{slot}]")
+  if parts.size > 16 {
+    parts = parts.first_items(8).list() + ["...{parts.size - 16} more..."] + parts.last_items(8)
+  }
+
+  start + parts.join("")
+}
+
+test "every path is shown by its start and its ends, alone or in a finding" (seed: u32) {
+  // Each object hangs from one of the last few, so the paths are long, and branch at every depth.
+  var rng = random.new(seed), heap = Collector(1 << 13, 1 << 13)
+  var objects = [heap.allocate(0, slots: 12), heap.allocate(0, slots: 12)].list()
+  heap.name(objects[0], "named")
+  for _ in 0..100 {
+    secret = if rng.below(2) == 0 { some(policy(1h, 0s)) } else { none }
+    object = heap.allocate(0, slots: 12, policy: secret)
+    heap.set(objects[max(0, objects.size - 1 - rng.below(4))], rng.below(12), object)
+    objects.push(object)
+  }
+
+  for object in objects[2..] { heap.release(object) }
+  heap.advance(1s)
+  for finding in heap.audit() {
+    expected = expected_text(finding.path())
+    expect "{finding.path()}" == expected
+    expect "{finding}" == "{expected} holds a secret of 0 bytes, 1s overdue"
+  }
 }
