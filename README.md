@@ -87,6 +87,10 @@ make from `expose`, are yours to wipe, and have no label if you store them again
 `must wipe memory` in your main file, as above, so that those are zeroed when they're freed, and so
 is a collector that's dropped with secrets in it.
 
+A path is shown as its handle's name and its slots, as in `sessions[3][0]`. One of more than 16 slots
+is shown with its first 8, `...N more...` and its last 8, in a finding's text too. Its `slots` still
+has them all.
+
 ## Erasing a subject
 
 Here a number is left in a cache, and copied into a log line. The audit says whose it is, and

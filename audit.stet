@@ -355,13 +355,29 @@ fn Trail.path_to(self, end: Size) -> HoldingPath {
   }
 }
 
-// As in `sessions[3][0]`.
+// How many slots are shown at each end of a long path.
+const end_slots = 8
+
+// As in `sessions[3][0]`. A long path has `...N more...` in place of its middle.
 pub HoldingPath is Shown {
   fn text(self) -> Text {
-    var text = if @name.is_empty() { "(handle {@handle.serial})" } else { copy @name }
-    for slot in @slots { text.add("[{slot}]") }
-    text
+    start = if @name.is_empty() { "(handle {@handle.serial})" } else { copy @name }
+    if @slots.size <= 2 * end_slots { return start + slots_text(@slots) }
+    start
+      + slots_text(@slots.first_items(end_slots))
+      + rest_text(@slots.size, @slots.last_items(end_slots))
   }
+}
+
+fn slots_text(slots: [Int]) -> Text {
+  var text = ""
+  for slot in slots { text.add("[{slot}]") }
+  text
+}
+
+// What follows the first slots of a long path.
+fn rest_text(length: Int, last_slots: [Int]) -> Text {
+  "...{length - 2 * end_slots} more...{slots_text(last_slots)}"
 }
 
 pub Finding is Shown {
