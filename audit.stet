@@ -5,7 +5,7 @@ import ./objects { Id, Objects }
 import ./roots { Handle, Holder }
 import ./subjects { is_in_order_of }
 
-part listing
+part listing, showing
 
 // Starting from `handle`, each of the `slots` in turn leads to the next object, and the last to the
 // secret. There are none if the handle is the secret's own. `name` is empty if the handle has none.
@@ -26,9 +26,10 @@ pub type Finding {
   // In rising order.
   pub readonly subjects: List<Subject>,
   step: Size,
+  outline: Outline,
   trail: Frozen<Trail>,
 }
-  claim @step < @trail.steps.size
+  claim @step < @trail.steps.size and @outline.head < @trail.steps.size
 
 internal fn Finding.sighting(self) -> Sighting { @trail.sighting(@step) }
 
@@ -145,6 +146,13 @@ pub fn overdue_secrets(
   var is_found = explored.steps.map(step => is_overdue(objects, step.id, now))
   explored.keep_paths_to(edit is_found)
   trail = Frozen.of(explored)
+
+  // Each overdue secret still has its one step.
+  prove every id: Id {
+    if overdue_by(objects.graph, id, now) is not none { times_in(trail.steps, id) == 1 }
+  }
+
+  outlines = trail.outlines()
   var findings = List<Finding>()
   for position, step in trail.steps {
     // Each finding so far is true, and each overdue secret that's been passed has one.
@@ -171,6 +179,7 @@ pub fn overdue_secrets(
       overdue_by: now - label.expected_until,
       subjects: objects.subjects_of(step.id),
       step: position,
+      outline: outlines[position],
       trail,
     })
   }
@@ -352,40 +361,5 @@ fn Trail.path_to(self, end: Size) -> HoldingPath {
         return HoldingPath { handle: holder.handle, name: holder.name, slots }
       }
     }
-  }
-}
-
-// How many slots are shown at each end of a long path.
-const end_slots = 8
-
-// As in `sessions[3][0]`. A long path has `...N more...` in place of its middle.
-pub HoldingPath is Shown {
-  fn text(self) -> Text {
-    start = if @name.is_empty() { "(handle {@handle.serial})" } else { copy @name }
-    if @slots.size <= 2 * end_slots { return start + slots_text(@slots) }
-    start
-      + slots_text(@slots.first_items(end_slots))
-      + rest_text(@slots.size, @slots.last_items(end_slots))
-  }
-}
-
-fn slots_text(slots: [Int]) -> Text {
-  var text = ""
-  for slot in slots { text.add("[{slot}]") }
-  text
-}
-
-// What follows the first slots of a long path.
-fn rest_text(length: Int, last_slots: [Int]) -> Text {
-  "...{length - 2 * end_slots} more...{slots_text(last_slots)}"
-}
-
-pub Finding is Shown {
-  fn text(self) -> Text {
-    size = @size.with_noun("byte", "bytes")
-    text = "{@path()} holds a secret of {size}, {@overdue_by} overdue"
-    if @subjects.is_empty() { return text }
-    noun = if @subjects.size == 1 { "subject" } else { "subjects" }
-    "{text} ({noun} {@subjects.map(subject => "{subject}").join(", ")})"
   }
 }

@@ -214,6 +214,18 @@ fn read_one_at_a_time(count: Size) -> Duration {
   max(halfway - start, Clock.monotonic() - halfway)
 }
 
+// Returns how long it took to write out every finding of a leaked list.
+fn log_a_long_list(length: Int) -> Duration {
+  var heap = list_of_links(length)
+  heap.advance(2m)
+  findings = heap.audit()
+  start = Clock.monotonic()
+  size = findings.sum(finding => "{finding}".size)
+  elapsed = Clock.monotonic() - start
+  Console.print("the text of {length} findings in one list, {size} bytes: {elapsed}")
+  elapsed
+}
+
 fn main() {
   portal()
   leak()
@@ -223,4 +235,6 @@ fn main() {
   _ = read_a_long_list(million)
   if read_one_at_a_time(100_000) > 1s { panic("reading them one at a time took over a second") }
   _ = read_one_at_a_time(million)
+  if log_a_long_list(100_000) > 2s { panic("the text of 100,000 findings took over two seconds") }
+  _ = log_a_long_list(million)
 }
