@@ -64,7 +64,8 @@ pub fn entries_for(
 
   spec given = holders
   var explored = explore(objects, issuer, holders)
-  var is_found = explored.steps.map(step => objects.carries(step.id, subject))
+  is_carrier = objects.carriers_by_id(subject)
+  var is_found = explored.steps.map(step => is_carrier[step.id])
   explored.keep_paths_to(edit is_found)
   trail = Frozen.of(explored)
   var entries = List<Entry>()

@@ -173,11 +173,22 @@ pub fn Objects.subjects_of(self, id: Id) -> List<Subject> {
   @subjects.of(id)
 }
 
-pub fn Objects.carries(self, id: Id, subject: Subject) -> Bool {
-  claim if @is_valid() { result == @graph.at(id).subjects.has(subject) }
-  claim if @is_valid() and result { @graph.at(id).label is not none }
+// For each id, whether its object carries the subject.
+pub fn Objects.carriers_by_id(self, subject: Subject) -> List<Bool> {
+  proved require @is_valid()
+  claim every id: Id {
+    (result.get(id) == true) == @graph.at(id).subjects.has(subject)
+  }
 
-  @subjects.carries(id, subject)
+  var is_carrier = List.filled(@table.size, false)
+  carriers = @subjects.carriers(subject)
+  for done, carrier in carriers {
+    invariant every id: Id { (is_carrier.get(id) == true) == carriers[..done].has(id) }
+
+    is_carrier[carrier] = true
+  }
+
+  is_carrier
 }
 
 pub fn Objects.add_subject(edit self, id: Id, subject: Subject) {
