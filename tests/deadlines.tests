@@ -152,3 +152,22 @@ test "giving a shared secret to one more form runs no scrub" {
 
   expect heap.stats().scrubs == 0 and heap.count_copies(id_number) == 1
 }
+
+test "a secret with no delay is zeroed without moving or collecting an ordinary object" {
+  var heap = Collector(64, 64)
+  dead = heap.store("CCCC")
+  form = heap.allocate(4, slots: 1)
+  heap.release(dead)
+  address = heap.address(form)
+
+  secret = heap.store("AAAA", policy(0s))
+  if each(true, false) {
+    heap.release(secret)
+  } else {
+    attach(edit heap, form, 0, secret)
+    heap.set(form, 0, none)
+  }
+
+  expect heap.count_copies("AAAA") == 0 and heap.count_copies("CCCC") == 1
+  expect heap.address(form) == address and heap.stats().collections == 0
+}
