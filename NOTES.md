@@ -9,7 +9,8 @@
 4. An object that I can still reach is never lost or changed by a collection.
 5. The audit lists exactly the secrets that are reachable past their expected life and haven't been
    erased, each with a path that really holds it.
-6. Meeting a deadline doesn't move ordinary objects, or look at those that lead to no secret.
+6. Meeting a deadline doesn't move ordinary objects, or look at those that lead to no secret,
+   whichever call meets it.
 7. A handle only works with the collector that gave it, and only until it's released.
 8. Once erasing returns, memory has no byte of any object that carried that subject, however it was
    copied, joined or moved.

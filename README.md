@@ -272,7 +272,9 @@ Proved, for every call that returns or is refused:
   object with its sources' bytes, and no call makes an object that it doesn't return.
 - **Collecting removes only the dead.** A collection keeps exactly the reachable objects, with their
   bytes, references, labels and subjects. A scrub keeps those too, and removes every dead secret.
-  Neither `scrub` nor `advance` moves an ordinary object, or writes to the ordinary space.
+- **Meeting a deadline moves no ordinary object,** whichever call meets it. An object that stays
+  ordinary can only be moved by `collect`, or by a call that makes an object. `scrub`, `advance` and
+  `release` don't write to the ordinary space at all.
 - **A space is full only if its reachable objects leave no room.** If there is room, a call that
   makes or labels an object succeeds, as long as its handles are held, their objects aren't erased,
   and its ranges are inside them.
@@ -308,9 +310,6 @@ Where the proofs stop:
 - They don't rule out a panic, or a call that never ends. The indexes and sums that the compiler
   couldn't prove safe are checked at run time.
 - They say when a call is refused, but not which `Problem` it gives.
-- When a secret has no delay, `release` and `set` meet its deadline with a scrub. It isn't proved
-  that they never run a full collection instead, which would move ordinary objects. An example
-  tests that for `set` alone.
 
 Only tested, by examples and against a plain model that checks a dump of memory after each call:
 - A scrub looks only at the secrets and the objects that lead to them.

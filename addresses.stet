@@ -128,6 +128,16 @@ pub spec fn keeps_secrets_in_place(before: Objects, after: Objects) -> Bool {
     }
 }
 
+// Each ordinary object is where it was, unless it has been removed or labeled.
+pub spec fn moves_no_ordinary(before: Objects, after: Objects) -> Bool {
+  every id: Id {
+    (was, node) = (before.graph.at(id), after.graph.at(id))
+    if was.is_present and was.label is none and node.is_present and node.label is none {
+      after.start_of(id) == before.start_of(id)
+    }
+  }
+}
+
 pub spec fn flips_secrets(before: Objects, after: Objects) -> Bool {
   keeps_capacities(before, after) and after.sensitive.is_flipped != before.sensitive.is_flipped
 }

@@ -304,6 +304,7 @@ pub fn Objects.copy_bytes(edit self, source: Id, from: Size, target: Id, to: Siz
   claim @is_valid()
   claim @graph == (old @graph).with_bytes(target, to, part).with_more_subjects(target, passed)
   claim if @graph.at(target).label is not none { identical(@ordinary, old @ordinary) }
+  claim moves_no_ordinary(old self, self)
 
   proof bytes_are_apart_from_slots(@contents(target), @table[target], to, part)
   start = @table[source].bytes_offset() + from

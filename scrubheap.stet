@@ -12,7 +12,7 @@ import ./graph {
 import ./labels { covers, stricter }
 import ./objects {
   Id, Objects, flips_secrets, keeps_ordinary, keeps_secrets_in_place, leaves_no_secret_behind,
-  spills_nothing,
+  moves_no_ordinary, spills_nothing,
 }
 import ./roots { Roots, gives_only, keeps_handles, keeps_spares }
 import ./schedule { Schedule }
@@ -93,6 +93,10 @@ pub unique type Collector {
   // No call returns with a scrub still due.
   claim every pub method {
     if not (old @schedule).is_due() { not @schedule.is_due() }
+  }
+  // Meeting a deadline moves no ordinary object. Only `collect` does, or making room for a new one.
+  claim every pub method except [collect, allocate, store, duplicate, concat, slice] {
+    moves_no_ordinary(old @objects, @objects)
   }
   // No call loosens the label of an object that's reachable.
   claim every pub method { keeps_labels((old self).graph(), @graph()) }
@@ -262,7 +266,7 @@ pub fn Collector.release(edit self, handle: Handle) fails Problem {
   spec before = (old self).graph()
 
   claim succeeds == (old self).has(handle)
-  claim keeps_handles(old @roots, @roots, but: handle)
+  claim keeps_handles(old @roots, @roots, but: handle) and keeps_ordinary(old @objects, @objects)
   claim if (old @roots).get(handle) is some(id) {
     @roots.has_retired(handle) and loses_only_dead(before.with_more_handles(id, -1), @graph())
   }
@@ -889,6 +893,7 @@ fn Collector.tighten(edit self, id: Id, label: Label) fails Problem {
   claim if fails { loses_only_dead((old self).graph(), @graph()) }
   claim if fails { @lacks_room_to_label((old self).graph().at(id)) }
   claim @waits_or_scrubs(old self) and spills_nothing(old @objects, @objects)
+  claim moves_no_ordinary(old @objects, @objects)
   claim if succeeds and (old self).graph().at(id).label is none {
     @objects.has_wiped(old @objects, id)
   }

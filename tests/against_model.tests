@@ -376,8 +376,13 @@ fn Pair.check_memory(self, is_sensitive: Bool) {
 }
 
 // A step that scrubbed has looked at no more objects than lead to a secret.
-fn Pair.check_work(self, before: Stats) {
+// Only `collect`, or a call that may make an ordinary object, has run a full collection.
+fn Pair.check_work(self, step: Step, before: Stats) {
   after = @heap.stats()
+  if step is not (:collect | :allocate(_, _) | :duplicate(_) | :concat(_, _) | :slice(_, _, _)) {
+    expect after.collections == before.collections
+  }
+
   if after.scrubs == before.scrubs { return }
   expect after.scrubs == before.scrubs + 1 and after.collections == before.collections
   expect after.objects_traced - before.objects_traced <= @model.count_leading_to_secrets()
@@ -457,7 +462,7 @@ fn compare(steps: [Step]) {
   for step in steps {
     stats = pair.heap.stats()
     pair.take_step(step)
-    pair.check_work(stats)
+    pair.check_work(step, stats)
     pair.check_objects()
     pair.check_memory(is_sensitive: false)
     pair.check_memory(is_sensitive: true)
