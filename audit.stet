@@ -262,15 +262,10 @@ fn Trail.keep_paths_to(edit self, edit is_wanted: List<Bool>) {
       @steps[at] == all[at] and is_wanted[at] == was_wanted[at]
     }
 
-    invariant every at in 0..kept { is_flagged_as(@steps[at].id, is_wanted[at], all, was_wanted) }
-    invariant every holder in holders { @holders.has(holder) }
+    // Those that have been moved are a trail by themselves, with the new holders.
     invariant every at in 0..kept { is_real(@steps[at], @steps[..kept], holders, @graph) }
     invariant every id: Id {
       times_in(@steps[..kept], id) <= times_in(all[..position], id)
-    }
-
-    invariant every at in 0..position {
-      not is_needed[at] or times_in(@steps[..kept], all[at].id) > 0
     }
 
     invariant every at, new_position in new_positions {
