@@ -17,7 +17,8 @@
 9. Erasing changes no object that doesn't carry that subject, and no reference.
 10. An object never loses a subject, except by being erased.
 11. A handle from an entry or a finding is to the object that was found, and never to another, even
-    one that has since taken its address.
+    one that has since taken its address. A kept entry or finding also gives the path that held its
+    object when it was found.
 12. Asking for that handle changes no reachable object's bytes, references, label or subjects,
     whether it's refused or not.
 13. No entry or finding gives a handle to a dead secret. It's refused as `:gone` even before its
@@ -48,6 +49,4 @@
   Keeping one doesn't keep the object alive.
 - Asking for that handle may run the pending scrub early, which moves the secrets and clears the
   deadline. It doesn't if the object has been removed, or a handle holds it or its latest referrer.
-- Releasing that handle sets no deadline, unless a slot has been set since it was taken, or a handle
-  released that this rule doesn't cover.
 - Another collector's entry or finding is refused as `:foreign_handle`, even if its object is gone.

@@ -87,9 +87,9 @@ make from `expose`, are yours to wipe, and have no label if you store them again
 `must wipe memory` in your main file, as above, so that those are zeroed when they're freed, and so
 is a collector that's dropped with secrets in it.
 
-A path is shown as its handle's name and its slots, as in `sessions[3][0]`. One of more than 16 slots
-is shown with its first 8, `...N more...` and its last 8, in a finding's text too. Its `slots` still
-has them all.
+A path is shown as its handle's name and its slots, as in `sessions[3][0]`. One of more than 16
+slots is shown with its first 8, `...N more...` and its last 8, in a finding's text too. Its `slots`
+still has them all.
 
 ## Erasing a subject
 
@@ -234,12 +234,13 @@ bench/main.stet took about this long on one core:
 | Making, linking and dropping a form with a secret, with its share of collections | 0.4 µs |
 | A scrub of 10,000 secrets, beside a million ordinary objects | 1 to 4 ms |
 | A full collection of that heap | 50 to 85 ms |
-| A scrub or an audit of a million secrets in one list | 70 to 150 ms |
+| A scrub or an audit of a million secrets in one list | 70 to 190 ms |
 | Erasing 100,000 subjects of three objects each, beside a million other secrets | 30 ms |
-| A listing in that heap | 170 ms |
+| A listing in that heap | 120 to 250 ms |
 | Listing 100,000 secrets in a linked list | 5 to 20 ms |
 | Taking a handle from each of those entries, with one scrub | 4 to 20 ms |
 | Taking, exposing and releasing them one at a time, with one scrub | 4 to 20 ms |
+| The text of that list's 100,000 findings | 30 to 50 ms |
 
 ## What's proved, and what isn't
 
@@ -295,8 +296,9 @@ Proved, for every call that returns or is refused:
   been removed, whatever has taken its place.
 - **Asking for that handle** changes no reachable object's bytes, references, label or subjects, and
   moves no ordinary object. It can move the secrets only if a deadline is pending.
-- **A handle** finds the same object until it's released, and never works again. A call that returns
-  a handle returns a new one, and no call keeps one of its own.
+- **A handle** finds the same object until it's released, and never works again. Each of the nine
+  calls that give a handle gives a new one, no other call makes any, and none keeps one of its own.
+  The handle in a path was already held.
 - **Another collector's handle, entry or finding is refused,** unless the two collectors drew the
   same random number. The chance of that is 1 in 2^63.
 
@@ -317,16 +319,21 @@ Only tested, by examples and against a plain model that checks a dump of memory 
   name.
 - Erasing runs no scrub or collection.
 
+Only tested, by examples and on random heaps:
+- An entry or a finding keeps only the paths to what its call found. test/kept_memory.sh also checks
+  a program's peak memory.
+- The text of a path, alone or in a finding.
+
 Only tested by examples:
 - Dropping a reference to an object sets no deadline if a handle holds the last object to refer to
   it, even if there are others.
 - Asking for a handle to such an object, or to one that's been removed, runs no scrub.
 - A handle from an entry or a finding has no name.
-- A finding's text, `count_copies`, `stats`, and which `Problem` a call gives.
+- The rest of a finding's text, `count_copies`, `stats`, and which `Problem` a call gives.
 
-The cost of erasing, and of taking a listing's handles, is only timed, by bench/main.stet.
+The cost of erasing, and of reading or printing what was found, is only timed, by bench/main.stet.
 
 The main claims are below `Collector` in scrubheap.stet, and on its methods. proved.stet has those
 about any number of calls. They speak of the plain graph in graph.stet. validity.stet and
-addresses.stet tie that to the real tables and memory, which are proved to agree with it. None of
-that is in a build.
+addresses.stet tie that to the real tables and memory, which are proved to agree with it.
+spares.stet says why releasing a spare handle kills nothing. None of those proofs is in a build.
