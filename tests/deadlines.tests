@@ -97,6 +97,16 @@ test "a secret is still zeroed at the far end of the clock" {
   expect heap.count_copies(id_number) == 0
 }
 
+test "once the clock has stopped, a new secret is never overdue, and is zeroed as soon as it dies" {
+  var heap = Collector(64, 64)
+  heap.advance(Duration.from_ms(Int.max_value()))
+  secret = heap.store("AAAA", policy(2s, 1m))
+  heap.advance(1h)
+  expect heap.audit().is_empty()
+  heap.release(secret)
+  expect heap.count_copies("AAAA") == 0
+}
+
 test "opening and reading forms runs no scrub, even if their secrets have no delay" {
   forms = 50
   var heap = Collector(1024, 1024)

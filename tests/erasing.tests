@@ -1,5 +1,5 @@
 import scrubheap { Collector, Label }
-import ./helpers { about, attach, id_number }
+import ./helpers { about, attach, id_number, policy }
 
 test "one call ends a leak into a cache and a thousand log lines" {
   var heap = Collector(1 << 12, 1 << 14)
@@ -141,4 +141,32 @@ test "erasing works in a full space, and frees no room until the object dies" {
   heap.release(secret)
   later = heap.store("x", about(7))
   expect not heap.is_erased(later) and heap.erase(7) == 1
+}
+
+test "a copy that was made before the label isn't listed or erased, and lasts until a collection" {
+  var heap = Collector(64, 64)
+  original = heap.store("AAAA")
+  twin = heap.duplicate(original)
+  heap.label(original, about(7))
+  expect heap.listing(7).size == 1
+  expect heap.erase(7) == 1
+  expect heap.bytes(twin) == "AAAA".bytes
+
+  heap.release(twin)
+  heap.advance(24h)
+  expect heap.count_copies("AAAA") == 1
+  heap.collect()
+  expect heap.count_copies("AAAA") == 0
+}
+
+test "an object with one subject may have bytes from a secret with none, which erasing leaves" {
+  var heap = Collector(64, 64)
+  seven = heap.store("AAAA", about(7))
+  nobodys = heap.store("BBBB", policy(2s, 1m))
+  whole = heap.concat([seven, nobodys])
+  expect heap.subjects_of(whole) == [7]
+
+  expect heap.erase(7) == 2
+  expect heap.count_copies("AAAA") == 0 and heap.count_copies("BBBB") == 1
+  expect heap.expose(nobodys) == "BBBB".bytes
 }

@@ -264,3 +264,39 @@ test "a kept entry has the path that held its object, even once that's gone" {
   heap.collect()
   expect "{entry.path()}" == "sessions[999][0]"
 }
+
+test "a kept finding or entry reads as it did, after its handle is renamed and its secret is gone" {
+  var heap = Collector(64, 64)
+  cache = make_cache(edit heap)
+  heap.advance(2m)
+  (finding, entry) = (heap.audit()[0], heap.listing(7)[0])
+  heap.name(cache, "other")
+  heap.advance(1m)
+  expect heap.audit().map(newer => "{newer}")
+    == ["other[0] holds a secret of 4 bytes, 120s overdue (subject 7)"]
+
+  expect heap.erase(7) == 1
+  heap.release(cache)
+  heap.collect()
+  expect "{finding}" == "cache[0] holds a secret of 4 bytes, 60s overdue (subject 7)"
+  expect "{entry.path()}" == "cache[0]"
+  expect heap.handle_from_finding(finding) fails :gone
+  expect heap.handle_from_entry(entry) fails :gone
+}
+
+test "a secret that's given no delay through an entry's handle lasts just as long as its table" {
+  var heap = Collector(64, 64)
+  table = heap.allocate(0, slots: 1)
+  form = heap.allocate(0, slots: 1)
+  attach(edit heap, form, 0, heap.store("AAAA", about(7)))
+  attach(edit heap, table, 0, form)
+
+  handle = heap.handle_from_entry(heap.listing(7)[0])
+  heap.label(handle, policy(0s, 1m))
+  heap.release(handle)
+  expect heap.next_deadline() is none and heap.stats().scrubs == 0
+  expect heap.count_copies("AAAA") == 1
+
+  heap.release(table)
+  expect heap.count_copies("AAAA") == 0
+}

@@ -1,5 +1,5 @@
 import scrubheap { Collector }
-import ./helpers { id_number, policy }
+import ./helpers { about, id_number, policy }
 
 test "another collector's handle doesn't expose a secret" {
   var first = Collector(64, 64), second = Collector(64, 64)
@@ -43,4 +43,19 @@ test "every call refuses another collector's handle, and changes nothing" {
   heap.collect()
   expect heap.bytes(own) == "mine".bytes and heap.get(own, 0) is none
   expect heap.count_copies("mine") == 1 and other.size(foreign) == 4
+}
+
+test "another collector refuses a released handle as foreign, and what was found though it's gone" {
+  var heap = Collector(64, 64), other = Collector(64, 64)
+  secret = heap.store("AAAA", about(7))
+  heap.advance(2m)
+  (finding, entry) = (heap.audit()[0], heap.listing(7)[0])
+  heap.release(secret)
+  heap.collect()
+  expect heap.expose(secret) fails :released
+  expect heap.handle_from_entry(entry) fails :gone
+
+  expect other.expose(secret) fails :foreign_handle
+  expect other.handle_from_entry(entry) fails :foreign_handle
+  expect other.handle_from_finding(finding) fails :foreign_handle
 }

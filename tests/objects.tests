@@ -69,3 +69,13 @@ test "copies are counted without overlap, in all four halves" {
   expect heap.count_copies("1212") == 4 and heap.count_copies("121") == 4
   expect heap.count_copies("21") == 7
 }
+
+test "a call that's refused for lack of room has collected first" {
+  var heap = Collector(16, 64)
+  kept = heap.store("AAAA")
+  heap.release(heap.store("BBBB"))
+  expect heap.allocate(9) fails :ordinary_space_full
+  expect heap.stats().collections == 1 and heap.count_copies("BBBB") == 0
+  expect heap.bytes(kept) == "AAAA".bytes
+  expect heap.allocate(8) succeeds
+}
