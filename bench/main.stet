@@ -1,8 +1,8 @@
 // Times the collector on a large heap, and panics if an answer is wrong.
 import scrubheap { Collector, Handle, Policy }
+import /tests/helpers { about, attach, id_number, list_of_links, table_of_forms }
 
 const identity = Policy { delay: 1s, expected_life: 1m }
-const id_number = "QQ123456C"
 const million = 1_000_000
 const open_forms = 10_000
 
@@ -10,11 +10,6 @@ fn timed<E>(title: Str, work: fn() fails E) fails E {
   start = Clock.monotonic()
   work()
   Console.print("{title}: {Clock.monotonic() - start}")
-}
-
-fn attach(edit heap: Collector, owner: Handle, slot: Int, target: Handle) {
-  heap.set(owner, slot, target)
-  heap.release(target)
 }
 
 // Returns the head of a list of a million objects.
@@ -75,8 +70,6 @@ fn leak() {
   check_copies(heap, 0)
 }
 
-fn about(subject: Int) -> Policy { Policy { ..identity, subject } }
-
 // Erasing a subject costs only its own objects, however many other secrets there are.
 fn forget_people() {
   people = 100_000
@@ -134,40 +127,11 @@ fn reuse_a_buffer() {
   check_copies(heap, 0)
 }
 
-// Each ordinary link holds a secret for subject 7, and the next link.
-fn list_of_links(length: Int) -> Collector {
-  var heap = Collector(16 << 20, 32 << 20)
-  var head = heap.allocate(0, slots: 2)
-  attach(edit heap, head, 0, heap.store(id_number, about(7)))
-  for _ in 1..length {
-    link = heap.allocate(0, slots: 2)
-    attach(edit heap, link, 0, heap.store(id_number, about(7)))
-    attach(edit heap, link, 1, head)
-    head = link
-  }
-
-  heap.name(head, "list")
-  heap
-}
-
-// Slot k of a table holds an ordinary form, which holds a secret for subject k.
-fn table_of_forms(forms: Size) -> Collector {
-  var heap = Collector(32 << 20, 32 << 20)
-  sessions = heap.allocate(0, slots: forms)
-  heap.name(sessions, "sessions")
-  for subject in 0..forms {
-    form = heap.allocate(0, slots: 1)
-    attach(edit heap, form, 0, heap.store(id_number, about(subject)))
-    attach(edit heap, sessions, subject, form)
-  }
-
-  heap
-}
-
 // Reads all that's held about one person from a list of ordinary links, and returns how long it
 // took. A dead secret is waiting for its scrub, so not everything in memory is alive.
 fn read_a_long_list(length: Int) -> Duration {
-  var heap = list_of_links(length)
+  var heap = Collector(16 << 20, 32 << 20)
+  _ = list_of_links(edit heap, length)
   heap.release(heap.store("dead", about(8)))
   start = Clock.monotonic()
   entries = heap.listing(7)
@@ -191,7 +155,9 @@ fn read_and_release(edit heap: Collector, handle: Handle) {
 // Reads a table's findings, and then a list's entries with a scrub pending, one at a time. Returns
 // how long the slower took.
 fn read_one_at_a_time(count: Size) -> Duration {
-  var forms = table_of_forms(count), links = list_of_links(count)
+  var forms = Collector(32 << 20, 32 << 20), links = Collector(16 << 20, 32 << 20)
+  _ = table_of_forms(edit forms, count)
+  _ = list_of_links(edit links, count)
   forms.advance(2m)
   links.release(links.store("dead", about(8)))
 
@@ -216,7 +182,8 @@ fn read_one_at_a_time(count: Size) -> Duration {
 
 // Returns how long it took to write out every finding of a leaked list.
 fn log_a_long_list(length: Int) -> Duration {
-  var heap = list_of_links(length)
+  var heap = Collector(16 << 20, 32 << 20)
+  _ = list_of_links(edit heap, length)
   heap.advance(2m)
   findings = heap.audit()
   start = Clock.monotonic()

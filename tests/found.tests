@@ -1,6 +1,8 @@
 // Taking a handle to what a listing or an audit found.
 import scrubheap { Collector, Handle, HoldingPath }
-import ./helpers { about, attach, id_number, list_of_links, policy, table_of_forms }
+import ./helpers {
+  about, attach, id_number, list_of_links, list_of_links_by, policy, table_of_forms,
+}
 
 // Only its slot 0 holds "AAAA", a secret for subject 7.
 fn make_cache(edit heap: Collector) -> Handle {
@@ -8,19 +10,6 @@ fn make_cache(edit heap: Collector) -> Handle {
   heap.name(cache, "cache")
   attach(edit heap, cache, 0, heap.store("AAAA", about(7)))
   cache
-}
-
-// Returns the head of a list in which each link holds a secret for subject 7, the last made first.
-fn make_list(edit heap: Collector, length: Int) -> Handle {
-  var head = heap.allocate(0, slots: 2)
-  for number in 0..length {
-    link = heap.allocate(0, slots: 2)
-    attach(edit heap, link, 0, heap.store("secret {number}", about(7)))
-    attach(edit heap, link, 1, head)
-    head = link
-  }
-
-  head
 }
 
 test "a finding and an entry each give a handle of its own to the same secret" {
@@ -160,13 +149,13 @@ test "a finding doesn't bring back a dead cycle, or the secret that hangs from i
 
 test "a whole listing's handles cost one scrub at most, however long the paths are" {
   var heap = Collector(1 << 12, 1 << 12)
-  _ = make_list(edit heap, 100)
+  _ = list_of_links_by(edit heap, 100, at => "secret {at}")
   has_deadline = each(true, false)
   if has_deadline { heap.release(heap.store("dead", about(8))) }
 
   handles = heap.listing(7).map(entry => heap.handle_from_entry(entry))
   expect heap.stats().scrubs == Int(has_deadline) and handles.size == 100
-  for at, handle in handles { expect heap.expose(handle) == "secret {99 - at}".bytes }
+  for at, handle in handles { expect heap.expose(handle) == "secret {at}".bytes }
 }
 
 test "asking doesn't scrub for an object that's plainly alive, or was removed earlier" {
@@ -200,7 +189,7 @@ test "reading findings one at a time costs only the scrub that was pending" {
   expect heap.stats().scrubs - before == Int(has_deadline) and heap.next_deadline() is none
 }
 
-test "so does reading entries, though the loop makes objects, lets time pass and releases late" {
+test "reading entries costs one scrub, though the loop makes objects, waits and releases late" {
   var heap = Collector(1 << 12, 1 << 12)
   _ = list_of_links(edit heap, 100)
   heap.release(heap.store("dead", about(8)))

@@ -2,6 +2,7 @@
 // much more memory than keeping it from one.
 import scrubheap { Collector, Entry, Finding, Policy }
 import unix { Process }
+import /tests/helpers { table_of_forms }
 
 const forms = 100_000
 
@@ -19,17 +20,7 @@ fn check_peak(first_peak: Int, kept: Int) {
 
 fn main() {
   var heap = Collector(32 << 20, 32 << 20)
-  sessions = heap.allocate(0, slots: forms)
-  heap.name(sessions, "sessions")
-  for subject in 0..forms {
-    form = heap.allocate(0, slots: 1)
-    secret = heap.store("QQ123456C", Policy { delay: 2s, expected_life: 1m, subject })
-    heap.set(form, 0, secret)
-    heap.set(sessions, subject, form)
-    heap.release(secret)
-    heap.release(form)
-  }
-
+  sessions = table_of_forms(edit heap, forms)
   var entries: List<Entry> = heap.listing(0)
   first_peak = peak_megabytes()
   for subject in 1..1000 {

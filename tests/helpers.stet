@@ -1,3 +1,4 @@
+// The policies and the heaps that the tests and the benchmarks share.
 import scrubheap { Collector, Handle, Policy }
 
 pub const id_number = "QQ123456C"
@@ -37,10 +38,15 @@ pub fn table_of_forms(edit heap: Collector, forms: Size) -> Handle {
 // Returns the only handle, "list", to a list in which each link's slot 0 holds a secret for subject
 // 7, and its slot 1 the next link.
 pub fn list_of_links(edit heap: Collector, links: Size) -> Handle {
+  list_of_links_by(edit heap, links, _ => id_number)
+}
+
+// The same, but each secret's text depends on its link's position in the list.
+pub fn list_of_links_by(edit heap: Collector, links: Size, text_at: fn(Int) -> Text) -> Handle {
   var rest: Handle? = none
-  for _ in 0..links {
+  for position in reverse 0..links {
     link = heap.allocate(0, slots: 2)
-    attach(edit heap, link, 0, heap.store(id_number, about(7)))
+    attach(edit heap, link, 0, heap.store(text_at(position), about(7)))
     if rest is some(next) { attach(edit heap, link, 1, next) }
     rest = link
   }
