@@ -1,4 +1,4 @@
-// Times the collector on a large heap, and panics if an answer is wrong.
+// Times the collector on a large heap, and panics if an answer is wrong or comes too slowly.
 import scrubheap { Collector, Handle, Policy }
 import /tests/helpers { about, attach, id_number, list_of_links, table_of_forms }
 
@@ -6,10 +6,14 @@ const identity = Policy { delay: 1s, expected_life: 1m }
 const million = 1_000_000
 const open_forms = 10_000
 
-fn timed<E>(title: Str, work: fn() fails E) fails E {
+// Prints how long the work took, and returns its result.
+fn timed<T: Owned, E>(title: Str, work: fn() -> T fails E, limit: Duration? = none) -> T fails E {
   start = Clock.monotonic()
-  work()
-  Console.print("{title}: {Clock.monotonic() - start}")
+  answer = work()
+  elapsed = Clock.monotonic() - start
+  Console.print("{title}: {elapsed}")
+  if limit is some(longest) and elapsed > longest { panic("{title} took over {longest}") }
+  answer
 }
 
 // Returns the head of a list of a million objects.
@@ -88,14 +92,12 @@ fn forget_people() {
   })
 
   stats = heap.stats()
-  start = Clock.monotonic()
-  for subject in million..million + people {
-    if heap.erase(subject) != 3 { panic("erasing {subject} didn't take three objects") }
-  }
+  timed("erasing {people} subjects of three objects each", limit: 1s, work: () => {
+    for subject in million..million + people {
+      if heap.erase(subject) != 3 { panic("erasing {subject} didn't take three objects") }
+    }
+  })
 
-  elapsed = Clock.monotonic() - start
-  Console.print("erasing {people} subjects of three objects each: {elapsed}")
-  if elapsed > 1s { panic("erasing took over a second") }
   if heap.stats() != stats { panic("erasing scrubbed or collected") }
   if heap.count_copies("kept") != million { panic("erasing took another subject's secret") }
   check_copies(heap, 0)
@@ -127,24 +129,22 @@ fn reuse_a_buffer() {
   check_copies(heap, 0)
 }
 
-// Reads all that's held about one person from a list of ordinary links, and returns how long it
-// took. A dead secret is waiting for its scrub, so not everything in memory is alive.
-fn read_a_long_list(length: Int) -> Duration {
+// Reads all that's held about one person from a list of ordinary links. A dead secret is waiting
+// for its scrub, so not everything in memory is alive.
+fn read_a_long_list(length: Size, limit: Duration? = none) {
   var heap = Collector(16 << 20, 32 << 20)
   _ = list_of_links(edit heap, length)
   heap.release(heap.store("dead", about(8)))
-  start = Clock.monotonic()
-  entries = heap.listing(7)
-  listed = Clock.monotonic()
-  handles = entries.map(entry => heap.handle_from_entry(entry))
-  taken = Clock.monotonic()
-  if handles.count(handle => heap.expose(handle) == id_number.bytes) != length {
-    panic("a secret wasn't read")
-  }
+  timed("listing, taking and reading them, in all", limit: limit, work: () => {
+    entries = timed("listing {length} secrets in one list", () => heap.listing(7))
+    handles = timed("taking a handle from each entry", () => {
+      entries.map(entry => heap.handle_from_entry(entry))
+    })
 
-  Console.print("listing {length} secrets in one list: {listed - start}")
-  Console.print("taking a handle from each entry: {taken - listed}")
-  Clock.monotonic() - start
+    if handles.count(handle => heap.expose(handle) == id_number.bytes) != length {
+      panic("a secret wasn't read")
+    }
+  })
 }
 
 fn read_and_release(edit heap: Collector, handle: Handle) {
@@ -152,45 +152,46 @@ fn read_and_release(edit heap: Collector, handle: Handle) {
   heap.release(handle)
 }
 
-// Reads a table's findings, and then a list's entries with a scrub pending, one at a time. Returns
-// how long the slower took.
-fn read_one_at_a_time(count: Size) -> Duration {
-  var forms = Collector(32 << 20, 32 << 20), links = Collector(16 << 20, 32 << 20)
-  _ = table_of_forms(edit forms, count)
-  _ = list_of_links(edit links, count)
-  forms.advance(2m)
-  links.release(links.store("dead", about(8)))
-
-  start = Clock.monotonic()
-  findings = forms.audit()
-  Console.print("an audit of {count} forms: {Clock.monotonic() - start}")
-  timed("reading its findings one at a time", () => {
-    for finding in findings {
-      read_and_release(edit forms, forms.handle_from_finding(finding))
-    }
+fn read_findings_one_at_a_time(forms: Size, limit: Duration? = none) {
+  var heap = Collector(32 << 20, 32 << 20)
+  _ = table_of_forms(edit heap, forms)
+  heap.advance(2m)
+  timed("auditing and reading them, in all", limit: limit, work: () => {
+    findings = timed("an audit of {forms} forms", () => heap.audit())
+    if findings.size != forms { panic("the audit missed some") }
+    timed("reading its findings one at a time", () => {
+      for finding in findings {
+        read_and_release(edit heap, heap.handle_from_finding(finding))
+      }
+    })
   })
-
-  halfway = Clock.monotonic()
-  entries = links.listing(7)
-  timed("reading the entries of {count} links one at a time", () => {
-    for entry in entries { read_and_release(edit links, links.handle_from_entry(entry)) }
-  })
-
-  if findings.size != count or entries.size != count { panic("some secrets weren't found") }
-  max(halfway - start, Clock.monotonic() - halfway)
 }
 
-// Returns how long it took to write out every finding of a leaked list.
-fn log_a_long_list(length: Int) -> Duration {
+// A scrub is pending here too.
+fn read_entries_one_at_a_time(links: Size, limit: Duration? = none) {
+  var heap = Collector(16 << 20, 32 << 20)
+  _ = list_of_links(edit heap, links)
+  heap.release(heap.store("dead", about(8)))
+  timed("listing and reading them, in all", limit: limit, work: () => {
+    entries = heap.listing(7)
+    if entries.size != links { panic("the listing missed some") }
+    timed("reading the entries of {links} links one at a time", () => {
+      for entry in entries { read_and_release(edit heap, heap.handle_from_entry(entry)) }
+    })
+  })
+}
+
+// Writes out every finding of a leaked list.
+fn log_a_long_list(length: Size, limit: Duration? = none) {
   var heap = Collector(16 << 20, 32 << 20)
   _ = list_of_links(edit heap, length)
   heap.advance(2m)
   findings = heap.audit()
-  start = Clock.monotonic()
-  size = findings.sum(finding => "{finding}".size)
-  elapsed = Clock.monotonic() - start
-  Console.print("the text of {length} findings in one list, {size} bytes: {elapsed}")
-  elapsed
+  size = timed("the text of {length} findings in one list", limit: limit, work: () => {
+    findings.sum(finding => "{finding}".size)
+  })
+
+  Console.print("  {size} bytes")
 }
 
 fn main() {
@@ -198,10 +199,12 @@ fn main() {
   leak()
   forget_people()
   reuse_a_buffer()
-  if read_a_long_list(100_000) > 1s { panic("reading 100,000 secrets took over a second") }
-  _ = read_a_long_list(million)
-  if read_one_at_a_time(100_000) > 1s { panic("reading them one at a time took over a second") }
-  _ = read_one_at_a_time(million)
-  if log_a_long_list(100_000) > 2s { panic("the text of 100,000 findings took over two seconds") }
-  _ = log_a_long_list(million)
+  read_a_long_list(100_000, limit: 1s)
+  read_a_long_list(million)
+  read_findings_one_at_a_time(100_000, limit: 1s)
+  read_findings_one_at_a_time(million)
+  read_entries_one_at_a_time(100_000, limit: 1s)
+  read_entries_one_at_a_time(million)
+  log_a_long_list(100_000, limit: 2s)
+  log_a_long_list(million)
 }
