@@ -139,6 +139,54 @@ fn Pair.allocate(edit self, size: Size, slots: Size, policy_pick: u8?) {
   @write(u8(count))
 }
 
+fn Pair.label(edit self, pick: u8, policy: u8) {
+  handle = @handle(pick)
+  _ = @restrict(pick, @limits_from(policy), (edit heap) => heap.label(handle, policy_from(policy)))
+}
+
+fn Pair.name(edit self, pick: u8) {
+  @heap.name(@handle(pick), "name {pick}")
+  @names[Int(pick) % @handles.size] = "name {pick}"
+}
+
+fn Pair.duplicate(edit self, pick: u8) {
+  handle = @handle(pick)
+  @create(@thing(pick), (edit heap) => heap.duplicate(handle))
+}
+
+fn Pair.concat(edit self, first: u8, second: u8) {
+  (a, b) = (@thing(first), @thing(second))
+  parts = [@handle(first), @handle(second)]
+  limits = strictest([a.limits, b.limits])
+  whole = Thing { bytes: a.bytes + b.bytes, slots: a.slots + b.slots, limits }
+  @create(whole, (edit heap) => heap.concat(parts))
+}
+
+fn Pair.slice(edit self, pick: u8, start: u8, length: u8) {
+  (handle, source) = (@handle(pick), @thing(pick))
+  at = Int(start) % (source.bytes.size + 1)
+  size = Int(length) % (source.bytes.size - at + 1)
+  piece = Thing { bytes: source.bytes[at..at + size].list(), limits: source.limits }
+  @create(piece, (edit heap) => heap.slice(handle, at, size))
+}
+
+// The end of the source goes to the start of the target.
+fn Pair.copy_bytes(edit self, source_pick: u8, target_pick: u8, length: u8) {
+  (source, target) = (@handle(source_pick), @handle(target_pick))
+  bytes = @thing(source_pick).bytes
+  size = Int(length) % (min(bytes.size, @thing(target_pick).bytes.size) + 1)
+  from = bytes.size - size
+  limits = @thing(source_pick).limits
+  if @restrict(target_pick, limits, (edit heap) => heap.copy_bytes(source, from, target, 0, size)) {
+    @model.things[@held(target_pick)].bytes[..size].copy_from(bytes[from..])
+  }
+}
+
+fn Pair.advance(edit self, elapsed: Duration) {
+  @heap.advance(elapsed)
+  @model.now += elapsed
+}
+
 fn Pair.note_drop(edit self) {
   @taken_since_drop.clear()
   @may_owe_scrub = true
@@ -214,8 +262,9 @@ fn Pair.ask(edit self, position: Int) {
 
 fn Pair.has_erased(self, picks: [u8]) -> Bool { picks.any(pick => @thing(pick).is_erased) }
 
-// If the step uses an erased object's bytes, expects it to be refused, and returns true.
+// If the step uses an erased object's bytes, expects it to be refused at once, and returns true.
 fn Pair.is_refused_as_erased(edit self, step: Step) -> Bool {
+  before = @heap.stats()
   match step {
     :write(pick) if @has_erased([pick]) => expect @heap.write(@handle(pick), 0, "x") fails :erased
     :label(pick, policy) if @has_erased([pick]) => {
@@ -234,84 +283,37 @@ fn Pair.is_refused_as_erased(edit self, step: Step) -> Bool {
     else => return false
   }
 
+  expect not @has_swept_since(before)
   true
 }
 
-fn Pair.take_step(edit self, step: Step) {
+fn Pair.can_take(self, step: Step) -> Bool {
   // A pick has to be able to name any handle.
-  if @handles.size > 255 { return }
-  if @handles.is_empty()
-      and step is not (:allocate(_, _)
-        | :allocate_secret(_, _, _)
-        | :advance(_)
-        | :erase(_)
-        | :ask(_)) {
-    return
-  }
+  if @handles.size > 255 { return false }
+  not @handles.is_empty()
+    or step is :allocate(_, _) | :allocate_secret(_, _, _) | :advance(_) | :erase(_) | :ask(_)
+}
 
-  if @is_refused_as_erased(step) { return }
-  before = @heap.stats()
+fn Pair.take_step(edit self, step: Step) {
+  if not @can_take(step) or @is_refused_as_erased(step) { return }
   match step {
     :allocate(size, slots) => @allocate(size % 10, slots % 4, none)
     :allocate_secret(size, slots, policy) => @allocate(size % 10, slots % 3, policy)
     :write(pick) => @write(pick)
-    :label(pick, policy) => {
-      handle = @handle(pick)
-      _ = @restrict(
-        pick,
-        @limits_from(policy),
-        (edit heap) => heap.label(handle, policy_from(policy)),
-      )
-    }
+    :label(pick, policy) => @label(pick, policy)
     :share(pick) => @hold(@heap.share(@handle(pick)), @held(pick))
     :release(pick) => @release(@handle(pick))
-    :name(pick) => {
-      @heap.name(@handle(pick), "name {pick}")
-      @names[Int(pick) % @handles.size] = "name {pick}"
-    }
+    :name(pick) => @name(pick)
     :set(owner, slot, target) => @set(owner, slot, target)
     :clear(owner, slot) => @set(owner, slot, none)
     :get(owner, slot) => if not @thing(owner).slots.is_empty() {
       @get(@handle(owner), @held(owner), Int(slot) % @thing(owner).slots.size)
     }
-    :duplicate(pick) => {
-      handle = @handle(pick)
-      @create(@thing(pick), (edit heap) => heap.duplicate(handle))
-    }
-    :concat(first, second) => {
-      (a, b) = (@thing(first), @thing(second))
-      parts = [@handle(first), @handle(second)]
-      limits = strictest([a.limits, b.limits])
-      whole = Thing { bytes: a.bytes + b.bytes, slots: a.slots + b.slots, limits }
-      @create(whole, (edit heap) => heap.concat(parts))
-    }
-    :slice(pick, start, length) => {
-      (handle, source) = (@handle(pick), @thing(pick))
-      at = Int(start) % (source.bytes.size + 1)
-      size = Int(length) % (source.bytes.size - at + 1)
-      piece = Thing { bytes: source.bytes[at..at + size].list(), limits: source.limits }
-      @create(piece, (edit heap) => heap.slice(handle, at, size))
-    }
-    :copy_bytes(source_pick, target_pick, length) => {
-      // The end of the source goes to the start of the target.
-      (source, target) = (@handle(source_pick), @handle(target_pick))
-      bytes = @thing(source_pick).bytes
-      size = Int(length) % (min(bytes.size, @thing(target_pick).bytes.size) + 1)
-      from = bytes.size - size
-      limits = @thing(source_pick).limits
-      if @restrict(
-        target_pick,
-        limits,
-        (edit heap) => heap.copy_bytes(source, from, target, 0, size),
-      ) {
-        @model.things[@held(target_pick)].bytes[..size].copy_from(bytes[from..])
-      }
-    }
-    :advance(pick) => {
-      elapsed = Int(pick % 4) * 500ms
-      @heap.advance(elapsed)
-      @model.now += elapsed
-    }
+    :duplicate(pick) => @duplicate(pick)
+    :concat(first, second) => @concat(first, second)
+    :slice(pick, start, length) => @slice(pick, start, length)
+    :copy_bytes(source, target, length) => @copy_bytes(source, target, length)
+    :advance(pick) => @advance(Int(pick % 4) * 500ms)
     :collect => @heap.collect()
     :scrub => @heap.scrub()
     :erase(pick) => @erase(subjects[pick % 4])
@@ -324,15 +326,17 @@ fn Pair.take_step(edit self, step: Step) {
   }
 
   @model.record_deaths()
-  after = @heap.stats()
-  if after.scrubs + after.collections > before.scrubs + before.collections {
-    // Handles from what was found cost no scrub of their own, however they're taken and released.
-    if step is :ask(_) | :give_back(_) | :release(_) | :advance(_) { expect @may_owe_scrub }
-    @may_owe_scrub = false
-    @model.record_sweep()
-  }
+}
 
-  expect @may_owe_scrub or @heap.next_deadline() is none
+// A sweep is a scrub or a full collection.
+fn Pair.has_swept_since(self, before: Stats) -> Bool {
+  after = @heap.stats()
+  after.scrubs + after.collections > before.scrubs + before.collections
+}
+
+fn Pair.note_sweep(edit self) {
+  @may_owe_scrub = false
+  @model.record_sweep()
 }
 
 fn Pair.check_objects(self) {
@@ -375,14 +379,24 @@ fn Pair.check_memory(self, is_sensitive: Bool) {
   expect allowed[128..].all(count => count >= 0)
 }
 
-// A step that scrubbed has looked at no more objects than lead to a secret.
-// Only `collect`, or a call that may make an ordinary object, has run a full collection.
+// Checks the scrubs and collections that a step has run or scheduled.
 fn Pair.check_work(self, step: Step, before: Stats) {
   after = @heap.stats()
+
+  // Only a drop since the last sweep leaves a deadline.
+  if @has_swept_since(before) or not @may_owe_scrub { expect @heap.next_deadline() is none }
+
+  // Handles from what was found cost no scrub of their own, however they're taken and released.
+  if @has_swept_since(before) and step is :ask(_) | :give_back(_) | :release(_) | :advance(_) {
+    expect @may_owe_scrub
+  }
+
+  // Only `collect`, or a call that may make an ordinary object, runs a full collection.
   if step is not (:collect | :allocate(_, _) | :duplicate(_) | :concat(_, _) | :slice(_, _, _)) {
     expect after.collections == before.collections
   }
 
+  // A step scrubs once at most, and looks at no more objects than lead to a secret.
   if after.scrubs == before.scrubs { return }
   expect after.scrubs == before.scrubs + 1 and after.collections == before.collections
   expect after.objects_traced - before.objects_traced <= @model.count_leading_to_secrets()
@@ -463,6 +477,7 @@ fn compare(steps: [Step]) {
     stats = pair.heap.stats()
     pair.take_step(step)
     pair.check_work(step, stats)
+    if pair.has_swept_since(stats) { pair.note_sweep() }
     pair.check_objects()
     pair.check_memory(is_sensitive: false)
     pair.check_memory(is_sensitive: true)
