@@ -218,7 +218,7 @@ in memory, each may run a scrub, so closing 20,000 such forms one by one takes a
 
 A handle from an entry or a finding is *spare*: its object was alive without it, so releasing it
 sets no deadline. Once a slot is set, or a handle that isn't spare is released, that's no longer
-known, and all the spare handles become ordinary ones.
+known, and those handles stop being spare.
 
 A table gives each object's subjects, and another each subject's objects, so erasing searches for
 nothing. They take about 270 bytes for a secret with a subject of its own, and none for one with no

@@ -96,7 +96,7 @@ pub spec fn Objects.lacks_room(self, byte_count: Int, slot_count: Int, is_sensit
 // Nothing has been put in the ordinary space. Each of its bytes is as it was, or zero.
 pub spec fn spills_nothing(before: Objects, after: Objects) -> Bool {
   after.ordinary.is_flipped == before.ordinary.is_flipped
-    and after.ordinary.spare == before.ordinary.spare
+    and after.ordinary.inactive == before.ordinary.inactive
     and every at, byte in after.ordinary.active {
       byte == 0 or before.ordinary.active.get(at) == byte
     }

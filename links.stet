@@ -133,13 +133,6 @@ pub spec fn differ_only_at(before: Links, after: Links, owner: Id, slot: Size) -
   }
 }
 
-pub proof fn Links.follow_slot(self, owner: Id, slot: Size) {
-  spec id = @in_slot(owner, slot)
-
-  claim (id == no_link) == (@target_of(owner, slot) is none)
-  claim if @target_of(owner, slot) is some(target) { @get(id).target == target }
-}
-
 // A walk along an object's list starts with every link to it still to come.
 pub proof fn Links.start_walk(self, target: Id) {
   spec first = @first_to(target)

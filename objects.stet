@@ -157,7 +157,7 @@ pub fn Objects.tighten(edit self, id: Id, label: Label) {
   size = object.footprint()
   offset = @sensitive.allocate(id, size)
   @sensitive.write(id, offset, @ordinary.active[start..start + size])
-  @ordinary.erase(id, start, size)
+  @ordinary.wipe_moved_block(id, start, size)
   @table[id] = Object { ..object, home: :sensitive(@secrets.add(id, label)), offset }
   prove @table_agrees()
   prove @links_agree()

@@ -134,7 +134,7 @@ pub fn Roots.is_spare(self, handle: Handle) -> Bool {
   @get(handle) is not none and @entries[handle.index].is_spare(@spare_after)
 }
 
-// Makes ordinary handles of all the spare ones, without visiting them.
+// Stops every spare handle from being spare, without visiting them.
 pub fn Roots.end_spares(edit self) {
   claim keeps_handles(old self, self, but: none) and gives_only(old self, self, none)
   claim every id: Id {

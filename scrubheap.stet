@@ -63,8 +63,9 @@ pub unique type Collector {
   objects: Objects,
   roots: Roots,
   schedule: Schedule,
-  // The heap as it was when the latest spare handle was given, but with no spare handles.
-  support: ProofOnly<Graph> = proof_only(empty_graph()),
+  // Shows the prover that each spare handle's object is alive without it. It's the heap as it was
+  // when the latest spare handle was given, but with no spare handles.
+  alive_without_spares: ProofOnly<Graph> = proof_only(empty_graph()),
 }
   // The object table, the links, the secrets, the subjects, the memory and the handles all agree.
   claim @objects.is_valid()
@@ -85,8 +86,8 @@ pub unique type Collector {
   claim every pub method except [release, set] {
     @schedule.deadline is none or @schedule.deadline == old @schedule.deadline
   }
-  // A spare handle is never all that keeps its object alive, and only a drop makes it ordinary.
-  claim supports_spares(@support, @graph(), @roots)
+  // A spare handle is never all that keeps its object alive, and it stays spare until a drop.
+  claim needs_no_spares(@alive_without_spares, @graph(), @roots)
   claim every pub method except [release, set] { keeps_spares(old @roots, @roots, but: none) }
   // A deadline only goes away by a scrub or a collection, and secrets only move in one.
   claim every pub method { @waits_or_scrubs(old self) }
@@ -286,11 +287,11 @@ pub fn Collector.release(edit self, handle: Handle) fails Problem {
   @objects.release(id)
   proof graph.survivors((old self).graph(), @graph(), id)
   if is_spare {
-    proof graph.survivors(@support, @graph(), none)
+    proof graph.survivors(@alive_without_spares, @graph(), none)
     return
   }
 
-  end_spares(edit @roots, edit @support)
+  end_spares(edit @roots, edit @alive_without_spares)
   note_drop(edit @schedule, @objects, id)
   @scrub_if_due()
 }
@@ -590,7 +591,7 @@ pub fn Collector.set(edit self, owner: Handle, slot: Int, target: Handle?) fails
   previous = @objects.target(id, slot)
   @objects.set_target(id, slot, target_id)
   proof graph.survivors((old self).graph(), @graph(), previous)
-  end_spares(edit @roots, edit @support)
+  end_spares(edit @roots, edit @alive_without_spares)
   if previous is some(dropped) { note_drop(edit @schedule, @objects, dropped) }
   @scrub_if_due()
 }
@@ -825,8 +826,11 @@ fn Collector.hold(edit self, id: Id, is_spare: Bool = false) -> Handle {
   claim keeps_handles(old @roots, @roots, but: none) and @holds_again(old self, result)
   claim keeps_spares(old @roots, @roots, but: none) and @roots.is_spare(result) == is_spare
 
-  proof spares_add_nothing(@support, @graph(), @roots)
-  if is_spare { @support = proof_only(without_spares(@graph(), @roots)) }
+  proof spares_add_nothing(@alive_without_spares, @graph(), @roots)
+  if is_spare {
+    @alive_without_spares = proof_only(without_spares(@graph(), @roots))
+  }
+
   @objects.hold(id)
   proof graph.survivors((old self).graph(), @graph(), none)
   @roots.add(id, is_spare)

@@ -1,5 +1,5 @@
 // A region of simulated memory in two halves. Blocks are handed out from the active half, and a
-// collection moves the survivors to the spare half and zeroes all that they left.
+// collection moves the survivors to the inactive half and zeroes all that they left.
 import ./objects { Id }
 
 // Offsets are kept in 32 bits.
@@ -11,19 +11,19 @@ pub data Block { offset: Size, size: Size }
 // Neither list ever grows, since a list that did would leave a copy in the host's freed memory.
 pub type Space {
   pub readonly active: List<u8>,
-  pub readonly spare: List<u8>,
+  pub readonly inactive: List<u8>,
   pub readonly used: Capacity = 0,
-  // How much of the spare half the survivors fill. It's 0 between collections.
+  // How much of the inactive half the survivors fill. It's 0 between collections.
   pub readonly moved: Capacity = 0,
   pub readonly is_flipped: Bool = false,
   blocks: ProofOnly<SpecMap<Id, Block>> = proof_only(SpecMap<Id, Block>()),
   kept: ProofOnly<SpecMap<Id, Block>> = proof_only(SpecMap<Id, Block>()),
 }
-  claim @spare.size == @active.size and @active.size < 1 << 32
-  claim @used <= @active.size and @moved <= @spare.size
+  claim @inactive.size == @active.size and @active.size < 1 << 32
+  claim @used <= @active.size and @moved <= @inactive.size
   // Memory that isn't handed out holds nothing.
   claim every at in @used..@active.size { @active[at] == 0 }
-  claim every at in @moved..@spare.size { @spare[at] == 0 }
+  claim every at in @moved..@inactive.size { @inactive[at] == 0 }
   claim are_apart(@blocks, @used) and are_apart(@kept, @moved)
   claim leave_no_gap(@kept, @moved)
 
@@ -84,7 +84,7 @@ pub proof fn Space.has_an_owner(self, offset: Int) {
   claim any id: Id { @block(id) is some(block) and block.includes(offset, 1) }
 }
 
-pub spec fn Space.kept_contents(self, owner: Id) -> [u8] { bytes_in(@spare, @kept_block(owner)) }
+pub spec fn Space.kept_contents(self, owner: Id) -> [u8] { bytes_in(@inactive, @kept_block(owner)) }
 
 // The bytes with a part of them replaced.
 pub spec fn overwritten(bytes: [u8], at: Int, part: [u8]) -> [u8] {
@@ -111,7 +111,7 @@ pub fn Space.new(capacity: Capacity) -> Space {
   claim result.has_no_strays() and result.active.size == capacity
   claim every id: Id { result.block(id) is none and result.kept_block(id) is none }
 
-  Space { active: List.filled(capacity, u8(0)), spare: List.filled(capacity, u8(0)) }
+  Space { active: List.filled(capacity, u8(0)), inactive: List.filled(capacity, u8(0)) }
 }
 
 pub fn Space.capacity(self) -> Size { @active.size }
@@ -169,7 +169,7 @@ pub fn Space.write_zeros(edit self, _owner: Id, offset: Size, size: Size) {
 }
 
 // Zeroes a block whose object has moved to another space.
-pub fn Space.erase(edit self, _owner: Id, offset: Size, size: Size) {
+pub fn Space.wipe_moved_block(edit self, _owner: Id, offset: Size, size: Size) {
   require offset + size <= @used
   proved require @block(_owner) == Block { offset, size }
   claim differ_only_for(old self, self, _owner)
@@ -180,13 +180,13 @@ pub fn Space.erase(edit self, _owner: Id, offset: Size, size: Size) {
   @active[offset..offset + size].fill(0)
 }
 
-// Copies a survivor to the spare half, and returns the offset that it will have after the flip.
+// Copies a survivor to the inactive half, and returns the offset that it will have after the flip.
 pub fn Space.keep(edit self, _owner: Id, offset: Size, size: Size) -> u32 {
-  require offset + size <= @used, @moved + size <= @spare.size
+  require offset + size <= @used, @moved + size <= @inactive.size
   proved require @block(_owner) == Block { offset, size } and @kept_block(_owner) is none
   claim result == old @moved and @moved == result + size
-  claim every at in 0..size { @spare[result + at] == @active[offset + at] }
-  claim every at in 0..Int(result) { @spare[at] == (old @spare)[at] }
+  claim every at in 0..size { @inactive[result + at] == @active[offset + at] }
+  claim every at in 0..Int(result) { @inactive[at] == (old @inactive)[at] }
   claim @active == old @active
   claim @kept_block(_owner) == Block { offset: result, size }
   claim @kept_contents(_owner) == @contents(_owner)
@@ -198,7 +198,7 @@ pub fn Space.keep(edit self, _owner: Id, offset: Size, size: Size) -> u32 {
   }
 
   to = @moved
-  @spare[to..to + size].copy_from(@active[offset..offset + size])
+  @inactive[to..to + size].copy_from(@active[offset..offset + size])
   @moved += size
   @kept = proof_only(@kept.with_entry(_owner, Block { offset: to, size }))
   u32(to)
@@ -206,8 +206,8 @@ pub fn Space.keep(edit self, _owner: Id, offset: Size, size: Size) -> u32 {
 
 // Ends a collection. The blocks that were kept become the active half, and the other is zeroed.
 pub fn Space.flip(edit self) {
-  claim @active == old @spare and @used == old @moved
-  claim every byte in @spare { byte == 0 }
+  claim @active == old @inactive and @used == old @moved
+  claim every byte in @inactive { byte == 0 }
   claim @is_flipped != old @is_flipped
   claim @has_no_strays()
   claim every id: Id {
@@ -217,7 +217,7 @@ pub fn Space.flip(edit self) {
   }
 
   @active[..@used].fill(0)
-  swap(edit @active, edit @spare)
+  swap(edit @active, edit @inactive)
   @used = @moved
   @moved = 0
   @is_flipped = not @is_flipped
@@ -233,12 +233,12 @@ pub fn Space.address(self, offset: Size) -> Int {
 pub fn Space.byte_at(self, address: Int) -> u8? {
   is_second_half = address >= @capacity()
   offset = if is_second_half { address - @capacity() } else { address }
-  if is_second_half == @is_flipped { try @active.get(offset) } else { try @spare.get(offset) }
+  if is_second_half == @is_flipped { try @active.get(offset) } else { try @inactive.get(offset) }
 }
 
 // Searches both halves, including what isn't handed out.
 pub fn Space.count_copies(self, pattern: [u8]) -> Int {
-  copies_in(@active, pattern) + copies_in(@spare, pattern)
+  copies_in(@active, pattern) + copies_in(@inactive, pattern)
 }
 
 fn copies_in(half: [u8], pattern: [u8]) -> Int {
