@@ -281,19 +281,7 @@ pub fn Collector.release(edit self, handle: Handle) fails Problem {
     @is_undisturbed_since(old self) and keeps_spares(old @roots, @roots, but: handle)
   }
 
-  id = @find(handle)
-  is_spare = @roots.is_spare(handle)
-  @roots.remove(handle)
-  @objects.release(id)
-  proof graph.survivors((old self).graph(), @graph(), id)
-  if is_spare {
-    proof graph.survivors(@alive_without_spares, @graph(), none)
-    return
-  }
-
-  end_spares(edit @roots, edit @alive_without_spares)
-  note_drop(edit @schedule, @objects, id)
-  @scrub_if_due()
+  @drop(:handle(handle, @find(handle)))
 }
 
 pub fn Collector.size(self, handle: Handle) -> Size fails Problem {
@@ -588,12 +576,7 @@ pub fn Collector.set(edit self, owner: Handle, slot: Int, target: Handle?) fails
 
   id = @find_slot(owner, slot)
   target_id: Id? = if target is some(handle) { @find(handle) } else { none }
-  previous = @objects.target(id, slot)
-  @objects.set_target(id, slot, target_id)
-  proof graph.survivors((old self).graph(), @graph(), previous)
-  end_spares(edit @roots, edit @alive_without_spares)
-  if previous is some(dropped) { note_drop(edit @schedule, @objects, dropped) }
-  @scrub_if_due()
+  @drop(:slot(id, slot, target_id))
 }
 
 // The time since the collector was made, which only `advance` changes.
@@ -855,10 +838,52 @@ fn Collector.hold_found(edit self, found: Sighting) -> Handle fails Problem {
   @hold(found.id, is_spare: true)
 }
 
-// Has to follow each drop of a reference other than a spare handle, since that's the only way for a
-// secret to die.
-fn note_drop(edit schedule: Schedule, all: Objects, dropped: Id) {
-  if all.delay_at_risk(dropped) is some(delay) { schedule.scrub_within(delay) }
+type Drop =
+  // A handle to release, and its object.
+  | handle(Handle, Id)
+  // An object, one of its slots, and what that is to refer to from now on.
+  | slot(Id, Size, Id?)
+
+// Every reference is dropped here. That's the only way for a secret to die, so nothing else sets a
+// deadline.
+inline fn Collector.drop(edit self, reference: Drop) {
+  proved require match reference {
+    :handle(handle, id) => @roots.get(handle) == id and @graph().is_held(id)
+    :slot(owner, _, target) => @graph().is_held(owner)
+      and if target is some(id) { @graph().is_held(id) }
+  }
+
+  dropped: Id? = match reference {
+    :handle(handle, id) => {
+      is_spare = @roots.is_spare(handle)
+      @roots.remove(handle)
+      @objects.release(id)
+      if is_spare {
+        proof graph.survivors((old self).graph(), @graph(), id)
+        proof graph.survivors(@alive_without_spares, @graph(), none)
+        return
+      }
+
+      id
+    }
+    :slot(owner, slot, target) => {
+      previous = @objects.target(owner, slot)
+      @objects.set_target(owner, slot, target)
+      previous
+    }
+  }
+
+  proof graph.survivors((old self).graph(), @graph(), dropped)
+
+  // Even if nothing has died, a spare handle may now be all that keeps its object alive.
+  @roots.end_spares()
+  @alive_without_spares = proof_only(empty_graph())
+
+  if dropped is some(id) and @objects.delay_at_risk(id) is some(delay) {
+    @schedule.scrub_within(delay)
+  }
+
+  @scrub_if_due()
 }
 
 fn Collector.scrub_if_due(edit self) {

@@ -1,13 +1,6 @@
 // Why releasing a spare handle kills nothing. roots.stet says what one is.
 part of scrubheap
 
-// Has to follow every other drop, even one that kills nothing, since a spare handle may now be all
-// that keeps its object alive.
-fn end_spares(edit all: Roots, edit alive: ProofOnly<Graph>) {
-  all.end_spares()
-  alive = proof_only(empty_graph())
-}
-
 // Each object with a spare handle is reachable in `alive`. All of that is still there in the
 // heap, and is held by handles that aren't spare.
 spec fn needs_no_spares(alive: Graph, heap: Graph, all: Roots) -> Bool {
