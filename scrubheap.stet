@@ -511,10 +511,9 @@ pub fn Collector.copy_bytes(
   claim @confines(old self, target)
 
   // An erased target is refused as that even if the source's range is wrong too.
-  _ = @find(source)
-  if @roots.get(target) is some(id) and @objects.is_erased(id) { fail :erased }
-
-  source_id = @find_range(source, from, size)
+  source_id = @find_intact(source)
+  @check_not_erased(target)
+  @check_range(source_id, from, size)
   target_id = @find_range(target, to, size)
   if @objects.label(source_id) is some(label) { @tighten(target_id, label) }
   spec start = @graph()
@@ -781,19 +780,28 @@ fn Collector.find(self, handle: Handle) -> Id fails Problem {
   @roots.get(handle) else fail :released
 }
 
-// Finds an object that hasn't been erased. Every call that uses an object's bytes comes through
-// here.
+// Finds an object that hasn't been erased.
 fn Collector.find_intact(self, handle: Handle) -> Id fails Problem {
   id = @find(handle)
-  if @objects.is_erased(id) { fail :erased }
+  @check_not_erased(handle)
   id
+}
+
+// Every call that uses an object's bytes comes through here. A handle that doesn't work passes,
+// and is left for `find` to refuse.
+fn Collector.check_not_erased(self, handle: Handle) fails Problem {
+  if @roots.get(handle) is some(id) and @objects.is_erased(id) { fail :erased }
 }
 
 // Finds an object that has `size` bytes from `at` on.
 fn Collector.find_range(self, handle: Handle, at: Int, size: Int) -> Id fails Problem {
   id = @find_intact(handle)
-  if at < 0 or size < 0 or at > @objects.byte_count(id) - size { fail :out_of_range }
+  @check_range(id, at, size)
   id
+}
+
+fn Collector.check_range(self, id: Id, at: Int, size: Int) fails Problem {
+  if at < 0 or size < 0 or at > @objects.byte_count(id) - size { fail :out_of_range }
 }
 
 // Finds an object that has this slot.
