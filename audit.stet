@@ -5,14 +5,7 @@ import ./objects { Id, Objects }
 import ./roots { Handle, Holder }
 import ./subjects { is_in_order_of }
 
-part listing, showing
-
-// Starting from `handle`, each of the `slots` in turn leads to the next object, and the last to the
-// secret. There are none if the handle is the secret's own. `name` is empty if the handle has none.
-//
-// The handle isn't a new one. The caller already holds it, and releasing it drops all that only it
-// kept alive.
-pub data HoldingPath { handle: Handle, name: Text, slots: List<Int> }
+part listing, showing, trail
 
 // Says which secret was found, without keeping it alive. `issuer` is its collector's number, and
 // `last_serial` the latest at the time, so any secret that takes the id later has a higher one.
@@ -30,6 +23,13 @@ pub type Finding {
   trail: Frozen<Trail>,
 }
   claim @step < @trail.steps.size and @outline.head < @trail.steps.size
+
+// A shortest path that held the secret at the time of the audit. There may be others.
+pub fn Finding.path(self) -> HoldingPath {
+  claim @is_held_by(result)
+
+  @trail.path_to(@step)
+}
 
 internal fn Finding.sighting(self) -> Sighting { @trail.sighting(@step) }
 
@@ -55,56 +55,6 @@ internal spec fn Finding.comes_from(
   holders: [Holder],
 ) -> Bool {
   @trail.comes_from(objects, issuer, holders)
-}
-
-// How each of some objects was first reached. The findings share it, since the paths to the secrets
-// of one long list would take quadratic space if each were written out.
-type Trail {
-  issuer: Int,
-  last_serial: Int,
-  holders: List<Holder>,
-  steps: List<Step>,
-  graph: ProofOnly<Graph>,
-}
-  claim every step in @steps { is_real(step, @steps, @holders, @graph) }
-
-fn Trail.sighting(self, step: Size) -> Sighting {
-  proved require step < @steps.size
-
-  Sighting { issuer: @issuer, id: @steps[step].id, last_serial: @last_serial }
-}
-
-spec fn Trail.comes_from(self, objects: Objects, issuer: Int, holders: [Holder]) -> Bool {
-  @graph == objects.graph
-    and @last_serial == objects.last_serial()
-    and @issuer == issuer
-    and every holder in @holders { holders.has(holder) }
-}
-
-// The path starts at one of the handles that the trail was given, and leads to the object.
-spec fn Trail.leads_by(self, path: HoldingPath, id: Id) -> Bool {
-  any holder in @holders {
-    holder.handle == path.handle and @graph.follow(holder.object, path.slots) == id
-  }
-}
-
-spec fn is_real(step: Step, steps: [Step], holders: [Holder], graph: Graph) -> Bool {
-  match step.origin {
-    :holder(position) => position < holders.size and holders[position].object == step.id
-    :slot_of(owner, slot) => owner < steps.size and graph.target(steps[owner].id, slot) == step.id
-  }
-}
-
-type Step { id: Id, origin: Origin }
-
-// The numbers are positions in the trail's lists, and then a slot.
-type Origin = holder(u32) | slot_of(u32, u32)
-
-// The holders are of exactly the objects that are held.
-spec fn are_holders_of(holders: [Holder], graph: Graph) -> Bool {
-  every id: Id {
-    graph.is_held(id) == any holder in holders { holder.object == id }
-  }
 }
 
 // How far a reachable secret is past its expected life, if it is. An erased one never is.
@@ -190,171 +140,4 @@ pub fn overdue_secrets(
 
 fn is_overdue(objects: Objects, id: Id, now: Span) -> Bool {
   objects.label(id) is some(label) and now > label.expected_until and not objects.is_erased(id)
-}
-
-// Searches breadth first, so that each path is as short as any.
-fn explore(objects: Objects, issuer: Int, take holders: List<Holder>) -> Trail {
-  proved require objects.is_valid() and are_holders_of(holders, objects.graph)
-  claim result.comes_from(objects, issuer, holders)
-  claim every id: Id {
-    times_in(result.steps, id) == Int(objects.graph.is_reachable(id))
-  }
-
-  spec graph = objects.graph
-  var steps = List<Step>(), is_seen = List.filled(objects.id_limit(), false)
-  for position, holder in holders {
-    invariant has_seen(is_seen, steps, holders, graph)
-    invariant every done in 0..position { is_seen.get(holders[done].object) == true }
-
-    if replace(edit is_seen[holder.object], true) { continue }
-    steps.push(Step { id: holder.object, origin: :holder(u32(position)) })
-  }
-
-  proof reachable_is_closed(graph)
-  var next = 0
-  while next < steps.size {
-    invariant has_seen(is_seen, steps, holders, graph)
-    invariant every done in 0..next {
-      done < steps.size and has_seen_targets(is_seen, steps[done].id, graph)
-    }
-
-    id = steps[next].id
-    for slot in 0..objects.slot_count(id) {
-      invariant has_seen(is_seen, steps, holders, graph)
-        and next < steps.size
-        and steps[next].id == id
-      invariant every at in 0..slot {
-        if graph.target(id, at) is some(to) { is_seen.get(to) == true }
-      }
-
-      target = objects.target(id, slot) else continue
-      if replace(edit is_seen[target], true) { continue }
-      steps.push(Step { id: target, origin: :slot_of(u32(next), u32(slot)) })
-    }
-
-    next += 1
-  }
-
-  proof closed_has_reachable(graph, id => is_seen.get(id) == true)
-  Trail { issuer, last_serial: objects.last_serial(), holders, steps, graph: objects.graph }
-}
-
-// Drops the steps and the holders that aren't on the path to a wanted object, so that what the
-// caller keeps doesn't grow with the rest of the heap. The steps that are left stay in order, and
-// `is_wanted` goes on having an item for each.
-fn Trail.keep_paths_to(edit self, edit is_wanted: List<Bool>) {
-  spec all = old @steps
-  spec was_wanted = old is_wanted
-
-  proved require is_wanted.size == @steps.size
-  claim every holder in @holders { (old @holders).has(holder) }
-  claim every id: Id { times_in(@steps, id) <= times_in(all, id) }
-  claim every at, step in all { times_in(@steps, step.id) > 0 or not was_wanted[at] }
-  claim is_wanted.size == @steps.size
-  claim every at, step in @steps { is_flagged_as(step.id, is_wanted[at], all, was_wanted) }
-
-  is_needed = @with_owners(is_wanted)
-  var holders = List<Holder>(), new_positions = List<u32?>.filled(@steps.size, none), kept = 0
-  for position in 0..@steps.size {
-    // The steps are moved down in place, and those from `position` on are still as they were.
-    invariant 0 <= kept <= position and @steps.size == all.size == is_wanted.size
-    invariant every at in position..all.size {
-      @steps[at] == all[at] and is_wanted[at] == was_wanted[at]
-    }
-
-    // Those that have been moved are a trail by themselves, with the new holders.
-    invariant every at in 0..kept { is_real(@steps[at], @steps[..kept], holders, @graph) }
-    invariant every id: Id {
-      times_in(@steps[..kept], id) <= times_in(all[..position], id)
-    }
-
-    invariant every at, new_position in new_positions {
-      if new_position is some(to) { to < kept and @steps[to].id == all[at].id }
-    }
-
-    if not is_needed[position] { continue }
-    step = @steps[position]
-    origin: Origin = match step.origin {
-      :holder(at) => {
-        holders.push(@holders[at])
-        :holder(u32(holders.size - 1))
-      }
-      :slot_of(owner, slot) => {
-        :slot_of(new_positions[owner] else panic("a step comes after its owner's"), slot)
-      }
-    }
-
-    @steps[kept] = Step { id: step.id, origin }
-    is_wanted[kept] = is_wanted[position]
-    new_positions[position] = u32(kept)
-    kept += 1
-  }
-
-  // Shrinking copies the steps, which only pays if most have gone.
-  is_sparse = kept < @steps.size / 2
-  @holders = holders
-  @steps.truncate(kept)
-  if is_sparse { @steps.shrink_to_fit() }
-  is_wanted.truncate(kept)
-}
-
-spec fn is_flagged_as(id: Id, flag: Bool, steps: [Step], flags: [Bool]) -> Bool {
-  any at, step in steps { step.id == id and flags.get(at) == flag }
-}
-
-// Chooses the steps that lead to a chosen one too.
-fn Trail.with_owners(self, take is_chosen: List<Bool>) -> List<Bool> {
-  claim result.size == (old is_chosen).size
-  claim every at, was_chosen in old is_chosen { result[at] or not was_chosen }
-
-  for position, step in reverse @steps {
-    if is_chosen[position] and step.origin is :slot_of(owner, _) { is_chosen[owner] = true }
-  }
-
-  is_chosen
-}
-
-spec fn times_in(steps: [Step], id: Id) -> Int { steps.count(step => step.id == id) }
-
-// Each object that's been seen is reachable, and has one step, which says truly how it was reached.
-spec fn has_seen(is_seen: [Bool], steps: [Step], holders: [Holder], graph: Graph) -> Bool {
-  (every step in steps {
-    graph.is_reachable(step.id) and is_real(step, steps, holders, graph)
-  }) and every id: Id { times_in(steps, id) == Int(is_seen.get(id) == true) }
-}
-
-spec fn has_seen_targets(is_seen: [Bool], id: Id, graph: Graph) -> Bool {
-  every slot: Size {
-    if graph.target(id, slot) is some(next) { is_seen.get(next) == true }
-  }
-}
-
-// A shortest path that held the secret at the time of the audit. There may be others.
-pub fn Finding.path(self) -> HoldingPath {
-  claim @is_held_by(result)
-
-  @trail.path_to(@step)
-}
-
-fn Trail.path_to(self, end: Size) -> HoldingPath {
-  proved require end < @steps.size
-  claim @leads_by(result, @steps[end].id)
-
-  var slots = List<Int>(), step = end
-  loop {
-    invariant step < @steps.size
-      and @graph.follow(@steps[step].id, slots.reversed()) == @steps[end].id
-
-    match @steps[step].origin {
-      :slot_of(owner, slot) => {
-        slots.push(slot)
-        step = owner
-      }
-      :holder(position) => {
-        holder = @holders[position]
-        slots.reverse()
-        return HoldingPath { handle: holder.handle, name: holder.name, slots }
-      }
-    }
-  }
 }

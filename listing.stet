@@ -1,4 +1,4 @@
-// Lists what's held about one subject. It follows the audit's trail, so it gives the same paths.
+// Lists what's held about one subject.
 part of audit
 
 // A reachable object that carries the subject. This has none of its bytes, so it's safe to log.
@@ -12,6 +12,13 @@ pub type Entry {
   trail: Frozen<Trail>,
 }
   claim @step < @trail.steps.size
+
+// A shortest path that held the object at the time of the listing. There may be others.
+pub fn Entry.path(self) -> HoldingPath {
+  claim @is_held_by(result)
+
+  @trail.path_to(@step)
+}
 
 internal fn Entry.sighting(self) -> Sighting { @trail.sighting(@step) }
 
@@ -40,13 +47,6 @@ pub spec fn lists_carriers(entries: [Entry], graph: Graph, subject: Subject) -> 
     entries.count(entry => entry.object() == id)
       == Int(graph.is_reachable(id) and graph.at(id).subjects.has(subject))
   }
-}
-
-// A shortest path that held the object at the time of the listing. There may be others.
-pub fn Entry.path(self) -> HoldingPath {
-  claim @is_held_by(result)
-
-  @trail.path_to(@step)
 }
 
 // Returns the entries with the earliest end first.
