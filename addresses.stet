@@ -23,6 +23,20 @@ pub spec fn Objects.shows(self, address: Int, bytes: [u8]) -> Bool {
   }
 }
 
+// The object has this size and these subjects, and a dump of memory shows its bytes at the address.
+pub spec fn Objects.is_described_by(
+  self,
+  id: Id,
+  address: Int,
+  size: Int,
+  subjects: [Subject],
+) -> Bool {
+  node = @graph.at(id)
+  size == node.bytes.size
+    and @shows(address, node.bytes)
+    and is_in_order_of(subjects, node.subjects)
+}
+
 // Every address that the object had before now holds zero.
 pub spec fn Objects.has_wiped(self, before: Objects, id: Id) -> Bool {
   every address: Int {

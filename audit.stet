@@ -5,11 +5,7 @@ import ./objects { Id, Objects }
 import ./roots { Handle, Holder }
 import ./subjects { is_in_order_of }
 
-part listing, showing, trail
-
-// Says which secret was found, without keeping it alive. `issuer` is its collector's number, and
-// `last_serial` the latest at the time, so any secret that takes the id later has a higher one.
-pub data Sighting { issuer: Int, id: Id, last_serial: Int }
+part listing, showing, sightings, trail
 
 // A secret that's still reachable. This has none of its bytes, so it's safe to log.
 pub type Finding {
@@ -18,43 +14,16 @@ pub type Finding {
   pub readonly overdue_by: Duration,
   // In rising order.
   pub readonly subjects: List<Subject>,
-  step: Size,
+  internal readonly sighting: Sighting,
   outline: Outline,
-  trail: Frozen<Trail>,
 }
-  claim @step < @trail.steps.size and @outline.head < @trail.steps.size
+  claim @outline.head < @sighting.trail.steps.size
 
 // A shortest path that held the secret at the time of the audit. There may be others.
 pub fn Finding.path(self) -> HoldingPath {
-  claim @is_held_by(result)
+  claim @sighting.is_held_by(result)
 
-  @trail.path_to(@step)
-}
-
-internal fn Finding.sighting(self) -> Sighting { @trail.sighting(@step) }
-
-internal spec fn Finding.secret(self) -> Id { @trail.steps[@step].id }
-
-// It has its secret's size and subjects, and a dump of memory shows the secret's bytes at its
-// address.
-internal spec fn Finding.locates_secret_in(self, objects: Objects) -> Bool {
-  node = objects.graph.at(@secret())
-  @size == node.bytes.size
-    and objects.shows(@address, node.bytes)
-    and is_in_order_of(@subjects, node.subjects)
-}
-
-internal spec fn Finding.is_held_by(self, path: HoldingPath) -> Bool {
-  @trail.leads_by(path, @secret())
-}
-
-internal spec fn Finding.comes_from(
-  self,
-  objects: Objects,
-  issuer: Int,
-  holders: [Holder],
-) -> Bool {
-  @trail.comes_from(objects, issuer, holders)
+  @sighting.path()
 }
 
 // How far a reachable secret is past its expected life, if it is. An erased one never is.
@@ -70,10 +39,10 @@ spec fn overdue_by(graph: Graph, id: Id, now: Span) -> Duration? {
 // There's one finding for each secret that's reachable past its expected life, and no other.
 pub spec fn lists_overdue(findings: [Finding], graph: Graph, now: Span) -> Bool {
   (every finding in findings {
-    overdue_by(graph, finding.secret(), now) == finding.overdue_by
+    overdue_by(graph, finding.sighting.object(), now) == finding.overdue_by
   })
     and every id: Id {
-      findings.count(finding => finding.secret() == id)
+      findings.count(finding => finding.sighting.object() == id)
         == Int(overdue_by(graph, id, now) is not none)
     }
 }
@@ -87,8 +56,16 @@ pub fn overdue_secrets(
 ) -> List<Finding> {
   proved require objects.is_valid() and are_holders_of(holders, objects.graph)
   claim lists_overdue(result, objects.graph, now)
-  claim every finding in result { finding.comes_from(objects, issuer, holders) }
-  claim every finding in result { finding.locates_secret_in(objects) }
+  claim every finding in result { finding.sighting.comes_from(objects, issuer, holders) }
+  claim every finding in result {
+    objects.is_described_by(
+      finding.sighting.object(),
+      finding.address,
+      finding.size,
+      finding.subjects,
+    )
+  }
+
   claim every at in 1..result.size { result[at - 1].overdue_by >= result[at].overdue_by }
 
   spec given = holders
@@ -107,13 +84,18 @@ pub fn overdue_secrets(
   for position, step in trail.steps {
     // Each finding so far is true, and each overdue secret that's been passed has one.
     invariant every finding in findings {
-      finding.comes_from(objects, issuer, given)
-        and finding.locates_secret_in(objects)
-        and overdue_by(objects.graph, finding.secret(), now) == finding.overdue_by
+      finding.sighting.comes_from(objects, issuer, given)
+        and objects.is_described_by(
+          finding.sighting.object(),
+          finding.address,
+          finding.size,
+          finding.subjects,
+        )
+        and overdue_by(objects.graph, finding.sighting.object(), now) == finding.overdue_by
     }
 
     invariant every id: Id {
-      findings.count(finding => finding.secret() == id)
+      findings.count(finding => finding.sighting.object() == id)
         == if overdue_by(objects.graph, id, now) is none {
           0
         } else {
@@ -128,9 +110,8 @@ pub fn overdue_secrets(
       size: objects.byte_count(step.id),
       overdue_by: now - label.expected_until,
       subjects: objects.subjects_of(step.id),
-      step: position,
+      sighting: Sighting { trail, step: position },
       outline: outlines[position],
-      trail,
     })
   }
 

@@ -8,45 +8,26 @@ pub type Entry {
   // All of them, in rising order.
   pub readonly subjects: List<Subject>,
   pub readonly expected_until: Span,
-  step: Size,
-  trail: Frozen<Trail>,
+  internal readonly sighting: Sighting,
 }
-  claim @step < @trail.steps.size
 
 // A shortest path that held the object at the time of the listing. There may be others.
 pub fn Entry.path(self) -> HoldingPath {
-  claim @is_held_by(result)
+  claim @sighting.is_held_by(result)
 
-  @trail.path_to(@step)
+  @sighting.path()
 }
 
-internal fn Entry.sighting(self) -> Sighting { @trail.sighting(@step) }
-
-internal spec fn Entry.object(self) -> Id { @trail.steps[@step].id }
-
-// It has its object's size, subjects and end, and a dump of memory shows the bytes at its address.
-internal spec fn Entry.describes_object_in(self, objects: Objects) -> Bool {
-  node = objects.graph.at(@object())
-  @size == node.bytes.size
-    and objects.shows(@address, node.bytes)
-    and is_in_order_of(@subjects, node.subjects)
-    and node.label?.expected_until == @expected_until
-}
-
-internal spec fn Entry.is_held_by(self, path: HoldingPath) -> Bool {
-  @trail.leads_by(path, @object())
-}
-
-internal spec fn Entry.comes_from(self, objects: Objects, issuer: Int, holders: [Holder]) -> Bool {
-  @trail.comes_from(objects, issuer, holders)
-}
-
-// There's one entry for each reachable object that carries the subject, and no other.
+// There's one entry for each reachable object that carries the subject, and no other. Each has its
+// object's end.
 pub spec fn lists_carriers(entries: [Entry], graph: Graph, subject: Subject) -> Bool {
-  every id: Id {
-    entries.count(entry => entry.object() == id)
-      == Int(graph.is_reachable(id) and graph.at(id).subjects.has(subject))
-  }
+  (every entry in entries {
+    graph.at(entry.sighting.object()).label?.expected_until == entry.expected_until
+  })
+    and every id: Id {
+      entries.count(entry => entry.sighting.object() == id)
+        == Int(graph.is_reachable(id) and graph.at(id).subjects.has(subject))
+    }
 }
 
 // Returns the entries with the earliest end first.
@@ -58,8 +39,11 @@ pub fn entries_for(
 ) -> List<Entry> {
   proved require objects.is_valid() and are_holders_of(holders, objects.graph)
   claim lists_carriers(result, objects.graph, subject)
-  claim every entry in result { entry.comes_from(objects, issuer, holders) }
-  claim every entry in result { entry.describes_object_in(objects) }
+  claim every entry in result { entry.sighting.comes_from(objects, issuer, holders) }
+  claim every entry in result {
+    objects.is_described_by(entry.sighting.object(), entry.address, entry.size, entry.subjects)
+  }
+
   claim every at in 1..result.size { result[at - 1].expected_until <= result[at].expected_until }
 
   spec given = holders
@@ -72,11 +56,18 @@ pub fn entries_for(
   for position, step in trail.steps {
     // Each entry so far is true, and each of the subject's objects that's been passed has one.
     invariant every entry in entries {
-      entry.comes_from(objects, issuer, given) and entry.describes_object_in(objects)
+      entry.sighting.comes_from(objects, issuer, given)
+        and objects.is_described_by(
+          entry.sighting.object(),
+          entry.address,
+          entry.size,
+          entry.subjects,
+        )
+        and objects.graph.at(entry.sighting.object()).label?.expected_until == entry.expected_until
     }
 
     invariant every id: Id {
-      entries.count(entry => entry.object() == id)
+      entries.count(entry => entry.sighting.object() == id)
         == if objects.graph.at(id).subjects.has(subject) {
           times_in(trail.steps[..position], id)
         } else {
@@ -91,8 +82,7 @@ pub fn entries_for(
       size: objects.byte_count(step.id),
       subjects: objects.subjects_of(step.id),
       expected_until: label.expected_until,
-      step: position,
-      trail,
+      sighting: Sighting { trail, step: position },
     })
   }
 

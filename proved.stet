@@ -73,10 +73,10 @@ pub fn list_then_ask(
   claim result
 
   entry = heap.listing(subject)[position]
-  fate = watch(edit heap, entry.sighting(), calls)
-  spec is_alive = not fate.has_left and heap.graph().is_reachable(entry.object())
+  fate = watch(edit heap, entry.sighting, calls)
+  spec is_alive = not fate.has_left and heap.graph().is_reachable(entry.sighting.object())
   handle = heap.handle_from_entry(entry) catch _ { return proof_only(not fate.stayed_reachable) }
-  proof_only(is_alive and heap.holds_by(handle, entry.object()))
+  proof_only(is_alive and heap.holds_by(handle, entry.sighting.object()))
 }
 
 // The same goes for a finding.
@@ -84,19 +84,19 @@ pub fn audit_then_ask(edit heap: Collector, position: Size, calls: [Call]) -> Pr
   claim result
 
   finding = heap.audit()[position]
-  fate = watch(edit heap, finding.sighting(), calls)
-  spec is_alive = not fate.has_left and heap.graph().is_reachable(finding.secret())
+  fate = watch(edit heap, finding.sighting, calls)
+  spec is_alive = not fate.has_left and heap.graph().is_reachable(finding.sighting.object())
   handle = heap.handle_from_finding(finding) catch _ {
     return proof_only(not fate.stayed_reachable)
   }
 
-  proof_only(is_alive and heap.holds_by(handle, finding.secret()))
+  proof_only(is_alive and heap.holds_by(handle, finding.sighting.object()))
 }
 
 fn watch(edit heap: Collector, _found: Sighting, calls: [Call]) -> ProofOnly<Fate> {
-  spec id = _found.id
+  spec id = _found.object()
 
-  proved require heap.has_just_seen(_found, id) and heap.graph().is_reachable(id)
+  proved require heap.has_just_seen(_found) and heap.graph().is_reachable(id)
   claim if result.stayed_reachable { heap.still_has(_found) and heap.graph().is_reachable(id) }
   claim if result.has_left { not heap.still_has(_found) }
 
@@ -108,7 +108,7 @@ fn watch(edit heap: Collector, _found: Sighting, calls: [Call]) -> ProofOnly<Fat
 
     // Once it has left, any secret that takes its id gets too high a number to pass for it.
     invariant if has_left { not heap.still_has(_found) }
-    invariant heap.last_serial() >= _found.last_serial
+    invariant heap.last_serial() >= _found.last_serial()
 
     spec before = heap.graph()
     make(edit heap, call)

@@ -651,15 +651,23 @@ pub fn Collector.name(edit self, handle: Handle, name: Str) fails Problem {
 // It leaves out those that have been erased.
 pub fn Collector.audit(self) -> List<Finding> {
   claim audit.lists_overdue(result, @graph(), @now())
-  claim every finding in result { finding.locates_secret_in(@objects) }
-  claim every finding in result { @has_just_seen(finding.sighting(), finding.secret()) }
+  claim every finding in result {
+    @objects.is_described_by(
+      finding.sighting.object(),
+      finding.address,
+      finding.size,
+      finding.subjects,
+    )
+  }
+
+  claim every finding in result { @has_just_seen(finding.sighting) }
   claim every at in 1..result.size { result[at - 1].overdue_by >= result[at].overdue_by }
 
   // Each path starts at a handle that's held, and really leads to its secret.
   claim every finding in result {
     if finding.path() returns path {
       @roots.get(path.handle) is some(start)
-        and @graph().follow(start, path.slots) == finding.secret()
+        and @graph().follow(start, path.slots) == finding.sighting.object()
     }
   }
 
@@ -669,32 +677,35 @@ pub fn Collector.audit(self) -> List<Finding> {
 // Returns a new handle to the secret that an audit found, as `handle_from_entry` does for a
 // listing.
 pub fn Collector.handle_from_finding(edit self, finding: Finding) -> Handle fails Problem {
-  spec found = finding.sighting()
+  spec found = finding.sighting
 
   claim succeeds
-    == ((old self).still_has(found) and (old self).graph().is_reachable(finding.secret()))
+    == ((old self).still_has(found) and (old self).graph().is_reachable(finding.sighting.object()))
   claim if succeeds {
-    @gives(old self, result, finding.secret()) and @roots.is_spare(result)
+    @gives(old self, result, finding.sighting.object()) and @roots.is_spare(result)
   }
 
   claim keeps_ordinary(old @objects, @objects)
   claim if (old self).next_deadline() is none { keeps_secrets_in_place(old @objects, @objects) }
 
-  @hold_found(finding.sighting())
+  @hold_found(finding.sighting)
 }
 
 // Lists the reachable objects that carry a subject, overdue or not, with the earliest end first.
 pub fn Collector.listing(self, subject: Subject) -> List<Entry> {
   claim audit.lists_carriers(result, @graph(), subject)
-  claim every entry in result { entry.describes_object_in(@objects) }
-  claim every entry in result { @has_just_seen(entry.sighting(), entry.object()) }
+  claim every entry in result {
+    @objects.is_described_by(entry.sighting.object(), entry.address, entry.size, entry.subjects)
+  }
+
+  claim every entry in result { @has_just_seen(entry.sighting) }
   claim every at in 1..result.size { result[at - 1].expected_until <= result[at].expected_until }
 
   // Each path starts at a handle that's held, and really leads to its object.
   claim every entry in result {
     if entry.path() returns path {
       @roots.get(path.handle) is some(start)
-        and @graph().follow(start, path.slots) == entry.object()
+        and @graph().follow(start, path.slots) == entry.sighting.object()
     }
   }
 
@@ -705,18 +716,18 @@ pub fn Collector.listing(self, subject: Subject) -> List<Entry> {
 // as `:gone` once the object is dead. This may run the pending scrub early. Releasing the handle
 // makes no other necessary, unless a slot has been set or some other handle released in between.
 pub fn Collector.handle_from_entry(edit self, entry: Entry) -> Handle fails Problem {
-  spec found = entry.sighting()
+  spec found = entry.sighting
 
   claim succeeds
-    == ((old self).still_has(found) and (old self).graph().is_reachable(entry.object()))
+    == ((old self).still_has(found) and (old self).graph().is_reachable(entry.sighting.object()))
   claim if succeeds {
-    @gives(old self, result, entry.object()) and @roots.is_spare(result)
+    @gives(old self, result, entry.sighting.object()) and @roots.is_spare(result)
   }
 
   claim keeps_ordinary(old @objects, @objects)
   claim if (old self).next_deadline() is none { keeps_secrets_in_place(old @objects, @objects) }
 
-  @hold_found(entry.sighting())
+  @hold_found(entry.sighting)
 }
 
 // Zeroes the bytes of every object that carries a subject, dead or alive, and returns how many
@@ -828,22 +839,22 @@ fn Collector.hold(edit self, id: Id, is_spare: Bool = false) -> Handle {
 }
 
 fn Collector.hold_found(edit self, found: Sighting) -> Handle fails Problem {
-  if found.issuer != @roots.issuer { fail :foreign_handle }
-  if not @objects.has_secret_since(found.id, found.last_serial) { fail :gone }
+  if found.issuer() != @roots.issuer { fail :foreign_handle }
+  if not @objects.has_secret_since(found.object(), found.last_serial()) { fail :gone }
 
   // A handle to a dead secret would keep it past its delay. One can only be dead while there's a
   // deadline, so that scrub is run now to find out, and the calls that follow need none.
-  if @next_deadline() is not none and not @objects.is_near_a_handle(found.id) {
+  if @next_deadline() is not none and not @objects.is_near_a_handle(found.object()) {
     @scrub()
-    if not @objects.has_secret_since(found.id, found.last_serial) { fail :gone }
+    if not @objects.has_secret_since(found.object(), found.last_serial()) { fail :gone }
   }
 
   proof graph.survivors(
-    (old self).graph().with_more_handles(found.id, 1),
+    (old self).graph().with_more_handles(found.object(), 1),
     (old self).graph(),
-    found.id,
+    found.object(),
   )
-  @hold(found.id, is_spare: true)
+  @hold(found.object(), is_spare: true)
 }
 
 type Drop =

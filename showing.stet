@@ -51,14 +51,15 @@ fn Trail.outlines(self) -> List<Outline> {
 
 fn Finding.path_text(self) -> Text {
   if @outline.length <= 2 * end_slots { return "{@path()}" }
-  var last_slots = [0; end_slots], step = @step
+  var last_slots = [0; end_slots], step = @sighting.step
   for at in reverse 0..end_slots {
-    :slot_of(owner, slot) = @trail.steps[step].origin else panic("the path is longer than this")
+    :slot_of(owner, slot) =
+      @sighting.trail.steps[step].origin else panic("the path is longer than this")
     last_slots[at] = slot
     step = owner
   }
 
-  "{@trail.path_to(@outline.head)}{rest_text(@outline.length, last_slots)}"
+  "{@sighting.trail.path_to(@outline.head)}{rest_text(@outline.length, last_slots)}"
 }
 
 pub Finding is Shown {

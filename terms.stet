@@ -132,14 +132,13 @@ internal spec fn Collector.keeps_serials(self, before: Collector) -> Bool {
 }
 
 // The sighting has this collector's number and its latest serial, and is of a secret that it has.
-internal spec fn Collector.has_just_seen(self, found: Sighting, id: Id) -> Bool {
-  found == Sighting { issuer: @roots.issuer, id, last_serial: @last_serial() }
-    and @graph().has_secret_since(id, found.last_serial)
+internal spec fn Collector.has_just_seen(self, found: Sighting) -> Bool {
+  found.last_serial() == @last_serial() and @still_has(found)
 }
 
 // This collector still has the secret that was seen, dead or alive.
 internal spec fn Collector.still_has(self, found: Sighting) -> Bool {
-  found.issuer == @roots.issuer and @graph().has_secret_since(found.id, found.last_serial)
+  found.issuer() == @roots.issuer and @graph().has_secret_since(found.object(), found.last_serial())
 }
 
 internal spec fn Collector.holds_by(self, handle: Handle, id: Id) -> Bool {

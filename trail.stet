@@ -32,12 +32,6 @@ spec fn is_real(step: Step, steps: [Step], holders: [Holder], graph: Graph) -> B
   }
 }
 
-fn Trail.sighting(self, step: Size) -> Sighting {
-  proved require step < @steps.size
-
-  Sighting { issuer: @issuer, id: @steps[step].id, last_serial: @last_serial }
-}
-
 spec fn Trail.comes_from(self, objects: Objects, issuer: Int, holders: [Holder]) -> Bool {
   @graph == objects.graph
     and @last_serial == objects.last_serial()
