@@ -15,15 +15,23 @@ pub type Finding {
   // In rising order.
   pub readonly subjects: List<Subject>,
   internal readonly sighting: Sighting,
-  outline: Outline,
 }
-  claim @outline.head < @sighting.trail.steps.size
 
 // A shortest path that held the secret at the time of the audit. There may be others.
 pub fn Finding.path(self) -> HoldingPath {
   claim @sighting.is_held_by(result)
 
   @sighting.path()
+}
+
+pub Finding is Shown {
+  fn text(self) -> Text {
+    size = @size.with_noun("byte", "bytes")
+    text = "{@sighting.path_text()} holds a secret of {size}, {@overdue_by} overdue"
+    if @subjects.is_empty() { return text }
+    noun = if @subjects.size == 1 { "subject" } else { "subjects" }
+    "{text} ({noun} {@subjects.map(subject => "{subject}").join(", ")})"
+  }
 }
 
 // How far a reachable secret is past its expected life, if it is. An erased one never is.
@@ -69,17 +77,17 @@ pub fn overdue_secrets(
   claim every at in 1..result.size { result[at - 1].overdue_by >= result[at].overdue_by }
 
   spec given = holders
-  var explored = explore(objects, issuer, holders)
+  var explored = explore(objects, holders)
   var is_found = explored.steps.map(step => is_overdue(objects, step.id, now))
   explored.keep_paths_to(edit is_found)
-  trail = Frozen.of(explored)
+  survey = Frozen.of(Survey(issuer, objects.last_serial(), explored))
+  trail = survey.trail
 
   // Each overdue secret still has its one step.
   prove every id: Id {
     if overdue_by(objects.graph, id, now) is not none { times_in(trail.steps, id) == 1 }
   }
 
-  outlines = trail.outlines()
   var findings = List<Finding>()
   for position, step in trail.steps {
     // Each finding so far is true, and each overdue secret that's been passed has one.
@@ -110,8 +118,7 @@ pub fn overdue_secrets(
       size: objects.byte_count(step.id),
       overdue_by: now - label.expected_until,
       subjects: objects.subjects_of(step.id),
-      sighting: Sighting { trail, step: position },
-      outline: outlines[position],
+      sighting: Sighting { survey, step: position },
     })
   }
 

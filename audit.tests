@@ -41,13 +41,13 @@ test "an entry or a finding keeps only the paths to what its call found" (seed: 
   heap = random_heap(seed)
   findings = heap.audit()
   for finding in findings {
-    check_only_paths(finding.sighting.trail, findings.map(found => found.path()))
+    check_only_paths(finding.sighting.survey.trail, findings.map(found => found.path()))
   }
 
   for subject in 0..3 {
     entries = heap.listing(subject)
     for entry in entries {
-      check_only_paths(entry.sighting.trail, entries.map(found => found.path()))
+      check_only_paths(entry.sighting.survey.trail, entries.map(found => found.path()))
     }
   }
 }

@@ -47,11 +47,12 @@ pub fn entries_for(
   claim every at in 1..result.size { result[at - 1].expected_until <= result[at].expected_until }
 
   spec given = holders
-  var explored = explore(objects, issuer, holders)
+  var explored = explore(objects, holders)
   is_carrier = objects.carriers_by_id(subject)
   var is_found = explored.steps.map(step => is_carrier[step.id])
   explored.keep_paths_to(edit is_found)
-  trail = Frozen.of(explored)
+  survey = Frozen.of(Survey(issuer, objects.last_serial(), explored))
+  trail = survey.trail
   var entries = List<Entry>()
   for position, step in trail.steps {
     // Each entry so far is true, and each of the subject's objects that's been passed has one.
@@ -82,7 +83,7 @@ pub fn entries_for(
       size: objects.byte_count(step.id),
       subjects: objects.subjects_of(step.id),
       expected_until: label.expected_until,
-      sighting: Sighting { trail, step: position },
+      sighting: Sighting { survey, step: position },
     })
   }
 

@@ -1,4 +1,4 @@
-// The text of a path and of a finding.
+// The text of a path.
 part of audit
 
 // How many slots are shown at each end of a long path.
@@ -6,24 +6,28 @@ const end_slots = 8
 
 // As in `sessions[3][0]`. A long path has `...N more...` in place of its middle.
 pub HoldingPath is Shown {
-  fn text(self) -> Text {
-    start = if @name.is_empty() { "(handle {@handle.serial})" } else { copy @name }
-    if @slots.size <= 2 * end_slots { return start + slots_text(@slots) }
-    start
-      + slots_text(@slots.first_items(end_slots))
-      + rest_text(@slots.size, @slots.last_items(end_slots))
-  }
+  fn text(self) -> Text { text_from_ends(self, @slots, @slots.size) }
 }
 
-fn slots_text(slots: [Int]) -> Text {
-  var text = ""
-  for slot in slots { text.add("[{slot}]") }
+// The text of its `path()`, in a time that doesn't depend on the path's length.
+pub fn Sighting.path_text(self) -> Text {
+  trail = @survey.trail
+  outline = @survey.outlines[@step]
+  text_from_ends(trail.path_to(outline.head), trail.last_slots(@step), outline.length)
+}
+
+// The text of a path of `length` slots. `start` begins as it does, and `end` ends as it does, each
+// for `end_slots` slots if it has that many.
+fn text_from_ends(start: HoldingPath, end: [Int], length: Size) -> Text {
+  first = start.slots.first_items(end_slots)
+  last = end.last_items(min(length - first.size, end_slots))
+  left_out = length - first.size - last.size
+
+  var text = if start.name.is_empty() { "(handle {start.handle.serial})" } else { copy start.name }
+  for slot in first { text.add("[{slot}]") }
+  if left_out > 0 { text.add("...{left_out} more...") }
+  for slot in last { text.add("[{slot}]") }
   text
-}
-
-// What follows the first slots of a long path.
-fn rest_text(length: Int, last_slots: [Int]) -> Text {
-  "...{length - 2 * end_slots} more...{slots_text(last_slots)}"
 }
 
 // How many slots a path has, and the step that its first `end_slots` lead to. With these, a long
@@ -36,6 +40,7 @@ fn Trail.outlines(self) -> List<Outline> {
   claim every outline in result { outline.head < @steps.size }
 
   var outlines = List<Outline>()
+  outlines.reserve(@steps.size)
   for position, step in @steps {
     var outline = Outline { length: 0, head: u32(position) }
     if step.origin is :slot_of(owner, _) {
@@ -49,25 +54,14 @@ fn Trail.outlines(self) -> List<Outline> {
   outlines
 }
 
-fn Finding.path_text(self) -> Text {
-  if @outline.length <= 2 * end_slots { return "{@path()}" }
-  var last_slots = [0; end_slots], step = @sighting.step
+// The last slots of the path to a step. A path that has too few leaves zeros at the front.
+fn Trail.last_slots(self, end: Size) -> [Int; end_slots] {
+  var slots = [0; end_slots], step = end
   for at in reverse 0..end_slots {
-    :slot_of(owner, slot) =
-      @sighting.trail.steps[step].origin else panic("the path is longer than this")
-    last_slots[at] = slot
+    :slot_of(owner, slot) = @steps[step].origin else break
+    slots[at] = slot
     step = owner
   }
 
-  "{@sighting.trail.path_to(@outline.head)}{rest_text(@outline.length, last_slots)}"
-}
-
-pub Finding is Shown {
-  fn text(self) -> Text {
-    size = @size.with_noun("byte", "bytes")
-    text = "{@path_text()} holds a secret of {size}, {@overdue_by} overdue"
-    if @subjects.is_empty() { return text }
-    noun = if @subjects.size == 1 { "subject" } else { "subjects" }
-    "{text} ({noun} {@subjects.map(subject => "{subject}").join(", ")})"
-  }
+  slots
 }

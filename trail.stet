@@ -11,13 +11,7 @@ pub data HoldingPath { handle: Handle, name: Text, slots: List<Int> }
 
 // How each of some objects was first reached. All that one call finds share it, since the paths to
 // the objects of one long list would take quadratic space if each were written out.
-type Trail {
-  issuer: Int,
-  last_serial: Int,
-  holders: List<Holder>,
-  steps: List<Step>,
-  graph: ProofOnly<Graph>,
-}
+type Trail { holders: List<Holder>, steps: List<Step>, graph: ProofOnly<Graph> }
   claim every step in @steps { is_real(step, @steps, @holders, @graph) }
 
 type Step { id: Id, origin: Origin }
@@ -32,11 +26,8 @@ spec fn is_real(step: Step, steps: [Step], holders: [Holder], graph: Graph) -> B
   }
 }
 
-spec fn Trail.comes_from(self, objects: Objects, issuer: Int, holders: [Holder]) -> Bool {
-  @graph == objects.graph
-    and @last_serial == objects.last_serial()
-    and @issuer == issuer
-    and every holder in @holders { holders.has(holder) }
+spec fn Trail.comes_from(self, graph: Graph, holders: [Holder]) -> Bool {
+  @graph == graph and every holder in @holders { holders.has(holder) }
 }
 
 // The path starts at one of the handles that the trail was given, and leads to the object.
@@ -56,9 +47,9 @@ spec fn are_holders_of(holders: [Holder], graph: Graph) -> Bool {
 spec fn times_in(steps: [Step], id: Id) -> Int { steps.count(step => step.id == id) }
 
 // Searches breadth first, so that each path is as short as any.
-fn explore(objects: Objects, issuer: Int, take holders: List<Holder>) -> Trail {
+fn explore(objects: Objects, take holders: List<Holder>) -> Trail {
   proved require objects.is_valid() and are_holders_of(holders, objects.graph)
-  claim result.comes_from(objects, issuer, holders)
+  claim result.comes_from(objects.graph, holders)
   claim every id: Id {
     times_in(result.steps, id) == Int(objects.graph.is_reachable(id))
   }
@@ -99,7 +90,7 @@ fn explore(objects: Objects, issuer: Int, take holders: List<Holder>) -> Trail {
   }
 
   proof closed_has_reachable(graph, id => is_seen.get(id) == true)
-  Trail { issuer, last_serial: objects.last_serial(), holders, steps, graph: objects.graph }
+  Trail { holders, steps, graph: objects.graph }
 }
 
 // Each object that's been seen is reachable, and has one step, which says truly how it was reached.
