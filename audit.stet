@@ -1,11 +1,9 @@
 // Finds the secrets that have outlived their expected life, and what holds each.
-import ./graph { Graph, closed_has_reachable, reachable_is_closed }
+import ./graph { Graph }
 import ./labels { Span, Subject }
 import ./objects { Id, Objects }
-import ./roots { Handle, Holder }
-import ./subjects { is_in_order_of }
-
-part listing, showing, sightings, trail
+import ./roots { Holder }
+import ./sightings { HoldingPath, Sighting, are_holders_of, sight_all }
 
 // A secret that's still reachable. This has none of its bytes, so it's safe to log.
 pub type Finding {
@@ -76,56 +74,23 @@ pub fn overdue_secrets(
 
   claim every at in 1..result.size { result[at - 1].overdue_by >= result[at].overdue_by }
 
-  spec given = holders
-  var explored = explore(objects, holders)
-  var is_found = explored.steps.map(step => is_overdue(objects, step.id, now))
-  explored.keep_paths_to(edit is_found)
-  survey = Frozen.of(Survey(issuer, objects.last_serial(), explored))
-  trail = survey.trail
-
-  // Each overdue secret still has its one step.
-  prove every id: Id {
-    if overdue_by(objects.graph, id, now) is not none { times_in(trail.steps, id) == 1 }
-  }
-
-  var findings = List<Finding>()
-  for position, step in trail.steps {
-    // Each finding so far is true, and each overdue secret that's been passed has one.
-    invariant every finding in findings {
-      finding.sighting.comes_from(objects, issuer, given)
-        and objects.is_described_by(
-          finding.sighting.object(),
-          finding.address,
-          finding.size,
-          finding.subjects,
-        )
-        and overdue_by(objects.graph, finding.sighting.object(), now) == finding.overdue_by
-    }
-
-    invariant every id: Id {
-      findings.count(finding => finding.sighting.object() == id)
-        == if overdue_by(objects.graph, id, now) is none {
-          0
-        } else {
-          times_in(trail.steps[..position], id)
-        }
-    }
-
-    if not is_found[position] { continue }
-    label = objects.label(step.id) else panic("only a secret is overdue")
-    findings.push(Finding {
-      address: objects.address(step.id),
-      size: objects.byte_count(step.id),
+  overdue = sight_all(objects, issuer, holders, id => is_overdue(objects, id, now))
+  var findings = overdue.map(sighting => {
+    id = sighting.object()
+    label = objects.label(id) else panic("only a secret is overdue")
+    Finding {
+      address: objects.address(id),
+      size: objects.byte_count(id),
       overdue_by: now - label.expected_until,
-      subjects: objects.subjects_of(step.id),
-      sighting: Sighting { survey, step: position },
-    })
-  }
+      subjects: objects.subjects_of(id),
+      sighting,
+    }
+  })
 
   findings.sort_by(finding => -finding.overdue_by)
   findings
 }
 
 fn is_overdue(objects: Objects, id: Id, now: Span) -> Bool {
-  objects.label(id) is some(label) and now > label.expected_until and not objects.is_erased(id)
+  objects.secret(id) is some(secret) and now > secret.label.expected_until and not secret.is_erased
 }

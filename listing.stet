@@ -1,5 +1,9 @@
 // Lists what's held about one subject.
-part of audit
+import ./graph { Graph }
+import ./labels { Span, Subject }
+import ./objects { Id, Objects }
+import ./roots { Holder }
+import ./sightings { HoldingPath, Sighting, are_holders_of, sight_all }
 
 // A reachable object that carries the subject. This has none of its bytes, so it's safe to log.
 pub type Entry {
@@ -46,46 +50,19 @@ pub fn entries_for(
 
   claim every at in 1..result.size { result[at - 1].expected_until <= result[at].expected_until }
 
-  spec given = holders
-  var explored = explore(objects, holders)
   is_carrier = objects.carriers_by_id(subject)
-  var is_found = explored.steps.map(step => is_carrier[step.id])
-  explored.keep_paths_to(edit is_found)
-  survey = Frozen.of(Survey(issuer, objects.last_serial(), explored))
-  trail = survey.trail
-  var entries = List<Entry>()
-  for position, step in trail.steps {
-    // Each entry so far is true, and each of the subject's objects that's been passed has one.
-    invariant every entry in entries {
-      entry.sighting.comes_from(objects, issuer, given)
-        and objects.is_described_by(
-          entry.sighting.object(),
-          entry.address,
-          entry.size,
-          entry.subjects,
-        )
-        and objects.graph.at(entry.sighting.object()).label?.expected_until == entry.expected_until
-    }
-
-    invariant every id: Id {
-      entries.count(entry => entry.sighting.object() == id)
-        == if objects.graph.at(id).subjects.has(subject) {
-          times_in(trail.steps[..position], id)
-        } else {
-          0
-        }
-    }
-
-    if not is_found[position] { continue }
-    label = objects.label(step.id) else panic("only a secret carries a subject")
-    entries.push(Entry {
-      address: objects.address(step.id),
-      size: objects.byte_count(step.id),
-      subjects: objects.subjects_of(step.id),
+  carriers = sight_all(objects, issuer, holders, id => is_carrier.get(id) == true)
+  var entries = carriers.map(sighting => {
+    id = sighting.object()
+    label = objects.label(id) else panic("only a secret carries a subject")
+    Entry {
+      address: objects.address(id),
+      size: objects.byte_count(id),
+      subjects: objects.subjects_of(id),
       expected_until: label.expected_until,
-      sighting: Sighting { survey, step: position },
-    })
-  }
+      sighting,
+    }
+  })
 
   entries.sort_by(entry => entry.expected_until)
   entries

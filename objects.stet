@@ -3,7 +3,7 @@
 import ./graph { Graph, Node, absent, blank, empty_graph, erases, loses_only_dead }
 import ./labels { Label, Span, Subject, covers, stricter }
 import ./links { LinkId, Links, differ_only_at, no_link }
-import ./secrets { Secrets }
+import ./secrets { Secret, Secrets }
 import ./space { Block, Capacity, Space, overwritten }
 import ./subjects { Subjects, is_in_order_of }
 
@@ -119,6 +119,12 @@ pub fn Objects.label(self, id: Id) -> Label? {
   claim if @is_valid() { result == @graph.at(id).label }
 
   if @table[id].home is :sensitive(position) { @secrets.entries[position].label } else { none }
+}
+
+// Returns none if the id isn't that of a secret.
+pub fn Objects.secret(self, id: Id) -> Secret? {
+  some(:sensitive(position)) = @table.get(id)?.home else return none
+  try @secrets.entries.get(position)
 }
 
 // The serial number of the latest object to become a secret.

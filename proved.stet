@@ -1,8 +1,8 @@
 // Laws about any number of calls. This file is only here for its proofs, and users can't import it.
-import ./audit { Sighting }
 import ./graph { keeps_labels }
 import ./objects { Id }
 import ./scrubheap { Collector, Entry, Finding, Handle, Policy, Span, Subject }
+import ./sightings { Sighting }
 
 // Every call that can change a collector.
 pub type Call =

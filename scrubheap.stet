@@ -3,29 +3,31 @@
 pub module
 
 import clock { random_id }
-import ./audit { Sighting }
+import ./audit
 import ./graph {
   Graph, Node, absent, blank, drops_at_most, empty_graph, erases, is_same_or_collected,
   is_strictest, joined_bytes, joined_subjects, joined_targets, keeps_labels, keeps_live,
   keeps_subjects, loses_only_dead,
 }
 import ./labels { covers, stricter }
+import ./listing
 import ./objects {
   Id, Objects, flips_secrets, keeps_ordinary, keeps_secrets_in_place, leaves_no_secret_behind,
   moves_no_ordinary, spills_nothing,
 }
 import ./roots { Roots, gives_only, keeps_handles, keeps_spares }
 import ./schedule { Schedule }
+import ./sightings { Sighting }
 import ./space { overwritten }
 import ./subjects { is_in_order_of }
 
 part spares, terms
 
 pub type Capacity = space.Capacity
-pub type Entry = audit.Entry
+pub type Entry = listing.Entry
 pub type Finding = audit.Finding
 pub type Handle = roots.Handle
-pub type HoldingPath = audit.HoldingPath
+pub type HoldingPath = sightings.HoldingPath
 pub type Label = labels.Label
 pub type Policy = labels.Policy
 pub type Span = labels.Span
@@ -693,7 +695,7 @@ pub fn Collector.handle_from_finding(edit self, finding: Finding) -> Handle fail
 
 // Lists the reachable objects that carry a subject, overdue or not, with the earliest end first.
 pub fn Collector.listing(self, subject: Subject) -> List<Entry> {
-  claim audit.lists_carriers(result, @graph(), subject)
+  claim listing.lists_carriers(result, @graph(), subject)
   claim every entry in result {
     @objects.is_described_by(entry.sighting.object(), entry.address, entry.size, entry.subjects)
   }
@@ -709,7 +711,7 @@ pub fn Collector.listing(self, subject: Subject) -> List<Entry> {
     }
   }
 
-  audit.entries_for(@objects, @roots.issuer, @roots.holders(), subject)
+  listing.entries_for(@objects, @roots.issuer, @roots.holders(), subject)
 }
 
 // Returns a new handle to the object that a listing found, which has to be released. It's refused

@@ -1,5 +1,5 @@
 // The text of a path.
-part of audit
+part of sightings
 
 // How many slots are shown at each end of a long path.
 const end_slots = 8

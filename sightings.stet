@@ -1,5 +1,9 @@
-// What a finding and an entry have in common.
-part of audit
+// The search that an audit and a listing both make, and what their results have in common.
+import ./graph { Graph, closed_has_reachable, reachable_is_closed }
+import ./objects { Id, Objects }
+import ./roots { Handle, Holder }
+
+part showing, trail
 
 // Says which secret was found, and what held it then, without keeping it alive.
 pub type Sighting { survey: Frozen<Survey>, step: Size }
@@ -8,11 +12,6 @@ pub type Sighting { survey: Frozen<Survey>, step: Size }
 // What all the sightings of one audit or listing share.
 type Survey { issuer: Int, last_serial: Int, trail: Trail, outlines: List<Outline> }
   claim every outline in @outlines { outline.head < @trail.steps.size }
-
-fn Survey.new(issuer: Int, last_serial: Int, take trail: Trail) -> Survey {
-  outlines = trail.outlines()
-  Survey { issuer, last_serial, trail, outlines }
-}
 
 pub fn Sighting.object(self) -> Id { @survey.trail.steps[@step].id }
 
@@ -36,4 +35,52 @@ pub spec fn Sighting.comes_from(self, objects: Objects, issuer: Int, holders: [H
   @issuer() == issuer
     and @last_serial() == objects.last_serial()
     and @survey.trail.comes_from(objects.graph, holders)
+}
+
+// The holders are of exactly the objects that are held.
+pub spec fn are_holders_of(holders: [Holder], graph: Graph) -> Bool {
+  every id: Id {
+    graph.is_held(id) == any holder in holders { holder.object == id }
+  }
+}
+
+// Gives a sighting of each reachable object that's wanted, with the nearest to a handle first.
+pub fn sight_all(
+  objects: Objects,
+  issuer: Int,
+  take holders: List<Holder>,
+  is_wanted: fn(Id) -> Bool,
+) -> List<Sighting> {
+  proved require objects.is_valid() and are_holders_of(holders, objects.graph)
+  claim every sighting in result { sighting.comes_from(objects, issuer, holders) }
+  claim every id: Id {
+    result.count(sighting => sighting.object() == id)
+      == Int(objects.graph.is_reachable(id) and is_wanted(id))
+  }
+
+  spec given = holders
+  var trail = explore(objects, holders)
+  trail.keep_paths_to(is_wanted)
+  outlines = trail.outlines()
+  survey = Frozen.of(Survey { issuer, last_serial: objects.last_serial(), trail, outlines })
+
+  steps = survey.trail.steps
+  var sightings = List<Sighting>()
+  sightings.reserve(steps.size)
+  for position, step in steps {
+    // Each sighting so far is true, and each wanted object that's been passed has one.
+    invariant every sighting in sightings { sighting.comes_from(objects, issuer, given) }
+    invariant every id: Id {
+      sightings.count(sighting => sighting.object() == id)
+        == if objects.graph.is_reachable(id) and is_wanted(id) {
+          times_in(steps[..position], id)
+        } else {
+          0
+        }
+    }
+
+    if is_wanted(step.id) { sightings.push(Sighting { survey, step: position }) }
+  }
+
+  sightings
 }

@@ -38,7 +38,9 @@ pub fn Subjects.of(self, id: Id) -> List<Subject> {
 
   own = @by_object.get(id) else return []
   var rising = own.keys()
-  rising.sort()
+
+  // Most objects have one subject, and an audit or a listing asks this of each that it finds.
+  if rising.size > 1 { rising.sort() }
   rising
 }
 

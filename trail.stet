@@ -1,5 +1,5 @@
 // The shortest paths from the handles to some objects, for an audit or a listing.
-part of audit
+part of sightings
 
 // Starting from `handle`, each of the `slots` in turn leads to the next object, and the last to the
 // one that was found. There are none if the handle is that object's own. `name` is empty if the
@@ -34,13 +34,6 @@ spec fn Trail.comes_from(self, graph: Graph, holders: [Holder]) -> Bool {
 spec fn Trail.leads_by(self, path: HoldingPath, id: Id) -> Bool {
   any holder in @holders {
     holder.handle == path.handle and @graph.follow(holder.object, path.slots) == id
-  }
-}
-
-// The holders are of exactly the objects that are held.
-spec fn are_holders_of(holders: [Holder], graph: Graph) -> Bool {
-  every id: Id {
-    graph.is_held(id) == any holder in holders { holder.object == id }
   }
 }
 
@@ -107,27 +100,20 @@ spec fn has_seen_targets(is_seen: [Bool], id: Id, graph: Graph) -> Bool {
 }
 
 // Drops the steps and the holders that aren't on the path to a wanted object, so that what the
-// caller keeps doesn't grow with the rest of the heap. The steps that are left stay in order, and
-// `is_wanted` goes on having an item for each.
-fn Trail.keep_paths_to(edit self, edit is_wanted: List<Bool>) {
+// caller keeps doesn't grow with the rest of the heap. The steps that are left stay in order.
+fn Trail.keep_paths_to(edit self, is_wanted: fn(Id) -> Bool) {
   spec all = old @steps
-  spec was_wanted = old is_wanted
 
-  proved require is_wanted.size == @steps.size
   claim every holder in @holders { (old @holders).has(holder) }
   claim every id: Id { times_in(@steps, id) <= times_in(all, id) }
-  claim every at, step in all { times_in(@steps, step.id) > 0 or not was_wanted[at] }
-  claim is_wanted.size == @steps.size
-  claim every at, step in @steps { is_flagged_as(step.id, is_wanted[at], all, was_wanted) }
+  claim every step in all { times_in(@steps, step.id) > 0 or not is_wanted(step.id) }
 
-  is_needed = @with_owners(is_wanted)
+  is_needed = @steps_toward(is_wanted)
   var holders = List<Holder>(), new_positions = List<u32?>.filled(@steps.size, none), kept = 0
   for position in 0..@steps.size {
     // The steps are moved down in place, and those from `position` on are still as they were.
-    invariant 0 <= kept <= position and @steps.size == all.size == is_wanted.size
-    invariant every at in position..all.size {
-      @steps[at] == all[at] and is_wanted[at] == was_wanted[at]
-    }
+    invariant 0 <= kept <= position and @steps.size == all.size
+    invariant every at in position..all.size { @steps[at] == all[at] }
 
     // Those that have been moved are a trail by themselves, with the new holders.
     invariant every at in 0..kept { is_real(@steps[at], @steps[..kept], holders, @graph) }
@@ -152,7 +138,6 @@ fn Trail.keep_paths_to(edit self, edit is_wanted: List<Bool>) {
     }
 
     @steps[kept] = Step { id: step.id, origin }
-    is_wanted[kept] = is_wanted[position]
     new_positions[position] = u32(kept)
     kept += 1
   }
@@ -162,23 +147,21 @@ fn Trail.keep_paths_to(edit self, edit is_wanted: List<Bool>) {
   @holders = holders
   @steps.truncate(kept)
   if is_sparse { @steps.shrink_to_fit() }
-  is_wanted.truncate(kept)
 }
 
-spec fn is_flagged_as(id: Id, flag: Bool, steps: [Step], flags: [Bool]) -> Bool {
-  any at, step in steps { step.id == id and flags.get(at) == flag }
-}
+// For each step, whether it's on the path to a wanted object.
+fn Trail.steps_toward(self, is_wanted: fn(Id) -> Bool) -> List<Bool> {
+  claim result.size == @steps.size
+  claim every at, step in @steps { result[at] or not is_wanted(step.id) }
 
-// Chooses the steps that lead to a chosen one too.
-fn Trail.with_owners(self, take is_chosen: List<Bool>) -> List<Bool> {
-  claim result.size == (old is_chosen).size
-  claim every at, was_chosen in old is_chosen { result[at] or not was_chosen }
-
+  var is_needed = List.filled(@steps.size, false)
   for position, step in reverse @steps {
-    if is_chosen[position] and step.origin is :slot_of(owner, _) { is_chosen[owner] = true }
+    if not is_needed[position] and not is_wanted(step.id) { continue }
+    is_needed[position] = true
+    if step.origin is :slot_of(owner, _) { is_needed[owner] = true }
   }
 
-  is_chosen
+  is_needed
 }
 
 fn Trail.path_to(self, end: Size) -> HoldingPath {
