@@ -62,35 +62,43 @@ pub fn release_then(edit heap: Collector, handle: Handle, calls: [Call]) {
 // new object, which shows as a handle to an id that wasn't reachable.
 data Fate { stayed_reachable: Bool, has_left: Bool }
 
-// Whatever calls come between, an entry gives a handle to its object if that has stayed reachable.
-// It's refused if the object is dead or has left, whatever has taken its place.
-pub fn list_then_ask(
-  edit heap: Collector,
-  subject: Subject,
-  position: Size,
-  calls: [Call],
-) -> ProofOnly<Bool> {
-  claim result
+// An entry of a subject's listing, or a finding of the audit, by its position.
+pub type Pick = entry(Subject, Size) | finding(Size)
 
-  entry = heap.listing(subject)[position]
-  fate = watch(edit heap, entry.sighting, calls)
-  spec is_alive = not fate.has_left and heap.graph().is_reachable(entry.sighting.object())
-  handle = heap.handle_from_entry(entry) catch _ { return proof_only(not fate.stayed_reachable) }
-  proof_only(is_alive and heap.holds_by(handle, entry.sighting.object()))
+type Found = entry(Entry) | finding(Finding)
+
+fn Pick.find_in(self, heap: Collector) -> Found {
+  match self {
+    :entry(subject, position) => :entry(heap.listing(subject)[position])
+    :finding(position) => :finding(heap.audit()[position])
+  }
 }
 
-// The same goes for a finding.
-pub fn audit_then_ask(edit heap: Collector, position: Size, calls: [Call]) -> ProofOnly<Bool> {
+fn Found.sighting(self) -> Sighting {
+  match self {
+    :entry(entry) => entry.sighting
+    :finding(finding) => finding.sighting
+  }
+}
+
+fn Found.handle_in(self, edit heap: Collector) -> Handle {
+  match self {
+    :entry(entry) => heap.handle_from_entry(entry)
+    :finding(finding) => heap.handle_from_finding(finding)
+  }
+}
+
+// Whatever calls come between, an entry or a finding gives a handle to its object if that has
+// stayed reachable. It's refused if the object is dead or has left, whatever has taken its place.
+pub fn find_then_ask(edit heap: Collector, pick: Pick, calls: [Call]) -> ProofOnly<Bool> {
   claim result
 
-  finding = heap.audit()[position]
-  fate = watch(edit heap, finding.sighting, calls)
-  spec is_alive = not fate.has_left and heap.graph().is_reachable(finding.sighting.object())
-  handle = heap.handle_from_finding(finding) catch _ {
-    return proof_only(not fate.stayed_reachable)
-  }
-
-  proof_only(is_alive and heap.holds_by(handle, finding.sighting.object()))
+  found = pick.find_in(heap)
+  spec id = found.sighting().object()
+  fate = watch(edit heap, found.sighting(), calls)
+  spec is_alive = not fate.has_left and heap.graph().is_reachable(id)
+  handle = found.handle_in(edit heap) catch _ { return proof_only(not fate.stayed_reachable) }
+  proof_only(is_alive and heap.holds_by(handle, id))
 }
 
 fn watch(edit heap: Collector, _found: Sighting, calls: [Call]) -> ProofOnly<Fate> {

@@ -653,24 +653,13 @@ pub fn Collector.name(edit self, handle: Handle, name: Str) fails Problem {
 // It leaves out those that have been erased.
 pub fn Collector.audit(self) -> List<Finding> {
   claim audit.lists_overdue(result, @graph(), @now())
+  claim every at in 1..result.size { result[at - 1].overdue_by >= result[at].overdue_by }
   claim every finding in result {
-    @objects.is_described_by(
-      finding.sighting.object(),
-      finding.address,
-      finding.size,
-      finding.subjects,
-    )
+    @has_just_seen_as(finding.sighting, finding.address, finding.size, finding.subjects)
   }
 
-  claim every finding in result { @has_just_seen(finding.sighting) }
-  claim every at in 1..result.size { result[at - 1].overdue_by >= result[at].overdue_by }
-
-  // Each path starts at a handle that's held, and really leads to its secret.
   claim every finding in result {
-    if finding.path() returns path {
-      @roots.get(path.handle) is some(start)
-        and @graph().follow(start, path.slots) == finding.sighting.object()
-    }
+    if finding.path() returns path { @leads_by(path, finding.sighting.object()) }
   }
 
   audit.overdue_secrets(@objects, @roots.issuer, @roots.holders(), @now())
@@ -679,16 +668,7 @@ pub fn Collector.audit(self) -> List<Finding> {
 // Returns a new handle to the secret that an audit found, as `handle_from_entry` does for a
 // listing.
 pub fn Collector.handle_from_finding(edit self, finding: Finding) -> Handle fails Problem {
-  spec found = finding.sighting
-
-  claim succeeds
-    == ((old self).still_has(found) and (old self).graph().is_reachable(finding.sighting.object()))
-  claim if succeeds {
-    @gives(old self, result, finding.sighting.object()) and @roots.is_spare(result)
-  }
-
-  claim keeps_ordinary(old @objects, @objects)
-  claim if (old self).next_deadline() is none { keeps_secrets_in_place(old @objects, @objects) }
+  claim @answers(old self, finding.sighting, if succeeds { some(result) } else { none })
 
   @hold_found(finding.sighting)
 }
@@ -696,19 +676,13 @@ pub fn Collector.handle_from_finding(edit self, finding: Finding) -> Handle fail
 // Lists the reachable objects that carry a subject, overdue or not, with the earliest end first.
 pub fn Collector.listing(self, subject: Subject) -> List<Entry> {
   claim listing.lists_carriers(result, @graph(), subject)
+  claim every at in 1..result.size { result[at - 1].expected_until <= result[at].expected_until }
   claim every entry in result {
-    @objects.is_described_by(entry.sighting.object(), entry.address, entry.size, entry.subjects)
+    @has_just_seen_as(entry.sighting, entry.address, entry.size, entry.subjects)
   }
 
-  claim every entry in result { @has_just_seen(entry.sighting) }
-  claim every at in 1..result.size { result[at - 1].expected_until <= result[at].expected_until }
-
-  // Each path starts at a handle that's held, and really leads to its object.
   claim every entry in result {
-    if entry.path() returns path {
-      @roots.get(path.handle) is some(start)
-        and @graph().follow(start, path.slots) == entry.sighting.object()
-    }
+    if entry.path() returns path { @leads_by(path, entry.sighting.object()) }
   }
 
   listing.entries_for(@objects, @roots.issuer, @roots.holders(), subject)
@@ -718,16 +692,7 @@ pub fn Collector.listing(self, subject: Subject) -> List<Entry> {
 // as `:gone` once the object is dead. This may run the pending scrub early. Releasing the handle
 // makes no other necessary, unless a slot has been set or some other handle released in between.
 pub fn Collector.handle_from_entry(edit self, entry: Entry) -> Handle fails Problem {
-  spec found = entry.sighting
-
-  claim succeeds
-    == ((old self).still_has(found) and (old self).graph().is_reachable(entry.sighting.object()))
-  claim if succeeds {
-    @gives(old self, result, entry.sighting.object()) and @roots.is_spare(result)
-  }
-
-  claim keeps_ordinary(old @objects, @objects)
-  claim if (old self).next_deadline() is none { keeps_secrets_in_place(old @objects, @objects) }
+  claim @answers(old self, entry.sighting, if succeeds { some(result) } else { none })
 
   @hold_found(entry.sighting)
 }

@@ -136,6 +136,22 @@ internal spec fn Collector.has_just_seen(self, found: Sighting) -> Bool {
   found.last_serial() == @last_serial() and @still_has(found)
 }
 
+// The secret has just been seen, and has this address, size and subjects.
+spec fn Collector.has_just_seen_as(
+  self,
+  found: Sighting,
+  address: Int,
+  size: Int,
+  subjects: [Subject],
+) -> Bool {
+  @has_just_seen(found) and @objects.is_described_by(found.object(), address, size, subjects)
+}
+
+// The path starts at a handle that's held, and really leads to the object.
+spec fn Collector.leads_by(self, path: HoldingPath, id: Id) -> Bool {
+  @roots.get(path.handle) is some(start) and @graph().follow(start, path.slots) == id
+}
+
 // This collector still has the secret that was seen, dead or alive.
 internal spec fn Collector.still_has(self, found: Sighting) -> Bool {
   found.issuer() == @roots.issuer and @graph().has_secret_since(found.object(), found.last_serial())
@@ -151,4 +167,16 @@ spec fn Collector.gives(self, before: Collector, given: Handle, id: Id) -> Bool 
   @holds_by(given, id)
     and gives_only(before.roots, @roots, given)
     and loses_only_dead(before.graph().with_more_handles(id, 1), @graph())
+}
+
+// Asking for a handle to what was found has given a spare one, or none if the object is dead or
+// gone. No ordinary object has moved, and nor has a secret unless a deadline was pending.
+spec fn Collector.answers(self, before: Collector, found: Sighting, given: Handle?) -> Bool {
+  is_alive = before.still_has(found) and before.graph().is_reachable(found.object())
+  (given is not none) == is_alive
+    and (if given is some(handle) {
+      @gives(before, handle, found.object()) and @roots.is_spare(handle)
+    })
+    and keeps_ordinary(before.objects, @objects)
+    and if before.next_deadline() is none { keeps_secrets_in_place(before.objects, @objects) }
 }
