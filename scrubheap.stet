@@ -22,6 +22,7 @@ import ./sightings { Sighting }
 import ./space { overwritten }
 import ./subjects { is_in_order_of }
 
+part calls/bytes, calls/labeling, calls/making, calls/references
 part spares, terms
 
 pub type Capacity = space.Capacity
@@ -170,159 +171,6 @@ pub fn Collector.new(ordinary_capacity: Capacity, sensitive_capacity: Capacity) 
     roots: Roots(issuer: random_id(Int.max_value())),
     schedule: Schedule(),
   }
-}
-
-// Makes an object with `size` bytes of zeros, and empty slots for references to other objects.
-// With a policy, it's sensitive.
-pub fn Collector.allocate(edit self, size: Size, slots: Size = 0, policy: Policy? = none) -> Handle
-    fails Problem {
-  spec label = policy.map(asked => asked.label_at((old self).now()))
-
-  claim if fails { @objects.lacks_room(size, slots, policy is not none) }
-  claim if succeeds {
-    @makes_only(old self, result) and @confines(old self, result)
-  }
-
-  claim if succeeds {
-    @node(result) == Node {
-      ..blank(size, slots, label, @objects.last_serial()),
-      handle_count: 1,
-      subjects: subjects_named_by(policy),
-    }
-  }
-
-  (id, handle) = @add(size, slots, policy.map(asked => asked.label_at(@now())))
-  spec start = @graph()
-  if policy?.subject is some(subject) { @objects.add_subject(id, subject) }
-  proof graph.survivors(start, @graph(), none)
-  handle
-}
-
-// Makes an object that holds these bytes. With a policy, it's sensitive.
-pub fn Collector.store(edit self, bytes: [u8], policy: Policy? = none) -> Handle fails Problem {
-  claim if fails { @objects.lacks_room(bytes.size, 0, policy is not none) }
-  claim if succeeds {
-    @makes_only(old self, result) and @confines(old self, result)
-  }
-
-  claim if succeeds {
-    @node(result).bytes == bytes
-      and @node(result).targets.size == 0
-      and @node(result).label == policy.map(asked => asked.label_at(@now()))
-      and @node(result).subjects == subjects_named_by(policy)
-  }
-
-  handle = @allocate(bytes.size, policy: policy)
-  @write(handle, 0, bytes)
-  handle
-}
-
-// Makes an object sensitive. If it already is, it keeps the stricter delay and the earlier end,
-// and the subjects that it had. The policy's subject is added to those.
-pub fn Collector.label(edit self, handle: Handle, policy: Policy) fails Problem {
-  claim if fails and (old self).has_intact(handle) { @lacks_room_to_label((old self).node(handle)) }
-  claim if succeeds {
-    (old self).has_intact(handle)
-      and @node(handle).label == stricter((old self).node(handle).label, policy.label_at(@now()))
-      and @node(handle).subjects == (old self).node(handle).subjects + subjects_named_by(policy)
-  }
-
-  claim @changes_only(old self, handle) and @wipes_if_labeled(old self, handle)
-  claim @confines(old self, handle)
-
-  id = @find_intact(handle)
-  @tighten(id, policy.label_at(@now()))
-  spec start = @graph()
-  if policy.subject is some(subject) { @objects.add_subject(id, subject) }
-  proof graph.survivors(start, @graph(), none)
-}
-
-// Returns none for an ordinary object.
-pub fn Collector.label_of(self, handle: Handle) -> Label? fails Problem {
-  claim if @has(handle) { succeeds and result == @node(handle).label } else { fails }
-
-  @objects.label(@find(handle))
-}
-
-// The subjects that an object carries, in rising order, each once.
-pub fn Collector.subjects_of(self, handle: Handle) -> List<Subject> fails Problem {
-  claim if @has(handle) {
-    succeeds and is_in_order_of(result, @node(handle).subjects)
-  } else {
-    fails
-  }
-
-  @objects.subjects_of(@find(handle))
-}
-
-// Returns a second handle to the same object, which has to be released too.
-pub fn Collector.share(edit self, handle: Handle) -> Handle fails Problem {
-  claim if (old self).has(handle) {
-    succeeds and @roots.get(result) == @roots.get(handle) and @holds_again(old self, result)
-  } else {
-    fails
-  }
-
-  @hold(@find(handle))
-}
-
-pub fn Collector.release(edit self, handle: Handle) fails Problem {
-  spec before = (old self).graph()
-
-  claim succeeds == (old self).has(handle)
-  claim keeps_handles(old @roots, @roots, but: handle) and keeps_ordinary(old @objects, @objects)
-  claim if (old @roots).get(handle) is some(id) {
-    @roots.has_retired(handle) and loses_only_dead(before.with_more_handles(id, -1), @graph())
-  }
-
-  claim if (old @roots).get(handle) is some(id)
-      and before.with_more_handles(id, -1).is_plainly_alive(id) {
-    @is_undisturbed_since(old self)
-  }
-
-  claim if (old @roots).is_spare(handle) {
-    @is_undisturbed_since(old self) and keeps_spares(old @roots, @roots, but: handle)
-  }
-
-  @drop(:handle(handle, @find(handle)))
-}
-
-pub fn Collector.size(self, handle: Handle) -> Size fails Problem {
-  claim if @has(handle) { succeeds and result == @node(handle).bytes.size } else { fails }
-
-  @objects.byte_count(@find(handle))
-}
-
-// Lends an ordinary object's bytes. It refuses a secret, so that none is copied out by accident.
-pub fn Collector.bytes(self, handle: Handle) -> [u8] fails Problem {
-  claim if @has(handle) and @node(handle).label is none {
-    succeeds and result == @node(handle).bytes
-  } else {
-    fails
-  }
-
-  id = @find_intact(handle)
-  if @objects.label(id) is not none { fail :sensitive }
-  @objects.bytes(id)
-}
-
-// Lends the bytes of any object that hasn't been erased. A copy that's made from them has no label,
-// and is yours to wipe.
-pub fn Collector.expose(self, handle: Handle) -> [u8] fails Problem {
-  claim if @has_intact(handle) { succeeds and result == @node(handle).bytes } else { fails }
-
-  @objects.bytes(@find_intact(handle))
-}
-
-pub fn Collector.write(edit self, handle: Handle, at: Int, bytes: [u8]) fails Problem {
-  claim succeeds == (old self).has_range(handle, at, bytes.size)
-  claim @confines(old self, handle)
-  claim if succeeds and (old @roots).get(handle) is some(id) {
-    @graph() == (old self).graph().with_bytes(id, at, bytes)
-  }
-
-  @objects.write(@find_range(handle, at, bytes.size), at, bytes)
-  proof graph.survivors((old self).graph(), @graph(), none)
 }
 
 // Makes an object with the same bytes, references, label and subjects. What it refers to isn't
@@ -474,55 +322,6 @@ pub fn Collector.copy_bytes(
   proof graph.survivors(start, @graph(), none)
 }
 
-pub fn Collector.slot_count(self, handle: Handle) -> Size fails Problem {
-  claim if @has(handle) { succeeds and result == @node(handle).targets.size } else { fails }
-
-  @objects.slot_count(@find(handle))
-}
-
-// Returns a new handle to what a slot refers to, which has to be released, or none if it's empty.
-pub fn Collector.get(edit self, owner: Handle, slot: Int) -> Handle? fails Problem {
-  claim succeeds == (old self).has_slot(owner, slot)
-  claim if succeeds {
-    target = (old self).node(owner).targets[slot]
-    if result is some(handle) {
-      @roots.get(handle) == target and @holds_again(old self, handle)
-    } else {
-      target is none and identical(self, old self)
-    }
-  }
-
-  target = try @objects.target(@find_slot(owner, slot), slot)
-  proof graph.reachable_is_closed(@graph())
-  @hold(target)
-}
-
-// Makes a slot refer to an object, or empties it. The target's handle still has to be released.
-pub fn Collector.set(edit self, owner: Handle, slot: Int, target: Handle?) fails Problem {
-  spec before = (old self).graph()
-  spec new_target = if target is some(handle) { (old @roots).get(handle) } else { none }
-
-  claim succeeds
-    == ((old self).has_slot(owner, slot) and (target is none or new_target is not none))
-  claim if succeeds and (old @roots).get(owner) is some(id) {
-    loses_only_dead(before.with_target(id, slot, new_target), @graph())
-  }
-
-  claim if succeeds and (old @roots).get(owner) is some(id) {
-    is_harmless = if before.at(id).targets[slot] is some(dropped) {
-      before.with_target(id, slot, new_target).is_plainly_alive(dropped)
-    } else {
-      true
-    }
-
-    if is_harmless { @is_undisturbed_since(old self) }
-  }
-
-  id = @find_slot(owner, slot)
-  target_id: Id? = if target is some(handle) { @find(handle) } else { none }
-  @drop(:slot(id, slot, target_id))
-}
-
 // The time since the collector was made, which only `advance` changes.
 pub fn Collector.now(self) -> Span { @schedule.now }
 
@@ -584,14 +383,6 @@ pub fn Collector.scrub(edit self) {
   @schedule.clear()
 }
 
-// Names a handle, for the paths in an audit.
-pub fn Collector.name(edit self, handle: Handle, name: Str) fails Problem {
-  claim succeeds == (old self).has(handle)
-
-  _ = @find(handle)
-  @roots.name(handle, name)
-}
-
 // Lists the secrets that are reachable past their expected life, with the most overdue first.
 // It leaves out those that have been erased.
 pub fn Collector.audit(self) -> List<Finding> {
@@ -640,32 +431,6 @@ pub fn Collector.handle_from_entry(edit self, entry: Entry) -> Handle fails Prob
   @hold_found(entry.sighting)
 }
 
-// Zeroes the bytes of every object that carries a subject, dead or alive, and returns how many
-// there were. Each keeps its handles, size, label and slots, but its bytes can never be used again.
-pub fn Collector.erase(edit self, subject: Subject) -> Size {
-  spec before = (old self).graph()
-
-  claim erases(before, @graph(), subject) and before.has_carrier_count(subject, result)
-  claim every id: Id {
-    if before.at(id).subjects.has(subject) { @objects.has_wiped_bytes(old @objects, id) }
-  }
-
-  // Nothing moves, and no reference changes.
-  claim keeps_secrets_in_place(old @objects, @objects) and keeps_ordinary(old @objects, @objects)
-  claim every id: Id { @graph().at(id).targets == before.at(id).targets }
-  claim @next_deadline() == (old self).next_deadline()
-
-  count = @objects.erase_subject(subject)
-  proof graph.survivors(before, @graph(), none)
-  count
-}
-
-pub fn Collector.is_erased(self, handle: Handle) -> Bool fails Problem {
-  claim if @has(handle) { succeeds and result == @node(handle).is_erased } else { fails }
-
-  @objects.is_erased(@find(handle))
-}
-
 pub fn Collector.stats(self) -> Stats { @objects.stats }
 
 // The simulated address of the object's first byte, until it next moves.
@@ -684,68 +449,6 @@ pub fn Collector.count_copies(self, bytes: [u8]) -> Int {
   claim never allocates
 
   @objects.count_copies(bytes)
-}
-
-fn Collector.find(self, handle: Handle) -> Id fails Problem {
-  claim if @roots.get(handle) is some(id) {
-    succeeds and result == id and @graph().is_held(id)
-  } else if @roots.has_issued(handle) {
-    fails :released
-  } else {
-    fails :foreign_handle
-  }
-
-  // A handle that works is among those that its object counts, so the object is held.
-  proof if @roots.get(handle) is some(id) { roots.counts_handles(@roots, id) }
-  if not @roots.has_issued(handle) { fail :foreign_handle }
-  @roots.get(handle) else fail :released
-}
-
-// Finds an object that hasn't been erased.
-fn Collector.find_intact(self, handle: Handle) -> Id fails Problem {
-  id = @find(handle)
-  @check_not_erased(handle)
-  id
-}
-
-// Every call that uses an object's bytes comes through here. A handle that doesn't work passes,
-// and is left for `find` to refuse.
-fn Collector.check_not_erased(self, handle: Handle) fails Problem {
-  if @roots.get(handle) is some(id) and @objects.is_erased(id) { fail :erased }
-}
-
-// Finds an object that has `size` bytes from `at` on.
-fn Collector.find_range(self, handle: Handle, at: Int, size: Int) -> Id fails Problem {
-  id = @find_intact(handle)
-  @check_range(id, at, size)
-  id
-}
-
-fn Collector.check_range(self, id: Id, at: Int, size: Int) fails Problem {
-  if at < 0 or size < 0 or at > @objects.byte_count(id) - size { fail :out_of_range }
-}
-
-// Finds an object that has this slot.
-fn Collector.find_slot(self, handle: Handle, slot: Int) -> Id fails Problem {
-  id = @find(handle)
-  if not 0 <= slot < @objects.slot_count(id) { fail :out_of_range }
-  id
-}
-
-fn Collector.hold(edit self, id: Id, is_spare: Bool = false) -> Handle {
-  proved require @graph().is_reachable(id)
-  claim @roots.get(result) == id and keeps_live((old self).graph(), @graph())
-  claim keeps_handles(old @roots, @roots, but: none) and @holds_again(old self, result)
-  claim keeps_spares(old @roots, @roots, but: none) and @roots.is_spare(result) == is_spare
-
-  proof spares_add_nothing(@alive_without_spares, @graph(), @roots)
-  if is_spare {
-    @alive_without_spares = proof_only(without_spares(@graph(), @roots))
-  }
-
-  @objects.hold(id)
-  proof graph.survivors((old self).graph(), @graph(), none)
-  @roots.add(id, is_spare)
 }
 
 fn Collector.hold_found(edit self, found: Sighting) -> Handle fails Problem {
@@ -767,104 +470,6 @@ fn Collector.hold_found(edit self, found: Sighting) -> Handle fails Problem {
   @hold(found.object(), is_spare: true)
 }
 
-type Drop =
-  // A handle to release, and its object.
-  | handle(Handle, Id)
-  // An object, one of its slots, and what that is to refer to from now on.
-  | slot(Id, Size, Id?)
-
-// Every reference is dropped here. That's the only way for a secret to die, so nothing else sets a
-// deadline.
-inline fn Collector.drop(edit self, reference: Drop) {
-  proved require match reference {
-    :handle(handle, id) => @roots.get(handle) == id and @graph().is_held(id)
-    :slot(owner, _, target) => @graph().is_held(owner)
-      and if target is some(id) { @graph().is_held(id) }
-  }
-
-  dropped: Id? = match reference {
-    :handle(handle, id) => {
-      is_spare = @roots.is_spare(handle)
-      @roots.remove(handle)
-      @objects.release(id)
-      if is_spare {
-        proof graph.survivors((old self).graph(), @graph(), id)
-        proof graph.survivors(@alive_without_spares, @graph(), none)
-        return
-      }
-
-      id
-    }
-    :slot(owner, slot, target) => {
-      previous = @objects.target(owner, slot)
-      @objects.set_target(owner, slot, target)
-      previous
-    }
-  }
-
-  proof graph.survivors((old self).graph(), @graph(), dropped)
-
-  // Even if nothing has died, a spare handle may now be all that keeps its object alive.
-  @roots.end_spares()
-  @alive_without_spares = proof_only(empty_graph())
-
-  if dropped is some(id) and @objects.delay_at_risk(id) is some(delay) {
-    @schedule.scrub_within(delay)
-  }
-
-  @scrub_if_due()
-}
-
 fn Collector.scrub_if_due(edit self) {
   if @schedule.is_due() { @scrub() }
-}
-
-// The new object is held from the start, so it's never a dead secret that has no deadline.
-fn Collector.add(edit self, size: Int, slots: Int, label: Label?) -> (Id, Handle) fails Problem {
-  claim keeps_live((old self).graph(), @graph())
-  claim keeps_handles(old @roots, @roots, but: none) and @waits_or_scrubs(old self)
-  claim if (old self).is_idle() { @is_idle() }
-  claim if fails { @objects.lacks_room(size, slots, label is not none) }
-  claim if fails {
-    gives_only(old @roots, @roots, none) and loses_only_dead((old self).graph(), @graph())
-  }
-
-  claim if succeeds {
-    @makes_only(old self, result.1)
-      and @confines(old self, result.1)
-      and @roots.get(result.1) == result.0
-      and @graph().at(result.0)
-        == Node { ..blank(size, slots, label, @objects.last_serial()), handle_count: 1 }
-  }
-
-  @make_room(objects.footprint(size, slots), is_sensitive: label is not none)
-  spec start = @graph()
-  id = @objects.add(size, slots, label)
-  @objects.hold(id)
-  proof graph.survivors(start, @graph(), none)
-  (id, @roots.add(id))
-}
-
-fn Collector.tighten(edit self, id: Id, label: Label) fails Problem {
-  proved require @graph().is_held(id)
-  claim keeps_live((old self).graph(), @graph())
-  claim if fails { loses_only_dead((old self).graph(), @graph()) }
-  claim if fails { @lacks_room_to_label((old self).graph().at(id)) }
-  claim @waits_or_scrubs(old self) and spills_nothing(old @objects, @objects)
-  claim moves_no_ordinary(old @objects, @objects)
-  claim if succeeds and (old self).graph().at(id).label is none {
-    @objects.has_wiped(old @objects, id)
-  }
-
-  if @objects.label(id) is none { @make_room(@objects.footprint(id), is_sensitive: true) }
-  spec start = @graph()
-  @objects.tighten(id, label)
-  proof graph.survivors(start, @graph(), none)
-}
-
-fn Collector.make_room(edit self, size: Int, is_sensitive: Bool) fails Problem {
-  if size <= @objects.room(is_sensitive) { return }
-  if is_sensitive { @scrub() } else { @collect() }
-  if size <= @objects.room(is_sensitive) { return }
-  fail if is_sensitive { Problem.sensitive_space_full } else { Problem.ordinary_space_full }
 }
