@@ -1,4 +1,6 @@
 // A moving collector that leaves no copy of a secret behind.
+//
+// This file has the collector and the claims that cover all its calls. The calls are in calls/.
 
 pub module
 
@@ -22,7 +24,8 @@ import ./sightings { Sighting }
 import ./space { overwritten }
 import ./subjects { is_in_order_of }
 
-part calls/bytes, calls/labeling, calls/making, calls/references
+part calls/bytes, calls/collecting, calls/copying, calls/finding
+part calls/inspecting, calls/labeling, calls/making, calls/references
 part spares, terms
 
 pub type Capacity = space.Capacity
@@ -171,305 +174,4 @@ pub fn Collector.new(ordinary_capacity: Capacity, sensitive_capacity: Capacity) 
     roots: Roots(issuer: random_id(Int.max_value())),
     schedule: Schedule(),
   }
-}
-
-// Makes an object with the same bytes, references, label and subjects. What it refers to isn't
-// copied.
-pub fn Collector.duplicate(edit self, source: Handle) -> Handle fails Problem {
-  spec original = (old self).node(source)
-
-  claim if fails and (old self).has_intact(source) {
-    @objects.lacks_room(original.bytes.size, original.targets.size, original.label is not none)
-  }
-
-  claim if succeeds {
-    @makes_only(old self, result) and @confines(old self, result)
-  }
-
-  claim if succeeds {
-    (old self).has_intact(source)
-      and @node(result) == Node { ..original, handle_count: 1, serial: @node(result).serial }
-  }
-
-  @concat([source])
-}
-
-// Makes an object with the bytes of all the parts, their references, their subjects, and the
-// strictest of their labels.
-pub fn Collector.concat(edit self, parts: [Handle]) -> Handle fails Problem {
-  spec originals = parts.map(part => (old self).node(part))
-
-  claim if fails and parts.all(part => (old self).has_intact(part)) {
-    @objects.lacks_room(
-      joined_bytes(originals).size,
-      joined_targets(originals).size,
-      originals.any(original => original.label is not none),
-    )
-  }
-
-  claim if succeeds {
-    @makes_only(old self, result) and @confines(old self, result)
-  }
-
-  claim if succeeds {
-    every part in parts { (old self).has_intact(part) }
-  }
-
-  claim if succeeds { is_strictest(@node(result).label, originals) }
-  claim if succeeds { @node(result).bytes == joined_bytes(originals) }
-  claim if succeeds { @node(result).targets == joined_targets(originals) }
-  claim if succeeds { @node(result).subjects == joined_subjects(originals) }
-
-  // No part's bytes may linger for longer because they've been copied.
-  claim every original in originals {
-    if succeeds and original.label is some(asked) {
-      @node(result).label is some(own) and own.delay <= asked.delay
-    }
-  }
-
-  sources = parts.map(handle => @find_intact(handle))
-  size = sources.sum(source => Int(@objects.byte_count(source)))
-  slots = sources.sum(source => Int(@objects.slot_count(source)))
-  prove @graph().nodes_at(sources) == originals
-  proof graph.joined_sizes(@graph(), sources)
-  prove size == joined_bytes(originals).size and slots == joined_targets(originals).size
-  (whole, handle) = @add(size, slots, joining.strictest_label(@objects, sources))
-  spec start = @graph()
-  prove start.nodes_at(sources) == originals
-  joining.fill(edit @objects, whole, sources)
-  proof graph.survivors(start, @graph(), none)
-  handle
-}
-
-// Makes an object with `size` of the source's bytes, from `at` on, and with its label and subjects.
-pub fn Collector.slice(edit self, source: Handle, at: Int, size: Int) -> Handle fails Problem {
-  spec original = (old self).node(source)
-
-  claim if fails and (old self).has_range(source, at, size) {
-    @objects.lacks_room(size, 0, original.label is not none)
-  }
-
-  claim if succeeds {
-    @makes_only(old self, result) and @confines(old self, result)
-  }
-
-  claim if succeeds {
-    (old self).has_range(source, at, size)
-      and @node(result).label == original.label
-      and @node(result).subjects == original.subjects
-      and @node(result).bytes == original.bytes[at..at + size]
-      and @node(result).targets.size == 0
-  }
-
-  source_id = @find_range(source, at, size)
-  (piece, handle) = @add(size, 0, @objects.label(source_id))
-  spec start = @graph()
-  @objects.copy_bytes(source_id, at, piece, 0, size)
-  proof graph.survivors(start, @graph(), none)
-  handle
-}
-
-// Copies bytes into an object that already exists, which takes the stricter of the two labels, and
-// gains the source's subjects.
-pub fn Collector.copy_bytes(
-  edit self,
-  source: Handle,
-  from: Int,
-  target: Handle,
-  to: Int,
-  size: Int,
-) fails Problem {
-  spec original = (old self).node(source)
-  spec before = (old self).node(target)
-
-  claim if fails
-      and (old self).has_range(source, from, size)
-      and (old self).has_range(target, to, size) {
-    original.label is not none and @lacks_room_to_label(before)
-  }
-
-  claim if succeeds {
-    (old self).has_range(source, from, size)
-      and (old self).has_range(target, to, size)
-      and @node(target) == Node {
-        ..before,
-        label: stricter(before.label, original.label),
-        serial: @node(target).serial,
-        subjects: before.subjects + original.subjects,
-        bytes: overwritten(before.bytes, to, original.bytes[from..from + size]),
-      }
-  }
-
-  claim @changes_only(old self, target) and @wipes_if_labeled(old self, target)
-  claim @confines(old self, target)
-
-  // An erased target is refused as that even if the source's range is wrong too.
-  source_id = @find_intact(source)
-  @check_not_erased(target)
-  @check_range(source_id, from, size)
-  target_id = @find_range(target, to, size)
-  if @objects.label(source_id) is some(label) { @tighten(target_id, label) }
-  spec start = @graph()
-  spec labeled = @objects
-  @objects.copy_bytes(source_id, from, target_id, to, size)
-
-  // Copying into a secret leaves the ordinary space alone, so a block that was wiped there stays
-  // so.
-  proof if before.label is none and original.label is not none {
-    objects.stays_wiped(old @objects, labeled, @objects, target_id)
-  }
-
-  proof graph.survivors(start, @graph(), none)
-}
-
-// The time since the collector was made, which only `advance` changes.
-pub fn Collector.now(self) -> Span { @schedule.now }
-
-// Moves the clock on, and scrubs if a dead secret's delay may have run out.
-pub fn Collector.advance(edit self, elapsed: Span) {
-  claim @now() == (old self).now() + elapsed
-  claim if (old self).next_deadline() is some(deadline) and deadline <= @now() {
-    Objects.scrub called
-  } else {
-    @next_deadline() == (old self).next_deadline()
-  }
-
-  // Every dead secret whose delay is no longer than this is gone.
-  claim every id: Id {
-    if (old self).graph().is_dead_secret(id)
-        and (old self).graph().at(id).label is some(label)
-        and label.delay <= elapsed {
-      @graph().at(id) == absent()
-    }
-  }
-
-  claim keeps_ordinary(old @objects, @objects)
-
-  @schedule.advance(elapsed)
-  @scrub_if_due()
-}
-
-// When `advance` will next scrub, or none if no secret can be dead. Any call that releases a handle
-// or sets a slot may bring it forward.
-pub fn Collector.next_deadline(self) -> Span? { @schedule.deadline }
-
-// Moves every live object, and zeroes all the rest of memory.
-pub fn Collector.collect(edit self) {
-  claim loses_only_dead((old self).graph(), @graph()) and keeps_live((old self).graph(), @graph())
-  claim every id: Id {
-    @graph().at(id).is_present == (old self).graph().is_reachable(id)
-  }
-
-  claim @next_deadline() is none and flips_secrets(old @objects, @objects)
-  claim @objects.is_packed(is_sensitive: false)
-
-  @objects.collect()
-  proof graph.dead_dont_matter((old self).graph(), @graph())
-  @schedule.clear()
-}
-
-// Moves the live secrets and zeroes the dead ones. Ordinary objects stay where they are.
-pub fn Collector.scrub(edit self) {
-  claim loses_only_dead((old self).graph(), @graph()) and keeps_live((old self).graph(), @graph())
-  claim every id: Id {
-    if (old self).graph().is_dead_secret(id) { @graph().at(id) == absent() }
-  }
-
-  claim @next_deadline() is none and flips_secrets(old @objects, @objects)
-  claim keeps_ordinary(old @objects, @objects) and @objects.is_packed(is_sensitive: true)
-
-  @objects.scrub()
-  proof graph.dead_dont_matter((old self).graph(), @graph())
-  @schedule.clear()
-}
-
-// Lists the secrets that are reachable past their expected life, with the most overdue first.
-// It leaves out those that have been erased.
-pub fn Collector.audit(self) -> List<Finding> {
-  claim audit.lists_overdue(result, @graph(), @now())
-  claim every at in 1..result.size { result[at - 1].overdue_by >= result[at].overdue_by }
-  claim every finding in result {
-    @has_just_seen_as(finding.sighting, finding.address, finding.size, finding.subjects)
-  }
-
-  claim every finding in result {
-    if finding.path() returns path { @leads_by(path, finding.sighting.object()) }
-  }
-
-  audit.overdue_secrets(@objects, @roots.issuer, @roots.holders(), @now())
-}
-
-// Returns a new handle to the secret that an audit found, as `handle_from_entry` does for a
-// listing.
-pub fn Collector.handle_from_finding(edit self, finding: Finding) -> Handle fails Problem {
-  claim @answers(old self, finding.sighting, if succeeds { some(result) } else { none })
-
-  @hold_found(finding.sighting)
-}
-
-// Lists the reachable objects that carry a subject, overdue or not, with the earliest end first.
-pub fn Collector.listing(self, subject: Subject) -> List<Entry> {
-  claim listing.lists_carriers(result, @graph(), subject)
-  claim every at in 1..result.size { result[at - 1].expected_until <= result[at].expected_until }
-  claim every entry in result {
-    @has_just_seen_as(entry.sighting, entry.address, entry.size, entry.subjects)
-  }
-
-  claim every entry in result {
-    if entry.path() returns path { @leads_by(path, entry.sighting.object()) }
-  }
-
-  listing.entries_for(@objects, @roots.issuer, @roots.holders(), subject)
-}
-
-// Returns a new handle to the object that a listing found, which has to be released. It's refused
-// as `:gone` once the object is dead. This may run the pending scrub early. Releasing the handle
-// makes no other necessary, unless a slot has been set or some other handle released in between.
-pub fn Collector.handle_from_entry(edit self, entry: Entry) -> Handle fails Problem {
-  claim @answers(old self, entry.sighting, if succeeds { some(result) } else { none })
-
-  @hold_found(entry.sighting)
-}
-
-pub fn Collector.stats(self) -> Stats { @objects.stats }
-
-// The simulated address of the object's first byte, until it next moves.
-pub fn Collector.address(self, handle: Handle) -> Int fails Problem {
-  claim if @has(handle) { succeeds and @objects.shows(result, @node(handle).bytes) } else { fails }
-
-  @objects.address(@find(handle))
-}
-
-// Reads any simulated address, as a memory dump would. It returns none past the end of memory.
-pub fn Collector.byte_at(self, address: Int) -> u8? { @objects.byte_at(address) }
-
-// Counts the copies of these bytes in simulated memory, whether they're in use or not. Copies don't
-// overlap or run from one half of a space into another, and there are none of no bytes.
-pub fn Collector.count_copies(self, bytes: [u8]) -> Int {
-  claim never allocates
-
-  @objects.count_copies(bytes)
-}
-
-fn Collector.hold_found(edit self, found: Sighting) -> Handle fails Problem {
-  if found.issuer() != @roots.issuer { fail :foreign_handle }
-  if not @objects.has_secret_since(found.object(), found.last_serial()) { fail :gone }
-
-  // A handle to a dead secret would keep it past its delay. One can only be dead while there's a
-  // deadline, so that scrub is run now to find out, and the calls that follow need none.
-  if @next_deadline() is not none and not @objects.is_near_a_handle(found.object()) {
-    @scrub()
-    if not @objects.has_secret_since(found.object(), found.last_serial()) { fail :gone }
-  }
-
-  proof graph.survivors(
-    (old self).graph().with_more_handles(found.object(), 1),
-    (old self).graph(),
-    found.object(),
-  )
-  @hold(found.object(), is_spare: true)
-}
-
-fn Collector.scrub_if_due(edit self) {
-  if @schedule.is_due() { @scrub() }
 }
