@@ -76,7 +76,7 @@ pub fn overdue_secrets(
 
   overdue = sight_all(objects, issuer, holders, id => is_overdue(objects, id, now))
   var findings = overdue.map(sighting => {
-    id = sighting.object()
+    id = sighting.id()
     label = objects.label(id) else panic("only a secret is overdue")
     Finding {
       address: objects.address(id),

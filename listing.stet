@@ -53,7 +53,7 @@ pub fn entries_for(
   is_carrier = objects.carriers_by_id(subject)
   carriers = sight_all(objects, issuer, holders, id => is_carrier.get(id) == true)
   var entries = carriers.map(sighting => {
-    id = sighting.object()
+    id = sighting.id()
     label = objects.label(id) else panic("only a secret carries a subject")
     Entry {
       address: objects.address(id),

@@ -13,7 +13,14 @@ pub type Sighting { survey: Frozen<Survey>, step: Size }
 type Survey { issuer: Int, last_serial: Int, trail: Trail, outlines: List<Outline> }
   claim every outline in @outlines { outline.head < @trail.steps.size }
 
-pub fn Sighting.object(self) -> Id { @survey.trail.steps[@step].id }
+// The object that claims speak of. The code asks `id`, so a slip there can't change them too.
+pub spec fn Sighting.object(self) -> Id { @survey.trail.steps[@step].id }
+
+pub fn Sighting.id(self) -> Id {
+  claim result == @object()
+
+  @survey.trail.steps[@step].id
+}
 
 // The number of the collector in which it was found.
 pub fn Sighting.issuer(self) -> Int { @survey.issuer }

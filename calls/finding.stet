@@ -51,19 +51,16 @@ pub fn Collector.handle_from_entry(edit self, entry: Entry) -> Handle fails Prob
 
 fn Collector.hold_found(edit self, found: Sighting) -> Handle fails Problem {
   if found.issuer() != @roots.issuer { fail :foreign_handle }
-  if not @objects.has_secret_since(found.object(), found.last_serial()) { fail :gone }
+  id = found.id()
+  if not @objects.has_secret_since(id, found.last_serial()) { fail :gone }
 
   // A handle to a dead secret would keep it past its delay. One can only be dead while there's a
   // deadline, so that scrub is run now to find out, and the calls that follow need none.
-  if @next_deadline() is not none and not @objects.is_near_a_handle(found.object()) {
+  if @next_deadline() is not none and not @objects.is_near_a_handle(id) {
     @scrub()
-    if not @objects.has_secret_since(found.object(), found.last_serial()) { fail :gone }
+    if not @objects.has_secret_since(id, found.last_serial()) { fail :gone }
   }
 
-  proof graph.survivors(
-    (old self).graph().with_more_handles(found.object(), 1),
-    (old self).graph(),
-    found.object(),
-  )
-  @hold(found.object(), is_spare: true)
+  proof graph.survivors((old self).graph().with_more_handles(id, 1), (old self).graph(), id)
+  @hold(id, is_spare: true)
 }
