@@ -1,13 +1,22 @@
 # scrubheap
 
-A moving collector over simulated memory, for data that mustn't linger. It zeroes every copy that a
-move leaves behind, zeroes a dead secret by its deadline, and lists the secrets that are still
-reachable past their expected life, with the path that holds each. You can read all that's held
-about a person, and one call erases it, whatever still holds it.
+scrubheap is a Stet package for programs that handle data that mustn't linger in memory, such as the
+identity numbers in a portal's forms. It's a moving garbage collector over simulated memory. You
+keep objects in it, and label the sensitive ones, which are called *secrets*. It does four jobs:
 
-Add it to a program with `stet add PATH/TO/THIS/FOLDER local/scrubheap`, and write
-`may use Random` below its entry in package.stet. Each collector draws one random number, by which it
-knows its own handles.
+- It zeroes every copy that it leaves behind when it moves an object.
+- It zeroes a secret that you can no longer reach, within a delay that you choose.
+- It lists the secrets that you've kept for longer than you expected, and says what holds each.
+- It lets you read all that's held about one person, or erase it with one call.
+
+## Keeping a secret, and letting it go
+
+Add the package to a program with `stet add PATH/TO/THIS/FOLDER local/scrubheap`, and write
+`may use Random` below its entry in package.stet. Each collector draws one random number, by which
+it knows its own handles.
+
+This program puts an identity number in a form, and keeps the form for too long, so the audit
+reports it. Two seconds after the form is released, the number is nowhere in the collector's memory.
 
 ```stet
 import local/scrubheap { Collector, Policy }
@@ -34,26 +43,28 @@ fn main() {
 }
 ```
 
+An object has bytes, and *slots* that refer to other objects. You hold an object by a *handle*, and
+release the handle when you've finished with it. An object is alive, or *reachable*, while a handle
+that you hold leads to it, directly or through slots. Otherwise it's *dead*.
+
+A `Policy` makes an object a secret, and an object without one is *ordinary*. The policy's `delay`
+is how long the bytes may stay once the secret is dead, and its `expected_life` is how long the
+secret may stay reachable before the audit lists it. Those two make up the secret's *label*, which
+follows every copy that you make through the collector. Anything that's built from two secrets takes
+the stricter label.
+
+The collector's clock only moves when you call `advance`, so call it as time passes.
+`next_deadline()` says when a dead secret may next need zeroing, so you can set a timer by it.
+
+The audit gives a *finding* for each overdue secret. Its `path()` says what holds the secret, and is
+shown as a handle's name and the slots that lead on from it, as in `sessions[3][0]`. A path of more
+than 16 slots is shown with its first 8, `...N more...` and its last 8, in a finding's text too. Its
+`slots` field still has them all.
+
 demo/main.stet is a longer example, of a portal with a leaky cache. Build it with
 `stet build demo/main.stet -o tmp/demo`, and run `tmp/demo`.
 
-## Using it
-
-An object has bytes, and slots that refer to other objects. It's alive while a handle leads to it.
-Any other collector refuses the handle, with `:foreign_handle`.
-
-**Release each new handle once.** These calls give one, and no others do: `allocate`, `store`,
-`share`, `get` (unless the slot is empty), `duplicate`, `slice`, `concat`, `handle_from_entry` and
-`handle_from_finding`.
-
-**The handle in a `path()` isn't new.** It's one that you already hold, to the object where the path
-starts. Releasing it releases your own handle, so every copy of that is then refused as `:released`.
-All that only it kept alive dies, and those secrets are zeroed, even other people's that aren't
-overdue. So release it only to free a handle that you've forgotten.
-
-A `Policy` makes an object sensitive. `delay` is how long its bytes may stay once it's dead, and
-`expected_life` is how long it may stay reachable before the audit lists it. It may also name a
-`subject`, which is any Int that you choose, such as a case number.
+## The calls
 
 | To | Call |
 |-|-|
@@ -70,28 +81,23 @@ A `Policy` makes an object sensitive. `delay` is how long its bytes may stay onc
 | Get a handle to what was found | `handle_from_entry(entry)`, `handle_from_finding(finding)` |
 | Look at memory | `address(handle)`, `byte_at(address)`, `count_copies(bytes)`, `stats()` |
 
-A call that's refused fails with a `Problem`, and changes no object. A negative duration, or a
-negative capacity or size for something new, is the caller's bug, and panics.
+A call that's refused fails with a `Problem`, and changes no object. For example, a handle that
+you've released is refused with `:released`, and another collector's with `:foreign_handle`.
 
-A capacity is under 4 GiB, and a space takes twice its capacity. An object uses its bytes plus four
-for each slot, rounded up to a multiple of eight, and at least eight. Outside the spaces, each
-object also takes about 32 bytes of tables, and each reference 16. A call that doesn't fit collects
-first, even if it's then refused, so a space that's nearly full of live objects is slow.
+**Release each new handle once.** These calls give one, and no others do: `allocate`, `store`,
+`share`, `get` (unless the slot is empty), `duplicate`, `slice`, `concat`, `handle_from_entry` and
+`handle_from_finding`.
 
-The clock stops where a Duration does, after about 36,000 years, which one `advance` by "forever"
-reaches. From then on, a secret is zeroed as soon as it dies, and one that's labeled never becomes
-overdue.
-
-The promises are about simulated memory. The bytes that you pass to `store`, and any copy that you
-make from `expose`, are yours to wipe, and have no label if you store them again. Put
-`must wipe memory` in your main file, as above, so that those are zeroed when they're freed, and so
-is a collector that's dropped with secrets in it.
-
-A path is shown as its handle's name and its slots, as in `sessions[3][0]`. One of more than 16
-slots is shown with its first 8, `...N more...` and its last 8, in a finding's text too. Its `slots`
-still has them all.
+**The handle in a `path()` isn't new.** It's one that you already hold, to the object where the path
+starts. Releasing it releases your own handle, so every copy of that is then refused as `:released`.
+All that only it kept alive dies, and those secrets are zeroed, even other people's that aren't
+overdue. So release it only to free a handle that you've forgotten.
 
 ## Erasing a subject
+
+A policy may name a *subject*, which says whom the secret is about. It's any Int that you choose,
+such as a case number. It isn't itself secret, so don't use an identity number as one. A subject
+follows bytes as a label does, and an object may carry any number of them.
 
 Here a number is left in a cache, and copied into a log line. The audit says whose it is, and
 `erase` wipes both, though they're still held.
@@ -125,19 +131,9 @@ fn main() {
 }
 ```
 
-A subject follows bytes as a label does, and an object may carry any number of them. It isn't itself
-secret, so don't use an identity number as one.
-
-**A buffer that's reused for several people gathers all their subjects, and passes them on.**
-Overwriting it removes none. So erasing any one of those people erases the buffer, and all that was
-copied from it since their turn, even if that has only someone else's bytes. Each copy also costs
-time and memory for every subject that it takes. Use a new buffer for each person.
-
 `listing` shows what erasing would take: the reachable objects that carry the subject, overdue or
-not, with the earliest end first. Each `Entry` has an `address`, a `size`, all its `subjects`, its
-`expected_until` and a `path()`, and none of the bytes. Like an audit, it traces the whole heap.
-An entry or a finding that you keep takes memory in proportion to all that its call found and the
-paths to it, and not to the rest of the heap.
+not, with the earliest `expected_until` first. Each `Entry` has an `address`, a `size`, all its
+`subjects`, its `expected_until` and a `path()`, and none of the bytes.
 
 `erase` zeroes the bytes of every object that carries the subject, and returns how many there were.
 That includes dead ones that haven't been zeroed yet, and those that carry other subjects too. It
@@ -182,6 +178,9 @@ fn main() {
 }
 ```
 
+An object with just one subject may still have bytes from a secret with none, which this example
+would print, so **give every person's secret a subject.**
+
 `handle_from_finding` does the same for an audit. Each call gives a new handle, with no name, to the
 very object that was found, wherever it has moved and whatever has become of its path. One that's
 been erased since is given too, and is still erased. Another collector refuses the entry or the
@@ -191,14 +190,69 @@ An entry or a finding doesn't keep its object alive, and doesn't bring it back. 
 dead, the call is refused with `:gone`, even if its delay hasn't run out yet. So catch that for
 each entry, if you've released some other handle or set a slot since the listing.
 
-To tell whether the object is dead, the call may run the pending scrub early, which moves the
-secrets. The whole loop above needs that one scrub at most, however long the paths are, so it costs
-about as much as the listing. (The scrub takes longer if the secrets are large or most objects are
-dead: moving 64 MB of secrets takes 30 ms.)
+To tell whether the object is dead, the call may run the pending *scrub* early. That's a collection
+of the secrets alone, which moves the live ones and zeroes the dead. The whole loop above needs one
+scrub at most, however long the paths are, so it costs about as much as the listing. "What can be
+slow", below, gives the exceptions.
 
-**That speed is only promised if the loop releases no other handle and sets no slot, and no secret
-has a delay of zero.** Each other `release` or `set` can make another scrub necessary, so do those
-after the loop.
+## Limits
+
+### What the collector can't wipe
+
+The promises are about simulated memory. The bytes that you pass to `store`, and any copy that you
+make from `expose`, are yours to wipe. Put `must wipe memory` in your main file, as the examples do,
+so that those are zeroed when they're freed, and so is a collector that's dropped with secrets in
+it.
+
+Labels and subjects follow only the copies that `duplicate`, `slice`, `concat` and `copy_bytes` make
+of an object that already has them. A copy that was made earlier, or stored from what `expose` gave,
+doesn't get them, so a deadline, an audit, a listing and `erase` can all miss it.
+
+### What erasing may take with it
+
+**A buffer that's reused for several people gathers all their subjects, and passes them on.**
+Overwriting it removes none. So erasing any one of those people erases the buffer, and all that was
+copied from it since their turn, even if that has only someone else's bytes. Each copy also costs
+time and memory for every subject that it takes. Use a new buffer for each person.
+
+### Sizes and times
+
+A collector has one space for ordinary objects and one for secrets. A capacity is under 4 GiB, and a
+space takes twice its capacity. An object uses its bytes plus four for each slot, rounded up to a
+multiple of eight, and at least eight. Outside the spaces, each object also takes about 32 bytes of
+tables, and each reference 16. A secret with a subject of its own takes about 270 more.
+
+An entry or a finding that you keep takes memory in proportion to all that its call found and the
+paths to it, and not to the rest of the heap.
+
+A negative duration, or a negative capacity or size for something new, is the caller's bug, and
+panics. A size or a count of slots above 2^56 makes `allocate` panic, as a negative one does.
+
+The clock stops where a Duration does, after about 36,000 years, which one `advance` by "forever"
+reaches. From then on, a secret is zeroed as soon as it dies, and one that's labeled never becomes
+overdue.
+
+### What can be slow
+
+**A small space makes work slow when the other holds a lot, even if it isn't nearly full.** A call
+that doesn't fit collects first, even if it's then refused. Filling the ordinary space moves every
+live object in both spaces, and filling the sensitive one traces all that leads to a secret. So size
+each space for its own live objects, plus free room of several times the live objects of both.
+Doubling a space's free room halves how often it fills, and one that's nearly full of live objects
+is always slow.
+
+**A heap that once held very many objects stays slower to list and collect,** even when it's empty,
+because its tables never shrink. An audit or a listing also traces all that's reachable, however
+little it finds.
+
+**A short delay makes dropping a reference costly.** While a secret with no delay is in memory, each
+`release` or `set` may run a scrub, so closing 20,000 such forms one by one takes about 6 s. "How it
+works", below, says which drops are free.
+
+**A loop over entries or findings is only sure to be fast if it releases no other handle and sets no
+slot, and no secret has a delay of zero.** Each other `release` or `set` can make another scrub
+necessary, so do those after the loop. Even its one scrub takes longer than the listing if the
+secrets are large or most objects are dead. Moving 64 MB of secrets takes 30 ms.
 
 ## How it works
 
@@ -207,22 +261,20 @@ the other half, and zeroes the one that they left. That goes for ordinary object
 labeled later has no old copies.
 
 A secret can only die when a reference is dropped, so each drop that could kill one sets a deadline.
-When the clock reaches the earliest, a *scrub* runs. It follows references backward from the secrets
+When the clock reaches the earliest, a scrub runs. It follows references backward from the secrets
 until it comes to handles, so it sees through dead forms and cycles without tracing the rest of the
 heap. Its cost is that of the secrets and the objects that lead to them.
 
 A drop sets no deadline if a handle still holds the object, or holds the last object to refer to it.
 So it's free to put an object in a slot and release it, or to `get` one from its only owner and
-release it before the owner. Other drops make a short delay costly: while a secret with no delay is
-in memory, each may run a scrub, so closing 20,000 such forms one by one takes about 6 s.
+release it before the owner.
 
 A handle from an entry or a finding is *spare*: its object was alive without it, so releasing it
 sets no deadline. Once a slot is set, or a handle that isn't spare is released, that's no longer
 known, and those handles stop being spare.
 
 A table gives each object's subjects, and another each subject's objects, so erasing searches for
-nothing. They take about 270 bytes for a secret with a subject of its own, and none for one with no
-subject.
+nothing. An object with no subject takes no room in them.
 
 Each secret has a serial number, which is higher than any before it. An entry or a finding knows the
 latest one at its time, so it can tell its object from a later one that took its place.
@@ -244,10 +296,10 @@ bench/main.stet took about this long on one core:
 
 ## What's proved, and what isn't
 
-An object is *reachable* if a handle that's held leads to it through slots, and *dead* otherwise.
-Its *block* is the simulated memory that it takes up, and its *end* is when its expected life ends.
+An object's *block* is the simulated memory that it takes up, and its *end* is when its expected
+life ends.
 
-Proved, for every call that returns or is refused:
+These rules are proved for every call that returns or is refused:
 - **A dead secret is zeroed in time.** Whatever calls follow its death, its block is zeroed no later
   than the `advance` that uses up its delay. With no delay, the call that kills it zeroes it. That
   holds even if dead objects still refer to it.
@@ -302,38 +354,37 @@ Proved, for every call that returns or is refused:
 - **Another collector's handle, entry or finding is refused,** unless the two collectors drew the
   same random number. The chance of that is 1 in 2^63.
 
-Where the proofs stop:
-- They're about simulated memory, and not about the host's.
-- Labels and subjects follow only the copies that `duplicate`, `slice`, `concat` and `copy_bytes`
-  make of an object that already has them. A copy that was made earlier, or from what `expose` gave,
-  doesn't get them, so a deadline, an audit, a listing and `erase` can all miss it.
-- An object that carries just one subject may still have someone else's bytes, if those were given
-  no subject.
+The proofs leave some things out:
+- They're about simulated memory, and the copies that are made in it of an object that already has
+  its label and subjects. They don't say whose bytes an object has, if some were given no subject.
 - They don't rule out a panic, or a call that never ends. The indexes and sums that the compiler
   couldn't prove safe are checked at run time.
 - They say when a call is refused, but not which `Problem` it gives.
 
-Only tested, by examples and against a plain model that checks a dump of memory after each call:
+These rules are only tested, by examples and against a plain model that checks a dump of memory
+after each call:
 - A scrub looks only at the secrets and the objects that lead to them.
 - Each path in an audit or a listing is a shortest one, prefers a handle with a name, and gives that
   name.
 - Erasing runs no scrub or collection.
 
-Only tested, by examples and on random heaps:
+These are only tested, by examples and on random heaps:
 - An entry or a finding keeps only the paths to what its call found. test/kept_memory.sh also checks
   a program's peak memory.
-- The text of a path, alone or in a finding.
+- A path has the right text, alone or in a finding.
 
-Only tested by examples:
+These are only tested by examples:
 - Dropping a reference to an object sets no deadline if a handle holds the last object to refer to
   it, even if there are others.
 - Asking for a handle to such an object, or to one that's been removed, runs no scrub.
 - A handle from an entry or a finding has no name.
-- The rest of a finding's text, `count_copies`, `stats`, and which `Problem` a call gives.
+- The rest of a finding's text is right, and so are `count_copies` and `stats`.
+- A call that's refused gives the right `Problem`, with the right text.
 
 The cost of erasing, and of reading or printing what was found, is only timed, by bench/main.stet.
 
-The main claims are below `Collector` in scrubheap.stet, and on its methods. proved.stet has those
-about any number of calls. They speak of the plain graph in graph.stet. validity.stet and
-addresses.stet tie that to the real tables and memory, which are proved to agree with it.
-spares.stet says why releasing a spare handle kills nothing. None of those proofs is in a build.
+The main claims are below `Collector` in scrubheap.stet, and on its methods in calls/. proved.stet
+has those about any number of calls. They speak of the plain graph in graph.stet, in words that
+terms.stet defines. validity.stet and addresses.stet tie that graph to the real tables and memory,
+which are proved to agree with it. spares.stet says why releasing a spare handle kills nothing. None
+of those proofs is in a build.
