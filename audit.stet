@@ -75,6 +75,15 @@ pub fn overdue_secrets(
   claim every at in 1..result.size { result[at - 1].overdue_by >= result[at].overdue_by }
 
   overdue = sight_all(objects, issuer, holders, id => is_overdue(objects, id, now))
+  prove every id: Id {
+    overdue.count(sighting => sighting.object() == id)
+      == Int(overdue_by(objects.graph, id, now) is not none)
+  }
+
+  prove every sighting in overdue {
+    overdue_by(objects.graph, sighting.object(), now) is not none
+  }
+
   var findings = overdue.map(sighting => {
     id = sighting.id()
     label = objects.label(id) else panic("only a secret is overdue")
@@ -86,6 +95,15 @@ pub fn overdue_secrets(
       sighting,
     }
   })
+
+  prove every finding in findings {
+    overdue_by(objects.graph, finding.sighting.object(), now) == finding.overdue_by
+  }
+
+  prove every id: Id {
+    findings.count(finding => finding.sighting.object() == id)
+      == overdue.count(sighting => sighting.object() == id)
+  }
 
   findings.sort_by(finding => -finding.overdue_by)
   findings
