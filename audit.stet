@@ -75,6 +75,8 @@ pub fn overdue_secrets(
   claim every at in 1..result.size { result[at - 1].overdue_by >= result[at].overdue_by }
 
   overdue = sight_all(objects, issuer, holders, id => is_overdue(objects, id, now))
+
+  // `is_overdue` reads the real tables, and agrees with the graph.
   prove every id: Id {
     overdue.count(sighting => sighting.object() == id)
       == Int(overdue_by(objects.graph, id, now) is not none)
@@ -96,6 +98,7 @@ pub fn overdue_secrets(
     }
   })
 
+  // Each sighting has become one true finding.
   prove every finding in findings {
     overdue_by(objects.graph, finding.sighting.object(), now) == finding.overdue_by
   }

@@ -1,6 +1,4 @@
 // A moving collector that leaves no copy of a secret behind.
-//
-// This file has the collector and the claims that cover all its calls. The calls are in calls/.
 
 pub module
 
@@ -24,8 +22,9 @@ import ./sightings { Sighting }
 import ./space { overwritten }
 import ./subjects { is_in_order_of }
 
-part calls/bytes, calls/collecting, calls/copying, calls/finding
-part calls/inspecting, calls/labeling, calls/making, calls/references
+// This file has the collector and the claims that cover all its calls. The calls are in calls/.
+part calls/making, calls/references, calls/bytes, calls/labeling
+part calls/copying, calls/collecting, calls/finding, calls/inspecting
 part spares, terms
 
 pub type Capacity = space.Capacity

@@ -9,8 +9,8 @@ part of sightings
 // kept alive.
 pub data HoldingPath { handle: Handle, name: Text, slots: List<Int> }
 
-// How each of some objects was first reached. All that one call finds share it, since the paths to
-// the objects of one long list would take quadratic space if each were written out.
+// How each of some objects was first reached. The sightings of one call share it, since the paths
+// to the objects of one long list would take quadratic space if each were written out.
 type Trail { holders: List<Holder>, steps: List<Step>, graph: ProofOnly<Graph> }
   claim every step in @steps { is_real(step, @steps, @holders, @graph) }
 
