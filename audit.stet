@@ -45,10 +45,10 @@ spec fn overdue_by(graph: Graph, id: Id, now: Span) -> Duration? {
 // There's one finding for each secret that's reachable past its expected life, and no other.
 pub spec fn lists_overdue(findings: [Finding], graph: Graph, now: Span) -> Bool {
   (every finding in findings {
-    overdue_by(graph, finding.sighting.object(), now) == finding.overdue_by
+    overdue_by(graph, finding.sighting.object, now) == finding.overdue_by
   })
     and every id: Id {
-      findings.count(finding => finding.sighting.object() == id)
+      findings.count(finding => finding.sighting.object == id)
         == Int(overdue_by(graph, id, now) is not none)
     }
 }
@@ -65,47 +65,24 @@ pub fn overdue_secrets(
   claim every finding in result { finding.sighting.comes_from(objects, issuer, holders) }
   claim every finding in result {
     objects.is_described_by(
-      finding.sighting.object(),
-      finding.address,
-      finding.size,
-      finding.subjects,
+      finding.sighting.object, finding.address, finding.size, finding.subjects,
     )
   }
 
   claim every at in 1..result.size { result[at - 1].overdue_by >= result[at].overdue_by }
 
-  overdue = sight_all(objects, issuer, holders, id => is_overdue(objects, id, now))
-
-  // `is_overdue` reads the real tables, and agrees with the graph.
-  prove every id: Id {
-    overdue.count(sighting => sighting.object() == id)
-      == Int(overdue_by(objects.graph, id, now) is not none)
-  }
-
-  prove every sighting in overdue {
-    overdue_by(objects.graph, sighting.object(), now) is not none
-  }
-
-  var findings = overdue.map(sighting => {
-    id = sighting.id()
-    label = objects.label(id) else panic("only a secret is overdue")
-    Finding {
-      address: objects.address(id),
-      size: objects.byte_count(id),
-      overdue_by: now - label.expected_until,
-      subjects: objects.subjects_of(id),
-      sighting,
-    }
-  })
-
-  // Each sighting has become one true finding.
-  prove every finding in findings {
-    overdue_by(objects.graph, finding.sighting.object(), now) == finding.overdue_by
-  }
+  var findings = sight_all(
+    objects,
+    issuer,
+    holders,
+    id => is_overdue(objects, id, now),
+    (take sighting) => finding_of(sighting, objects, now),
+    shows_paths: true,
+  )
 
   prove every id: Id {
-    findings.count(finding => finding.sighting.object() == id)
-      == overdue.count(sighting => sighting.object() == id)
+    findings.count(finding => finding.sighting.object == id)
+      == Int(objects.graph.is_reachable(id) and is_overdue(objects, id, now))
   }
 
   findings.sort_by(finding => -finding.overdue_by)
@@ -114,4 +91,16 @@ pub fn overdue_secrets(
 
 fn is_overdue(objects: Objects, id: Id, now: Span) -> Bool {
   objects.secret(id) is some(secret) and now > secret.label.expected_until and not secret.is_erased
+}
+
+fn finding_of(take sighting: Sighting, objects: Objects, now: Span) -> Finding {
+  id = sighting.object
+  label = objects.label(id) else panic("only a secret is overdue")
+  Finding {
+    address: objects.address(id),
+    size: objects.byte_count(id),
+    overdue_by: now - label.expected_until,
+    subjects: objects.subjects_of(id),
+    sighting,
+  }
 }

@@ -26,10 +26,10 @@ pub fn Entry.path(self) -> HoldingPath {
 // object's end.
 pub spec fn lists_carriers(entries: [Entry], graph: Graph, subject: Subject) -> Bool {
   (every entry in entries {
-    graph.at(entry.sighting.object()).label?.expected_until == entry.expected_until
+    graph.at(entry.sighting.object).label?.expected_until == entry.expected_until
   })
     and every id: Id {
-      entries.count(entry => entry.sighting.object() == id)
+      entries.count(entry => entry.sighting.object == id)
         == Int(graph.is_reachable(id) and graph.at(id).subjects.has(subject))
     }
 }
@@ -45,25 +45,37 @@ pub fn entries_for(
   claim lists_carriers(result, objects.graph, subject)
   claim every entry in result { entry.sighting.comes_from(objects, issuer, holders) }
   claim every entry in result {
-    objects.is_described_by(entry.sighting.object(), entry.address, entry.size, entry.subjects)
+    objects.is_described_by(entry.sighting.object, entry.address, entry.size, entry.subjects)
   }
 
   claim every at in 1..result.size { result[at - 1].expected_until <= result[at].expected_until }
 
   is_carrier = objects.carriers_by_id(subject)
-  carriers = sight_all(objects, issuer, holders, id => is_carrier.get(id) == true)
-  var entries = carriers.map(sighting => {
-    id = sighting.id()
-    label = objects.label(id) else panic("only a secret carries a subject")
-    Entry {
-      address: objects.address(id),
-      size: objects.byte_count(id),
-      subjects: objects.subjects_of(id),
-      expected_until: label.expected_until,
-      sighting,
-    }
-  })
+  var entries = sight_all(
+    objects,
+    issuer,
+    holders,
+    id => is_carrier.get(id) == true,
+    (take sighting) => entry_of(sighting, objects),
+  )
+
+  prove every id: Id {
+    entries.count(entry => entry.sighting.object == id)
+      == Int(objects.graph.is_reachable(id) and is_carrier.get(id) == true)
+  }
 
   entries.sort_by(entry => entry.expected_until)
   entries
+}
+
+fn entry_of(take sighting: Sighting, objects: Objects) -> Entry {
+  id = sighting.object
+  label = objects.label(id) else panic("only a secret carries a subject")
+  Entry {
+    address: objects.address(id),
+    size: objects.byte_count(id),
+    subjects: objects.subjects_of(id),
+    expected_until: label.expected_until,
+    sighting,
+  }
 }

@@ -94,7 +94,7 @@ pub fn find_then_ask(edit heap: Collector, pick: Pick, calls: [Call]) -> ProofOn
   claim result
 
   found = pick.find_in(heap)
-  spec id = found.sighting().object()
+  spec id = found.sighting().object
   fate = watch(edit heap, found.sighting(), calls)
   spec is_alive = not fate.has_left and heap.graph().is_reachable(id)
   handle = found.handle_in(edit heap) catch _ { return proof_only(not fate.stayed_reachable) }
@@ -102,7 +102,7 @@ pub fn find_then_ask(edit heap: Collector, pick: Pick, calls: [Call]) -> ProofOn
 }
 
 fn watch(edit heap: Collector, _found: Sighting, calls: [Call]) -> ProofOnly<Fate> {
-  spec id = _found.object()
+  spec id = _found.object
 
   proved require heap.has_just_seen(_found) and heap.graph().is_reachable(id)
   claim if result.stayed_reachable { heap.still_has(_found) and heap.graph().is_reachable(id) }

@@ -9,7 +9,8 @@ pub HoldingPath is Shown {
   fn text(self) -> Text { text_from_ends(self, @slots, @slots.size) }
 }
 
-// The text of its `path()`, in a time that doesn't depend on the path's length.
+// The text of its `path()`, in a time that doesn't depend on the path's length. It has to come
+// from a search that `shows_paths`.
 pub fn Sighting.path_text(self) -> Text {
   trail = @survey.trail
   outline = @survey.outlines[@step]

@@ -6,20 +6,17 @@ import ./roots { Handle, Holder }
 part showing, trail
 
 // Says which secret was found, and what held it then, without keeping it alive.
-pub type Sighting { survey: Frozen<Survey>, step: Size }
-  claim @step < @survey.trail.steps.size
+pub type Sighting { survey: Frozen<Survey>, step: u32, pub readonly object: Id }
+  claim @survey.trail.steps.get(@step)?.id == @object
 
 // What all the sightings of one audit or listing share.
 type Survey { issuer: Int, last_serial: Int, trail: Trail, outlines: List<Outline> }
   claim every outline in @outlines { outline.head < @trail.steps.size }
 
-// The object that claims speak of. The code asks `id`, so a slip there can't change them too.
-pub spec fn Sighting.object(self) -> Id { @survey.trail.steps[@step].id }
+fn Sighting.new(take survey: Frozen<Survey>, end: PathEnd) -> Sighting {
+  require survey.trail.steps.get(end.step)?.id == end.object
 
-pub fn Sighting.id(self) -> Id {
-  claim result == @object()
-
-  @survey.trail.steps[@step].id
+  Sighting { survey, step: end.step, object: end.object }
 }
 
 // The number of the collector in which it was found.
@@ -35,7 +32,7 @@ pub fn Sighting.path(self) -> HoldingPath {
 }
 
 pub spec fn Sighting.is_held_by(self, path: HoldingPath) -> Bool {
-  @survey.trail.leads_by(path, @object())
+  @survey.trail.leads_by(path, @object)
 }
 
 pub spec fn Sighting.comes_from(self, objects: Objects, issuer: Int, holders: [Holder]) -> Bool {
@@ -51,43 +48,21 @@ pub spec fn are_holders_of(holders: [Holder], graph: Graph) -> Bool {
   }
 }
 
-// Gives a sighting of each reachable object that's wanted, with the nearest to a handle first.
-pub fn sight_all(
+// Describes a sighting of each reachable object that's wanted, with the nearest to a handle first.
+// They aren't returned as a list for the caller to map, since that slows a large listing.
+// Their `path_text` takes some work in advance, so it's only for a caller that `shows_paths`.
+pub inline fn sight_all<T: Owned>(
   objects: Objects,
   issuer: Int,
   take holders: List<Holder>,
   is_wanted: fn(Id) -> Bool,
-) -> List<Sighting> {
+  describe: fn(take Sighting) -> T,
+  shows_paths: Bool = false,
+) -> List<T> {
   proved require objects.is_valid() and are_holders_of(holders, objects.graph)
-  claim every sighting in result { sighting.comes_from(objects, issuer, holders) }
-  claim every id: Id {
-    result.count(sighting => sighting.object() == id)
-      == Int(objects.graph.is_reachable(id) and is_wanted(id))
-  }
 
-  spec given = holders
-  var trail = explore(objects, holders)
-  trail.keep_paths_to(is_wanted)
-  outlines = trail.outlines()
+  (trail, ends) = trail_to(objects, holders, is_wanted)
+  outlines: List<Outline> = if shows_paths { trail.outlines() } else { [] }
   survey = Frozen.of(Survey { issuer, last_serial: objects.last_serial(), trail, outlines })
-
-  steps = survey.trail.steps
-  var sightings = List<Sighting>()
-  sightings.reserve(steps.size)
-  for position, step in steps {
-    // Each sighting so far is true, and each wanted object that's been passed has one.
-    invariant every sighting in sightings { sighting.comes_from(objects, issuer, given) }
-    invariant every id: Id {
-      sightings.count(sighting => sighting.object() == id)
-        == if objects.graph.is_reachable(id) and is_wanted(id) {
-          times_in(steps[..position], id)
-        } else {
-          0
-        }
-    }
-
-    if is_wanted(step.id) { sightings.push(Sighting { survey, step: position }) }
-  }
-
-  sightings
+  ends.map(end => describe(Sighting(survey, end)))
 }

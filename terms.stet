@@ -144,7 +144,7 @@ spec fn Collector.has_just_seen_as(
   size: Int,
   subjects: [Subject],
 ) -> Bool {
-  @has_just_seen(found) and @objects.is_described_by(found.object(), address, size, subjects)
+  @has_just_seen(found) and @objects.is_described_by(found.object, address, size, subjects)
 }
 
 // The path starts at a handle that's held, and really leads to the object.
@@ -154,7 +154,7 @@ spec fn Collector.leads_by(self, path: HoldingPath, id: Id) -> Bool {
 
 // This collector still has the secret that was seen, dead or alive.
 internal spec fn Collector.still_has(self, found: Sighting) -> Bool {
-  found.issuer() == @roots.issuer and @graph().has_secret_since(found.object(), found.last_serial())
+  found.issuer() == @roots.issuer and @graph().has_secret_since(found.object, found.last_serial())
 }
 
 internal spec fn Collector.holds_by(self, handle: Handle, id: Id) -> Bool {
@@ -172,10 +172,10 @@ spec fn Collector.gives(self, before: Collector, given: Handle, id: Id) -> Bool 
 // Asking for a handle to what was found has given a spare one, or none if the object is dead or
 // gone. No ordinary object has moved, and nor has a secret unless a deadline was pending.
 spec fn Collector.answers(self, before: Collector, found: Sighting, given: Handle?) -> Bool {
-  is_alive = before.still_has(found) and before.graph().is_reachable(found.object())
+  is_alive = before.still_has(found) and before.graph().is_reachable(found.object)
   (given is not none) == is_alive
     and (if given is some(handle) {
-      @gives(before, handle, found.object()) and @roots.is_spare(handle)
+      @gives(before, handle, found.object) and @roots.is_spare(handle)
     })
     and keeps_ordinary(before.objects, @objects)
     and if before.next_deadline() is none { keeps_secrets_in_place(before.objects, @objects) }

@@ -39,6 +39,43 @@ spec fn Trail.leads_by(self, path: HoldingPath, id: Id) -> Bool {
 
 spec fn times_in(steps: [Step], id: Id) -> Int { steps.count(step => step.id == id) }
 
+// A wanted object, and the position of its step.
+type PathEnd { object: Id, step: u32 }
+
+// Returns the trail to the reachable objects that are wanted, and where each one's path ends.
+fn trail_to(
+  objects: Objects,
+  take holders: List<Holder>,
+  is_wanted: fn(Id) -> Bool,
+) -> (Trail, List<PathEnd>) {
+  proved require objects.is_valid() and are_holders_of(holders, objects.graph)
+  claim result.0.comes_from(objects.graph, holders)
+  claim every end in result.1 { result.0.steps.get(end.step)?.id == end.object }
+  claim every id: Id {
+    result.1.count(end => end.object == id) == Int(objects.graph.is_reachable(id) and is_wanted(id))
+  }
+
+  var trail = explore(objects, holders)
+  trail.keep_paths_to(is_wanted)
+  var ends = List<PathEnd>()
+  ends.reserve(trail.steps.size)
+  for position, step in trail.steps {
+    // Each wanted object that's been passed is listed once.
+    invariant every id: Id {
+      ends.count(end => end.object == id)
+        == if objects.graph.is_reachable(id) and is_wanted(id) {
+          times_in(trail.steps[..position], id)
+        } else {
+          0
+        }
+    }
+
+    if is_wanted(step.id) { ends.push(PathEnd { object: step.id, step: u32(position) }) }
+  }
+
+  (trail, ends)
+}
+
 // Searches breadth first, so that each path is as short as any.
 fn explore(objects: Objects, take holders: List<Holder>) -> Trail {
   proved require objects.is_valid() and are_holders_of(holders, objects.graph)
@@ -109,7 +146,7 @@ fn Trail.keep_paths_to(edit self, is_wanted: fn(Id) -> Bool) {
   claim every step in all { times_in(@steps, step.id) > 0 or not is_wanted(step.id) }
 
   is_needed = @steps_toward(is_wanted)
-  var holders = List<Holder>(), new_positions = List<u32?>.filled(@steps.size, none), kept = 0
+  var holders = List<Holder>(), new_positions = List.filled(@steps.size, u32(0)), kept = 0
   for position in 0..@steps.size {
     // The steps are moved down in place, and those from `position` on are still as they were.
     invariant 0 <= kept <= position and @steps.size == all.size
@@ -121,8 +158,8 @@ fn Trail.keep_paths_to(edit self, is_wanted: fn(Id) -> Bool) {
       times_in(@steps[..kept], id) <= times_in(all[..position], id)
     }
 
-    invariant every at, new_position in new_positions {
-      if new_position is some(to) { to < kept and @steps[to].id == all[at].id }
+    invariant every at, to in new_positions {
+      if at < position and is_needed[at] { to < kept and @steps[to].id == all[at].id }
     }
 
     if not is_needed[position] { continue }
@@ -133,7 +170,8 @@ fn Trail.keep_paths_to(edit self, is_wanted: fn(Id) -> Bool) {
         :holder(u32(holders.size - 1))
       }
       :slot_of(owner, slot) => {
-        :slot_of(new_positions[owner] else panic("a step comes after its owner's"), slot)
+        if owner >= position or not is_needed[owner] { panic("a step is kept after its owner's") }
+        :slot_of(new_positions[owner], slot)
       }
     }
 

@@ -11,7 +11,7 @@ pub fn Collector.audit(self) -> List<Finding> {
   }
 
   claim every finding in result {
-    if finding.path() returns path { @leads_by(path, finding.sighting.object()) }
+    if finding.path() returns path { @leads_by(path, finding.sighting.object) }
   }
 
   audit.overdue_secrets(@objects, @roots.issuer, @roots.holders(), @now())
@@ -26,7 +26,7 @@ pub fn Collector.listing(self, subject: Subject) -> List<Entry> {
   }
 
   claim every entry in result {
-    if entry.path() returns path { @leads_by(path, entry.sighting.object()) }
+    if entry.path() returns path { @leads_by(path, entry.sighting.object) }
   }
 
   listing.entries_for(@objects, @roots.issuer, @roots.holders(), subject)
@@ -51,7 +51,7 @@ pub fn Collector.handle_from_entry(edit self, entry: Entry) -> Handle fails Prob
 
 fn Collector.hold_found(edit self, found: Sighting) -> Handle fails Problem {
   if found.issuer() != @roots.issuer { fail :foreign_handle }
-  id = found.id()
+  id = found.object
   if not @objects.has_secret_since(id, found.last_serial()) { fail :gone }
 
   // A handle to a dead secret would keep it past its delay. One can only be dead while there's a
