@@ -14,6 +14,7 @@ type Survey { issuer: Int, last_serial: Int, trail: Trail, outlines: List<Outlin
   claim every outline in @outlines { outline.head < @trail.steps.size }
 
 fn Sighting.new(take survey: Frozen<Survey>, end: PathEnd) -> Sighting {
+  // This is tested, since the proof of `map` can't see where its closure's arguments come from.
   require survey.trail.steps.get(end.step)?.id == end.object
 
   Sighting { survey, step: end.step, object: end.object }
